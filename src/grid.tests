@@ -1,0 +1,3 @@
+import ./helpers { drawn }
+
+expect drawn("##. ..#").transposed().rows == drawn("#. #. .#").rows
