@@ -1,0 +1,77 @@
+// Compiles a design into a loom's setup, and weaves a setup back into cloth.
+import ./grid { Grid }
+import ./groups
+import ./pedals { Pedaling, Press }
+
+pub type Setup {
+  pub readonly shaft_count: Size,
+  pub readonly threading: List<Size>,   // the shaft of each thread
+  pub readonly ties: List<List<Bool>>,  // for each pedal, whether it raises each shaft
+  pub readonly order: List<Press>,      // the pedals of each row
+}
+  claim @threading.size > 0 and @order.size > 0
+  claim every shaft in @threading { shaft < @shaft_count }
+  claim every tie in @ties { tie.size == @shaft_count }
+  claim every press in @order { press.needs_only(@ties.size) }
+
+// Whether a thread rises in a row, for a weaver who follows this setup.
+fn Setup.rises(self, row: Size, thread: Size) -> Bool {
+  @order[row].raises(@ties, @threading[thread])
+}
+
+// Rebuilds the cloth from the setup alone.
+pub fn Setup.weave(self) -> Grid {
+  claim result.rows.size == @order.size and result.thread_count == @threading.size
+  claim every row in 0..@order.size {
+    every thread in 0..@threading.size { result.rows[row][thread] == @rises(row, thread) }
+  }
+
+  Grid.new(@order.size, @threading.size, (row, thread) => @rises(row, thread))
+}
+
+// Returns the pedals and their ties for rows that have these lifts.
+fn pedal_rows(row_lifts: Grid) -> Pedaling {
+  claim result.presses.size == row_lifts.rows.size
+  claim every tie in result.ties { tie.size == row_lifts.thread_count }
+  claim every press in result.presses { press.needs_only(result.ties.size) }
+  claim every row in 0..row_lifts.rows.size {
+    every shaft in 0..row_lifts.thread_count {
+      result.presses[row].raises(result.ties, shaft) == row_lifts.rows[row][shaft]
+    }
+  }
+
+  lifts = groups.group(row_lifts.rows)
+  proposed = pedals.one_pedal_each(lifts.kinds)
+  pedaling = Pedaling { ..proposed, presses: lifts.kind_of.map(lift => proposed.presses[lift]) }
+  if not pedaling.makes(row_lifts) { panic("the pedals don't weave the design") }
+
+  pedaling
+}
+
+spec fn rise_together(design: Grid, a: Int, b: Int) -> Bool {
+  every row in 0..design.rows.size { design.rows[row][a] == design.rows[row][b] }
+}
+
+pub fn compile(design: Grid) -> Setup {
+  // The setup reproduces every crossing.
+  claim result.order.size == design.rows.size and result.threading.size == design.thread_count
+  claim every row in 0..design.rows.size {
+    every thread in 0..design.thread_count { result.rises(row, thread) == design.rows[row][thread] }
+  }
+
+  // Threads share a shaft exactly when they rise together, and no shaft is empty. So no setup has
+  // fewer shafts.
+  claim every a in 0..design.thread_count {
+    every b in 0..design.thread_count {
+      (result.threading[a] == result.threading[b]) == rise_together(design, a, b)
+    }
+  }
+
+  claim every shaft in 0..result.shaft_count { result.threading.has(shaft) }
+
+  shafts = groups.group(design.transposed().rows)
+  shaft_count = shafts.kinds.size
+  row_lifts = Grid.new(design.rows.size, shaft_count, (row, shaft) => shafts.kinds[shaft][row])
+  pedaling = pedal_rows(row_lifts)
+  Setup { shaft_count, threading: shafts.kind_of, ties: pedaling.ties, order: pedaling.presses }
+}
