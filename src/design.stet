@@ -1,0 +1,112 @@
+// Reads a design file, and works out the crossings that it describes. README.md has the language.
+import unicode
+import ./grid { Grid }
+
+// Something in the file that the weaver has to correct. Lines are counted from 1.
+pub data Mistake { line: Int?, message: Text }
+
+// A line of the file, without its comment or the spaces around it.
+data Line { number: Int, text: Str }
+
+fn Line.mistake(self, message: Str) -> Mistake { Mistake { line: @number, message } }
+fn Line.is_row(self) -> Bool { @text.starts_with("#") or @text.starts_with(".") }
+
+// What the lines so far have defined. The keys of `named` ignore case, and how accents are typed.
+type Design { named: Map<Text, Grid> = Map(), cloth: Grid? = none }
+
+pub fn parse(source: Str) -> Grid fails Mistake {
+  lines = lines_of(source)
+  var design = Design {}, rest = lines[..]
+  while rest.first() is some(line) {
+    rest = rest[1..]
+    match unicode.words(line.text) {
+      ["motif", name] => {
+        row_count = rest.find_where(next => not next.is_row()) else rest.size
+        design.define(line, name, parse_motif(line, rest[..row_count]))
+        rest = rest[row_count..]
+      }
+      ["weave", name] => {
+        if design.cloth is not none { fail line.mistake("a design has only one `weave` line") }
+        design.cloth = design.look_up(line, name)
+      }
+      else => fail line.mistake(explain_stray(line))
+    }
+  }
+
+  design.cloth
+    else fail Mistake { line: none, message: "there's no `weave` line to say what to weave" }
+}
+
+fn lines_of(source: Str) -> List<Line> {
+  var lines = List<Line>()
+  for index, line in source.lines() {
+    text = unicode.trim(line.cut_text("//").0)
+    if not text.is_empty() { lines.push(Line { number: index + 1, text }) }
+  }
+
+  lines
+}
+
+fn explain_stray(line: Line) -> Str {
+  if line.is_row() {
+    "a row of crossings has to follow a `motif NAME` line. A comment begins with //"
+  } else {
+    "expected `motif NAME`, a row of # and ., or `weave NAME`"
+  }
+}
+
+fn parse_motif(heading: Line, lines: [Line]) -> Grid {
+  if lines.is_empty() {
+    fail heading.mistake("this motif has no rows of # and . below it")
+  }
+
+  rows = lines.map(line => parse_row(line))
+  thread_count = rows[0].size
+  for at, row in rows {
+    if row.size != thread_count {
+      found = row.size.with_noun("thread", "threads")
+      fail lines[at].mistake("this row has {found}, but the motif's first row has {thread_count}")
+    }
+  }
+
+  Grid.new(rows.size, thread_count, (row, thread) => rows[row][thread])
+}
+
+fn parse_row(line: Line) -> List<Bool> {
+  var row = List<Bool>()
+  for symbol in line.text.chars {
+    match symbol {
+      '#' => row.push(true)
+      '.' => row.push(false)
+      ' ' | '\t' | '\u{a0}' => {}
+      else => fail line.mistake("`{symbol}` isn't a crossing. Write # for over and . for under")
+    }
+  }
+
+  row
+}
+
+// Apostrophes are allowed because Mayan words such as k'an have them.
+fn is_name(word: Str) -> Bool {
+  symbols = unicode.nfc(word).char_list()
+  [first, ..] = symbols else return false
+  unicode.is_letter(first)
+    and symbols.all(c => unicode.is_letter(c) or c is '0'..='9' | '-' | '_' | '\'' | '’')
+}
+
+fn Design.define(edit self, line: Line, name: Str, take crossings: Grid) {
+  if not is_name(name) {
+    fail line.mistake(
+      "`{name}` can't be a name. Begin with a letter, and go on with letters, digits, -, _ or '"
+    )
+  }
+
+  key = unicode.name_key(name)
+  if @named.has(key) { fail line.mistake("the name `{name}` is already in use") }
+  @named[key] = crossings
+}
+
+fn Design.look_up(self, line: Line, name: Str) -> Grid {
+  @named.get(unicode.name_key(name))
+    else fail line.mistake("nothing above this line is named `{name}`")
+}
