@@ -1,0 +1,106 @@
+// Writes the sheets that a weaver takes to the loom. Everything on them is counted from 1.
+import ./pedals { Press }
+import ./setup { Setup }
+
+// Weavers thread and check in small bundles.
+const entries_per_line = 10
+
+// This is given no design, so the picture can only show what the setup weaves.
+pub fn write(setup: Setup) -> Text {
+  [threading(setup), heddles(setup), ties(setup), pedal_order(setup), picture(setup)].join("\n")
+}
+
+fn threading(setup: Setup) -> Text {
+  heading = """
+    THREADING
+    The shaft for each thread. Seated at the loom, start from your right hand.
+
+    """
+  heading + numbered_lines("threads", setup.threading, shaft => "{shaft + 1}")
+}
+
+fn heddles(setup: Setup) -> Text {
+  var counts = List.filled(setup.shaft_count, 0)
+  for shaft in setup.threading { counts[shaft] += 1 }
+
+  var sheet = "HEDDLES\n"
+  for shaft, count in counts {
+    sheet.add("  shaft {label(shaft, counts.size)} carries {count.with_noun("thread")}\n")
+  }
+
+  sheet
+}
+
+fn ties(setup: Setup) -> Text {
+  var sheet = "PEDAL TIES\n"
+  if setup.ties.is_empty() { sheet.add("  none, since no thread ever rises\n") }
+  for pedal, tie in setup.ties {
+    noun = if tie.count(is_tied => is_tied) == 1 { "shaft" } else { "shafts" }
+    sheet.add("  pedal {label(pedal, setup.ties.size)} raises {noun}")
+    for shaft, is_tied in tie {
+      if is_tied { sheet.add(" {shaft + 1}") }
+    }
+
+    sheet.add("\n")
+  }
+
+  sheet
+}
+
+fn pedal_order(setup: Setup) -> Text {
+  var sheet = "PEDAL ORDER\nThe pedals for each row."
+  if setup.order.any(press => press is :two(_, _)) {
+    sheet.add(" Press two that are joined by + together.")
+  }
+
+  if setup.order.has(:rest) { sheet.add(" At a -, press none.") }
+  sheet + "\n" + numbered_lines("rows", setup.order, press => press_text(press))
+}
+
+fn press_text(press: Press) -> Text {
+  match press {
+    :rest => "-"
+    :one(pedal) => "{pedal + 1}"
+    :two(left, right) => "{left + 1}+{right + 1}"
+  }
+}
+
+fn picture(setup: Setup) -> Text {
+  var sheet = """
+    CLOTH
+    Rebuilt from the sheets above. # is a thread over the row, and . is one under.
+    Thread 1 is at the left. Row 1 is woven first, so you'll see it grow upside down.
+
+    """
+  cloth = setup.weave()
+  for row, crossings in cloth.rows {
+    sheet.add("  {label(row, cloth.rows.size)}  ")
+    for rises in crossings {
+      sheet.push(if rises { '#' } else { '.' })
+    }
+
+    sheet.add("\n")
+  }
+
+  sheet
+}
+
+// Lists the entries in columns, on lines such as "threads 11-20:  1  2  3".
+fn numbered_lines<T>(noun: Str, entries: [T], show: fn(T) -> Text) -> Text {
+  var width = 0
+  for entry in entries { width = max(width, show(entry).size) }
+
+  range_width = 2 * "{entries.size}".size + 1
+  var lines = ""
+  for start in 0..entries.size by entries_per_line {
+    end = min(start + entries_per_line, entries.size)
+    lines.add("  {noun} {"{start + 1}-{end}".pad_start(range_width)}:")
+    for entry in entries[start..end] { lines.add("  {show(entry).pad_start(width)}") }
+    lines.add("\n")
+  }
+
+  lines
+}
+
+// The number of an item, as wide as the last one's.
+fn label(index: Size, count: Size) -> Text { "{index + 1}".pad_start("{count}".size) }
