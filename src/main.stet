@@ -1,10 +1,11 @@
-// loom DESIGN
+// loom DESIGN --shafts N --pedals N
 //
 // Reads a design, compiles it, and prints the sheets for setting up a loom.
 import cli
 import io
 import system
 import ./design
+import ./fit
 import ./setup
 import ./sheets
 
@@ -14,10 +15,13 @@ claim never uses files except [files.read]
 // Turns a design of motifs into a foot loom's threading, pedal ties and pedal order.
 data Options {
   design: cli.FileOrDash,  // the design file, or - for standard input
+  shafts: fit.Count,       // how many shafts the loom has
+  pedals: fit.Count,       // how many pedals the loom has
 }
 
 Options is cli.Cli { design as "DESIGN" }
 
+const does_not_fit: u8 = 1
 const bad_input: u8 = 2
 const lost_output: u8 = 3
 
@@ -39,10 +43,16 @@ fn main() -> u8 {
     return report(bad_input, "{place}: {mistake.message}")
   }
 
-  output = sheets.write(setup.compile(crossings))
+  loom = fit.Loom { shafts: options.shafts, pedals: options.pedals }
+  found = setup.compile(crossings)
+  output = loom.summary(found) + "\n" + sheets.write(found)
   io.with_stdout(add => add(output)) catch e {
     return report(lost_output, "the sheets are incomplete: {e}")
   }
 
-  0
+  if loom.fits(found) { return 0 }
+
+  // By now the summary has often scrolled out of sight.
+  needs = "{found.shaft_count.with_noun("shaft")} and {found.ties.size.with_noun("pedal")}"
+  report(does_not_fit, "{name} doesn't fit this loom: the setup found needs {needs}")
 }

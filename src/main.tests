@@ -8,8 +8,17 @@ fn with_tool(scene: fn()) {
   scenarios.run(main, autostart: false, files: [("twill", twill)], scene)
 }
 
+fn on_small_loom(arguments: Str, input: Str = "") -> CommandResult {
+  run_command("{arguments} --shafts 4 --pedals 6", input: input)
+}
+
 test "the sheets for a twill" with scenarios {
   expected = """
+    FITS THE LOOM
+      cloth:  4 threads by 4 rows
+      shafts: needs 4, and the loom has 4
+      pedals: needs 4, and the loom has 6
+
     THREADING
     The shaft for each thread. Seated at the loom, start from your right hand.
       threads 1-4:  1  2  3  4
@@ -40,9 +49,41 @@ test "the sheets for a twill" with scenarios {
 
     """
   with_tool(() => {
-    expect run_command("twill") == CommandResult { stdout: expected }
-    expect run_command("-", input: twill) == CommandResult { stdout: expected }
+    expect on_small_loom("twill") == CommandResult { stdout: expected }
+    expect on_small_loom("-", input: twill) == CommandResult { stdout: expected }
     expect read_file("twill") == twill
+  })
+}
+
+test "a loom that's one shaft or one pedal short is reported, and the design is kept"
+    with scenarios {
+  with_tool(() => {
+    expect run_command("twill --shafts 4 --pedals 4").exit_code == 0
+
+    few_shafts = run_command("twill --shafts 3 --pedals 4")
+    expect few_shafts.stdout.starts_with("DOES NOT FIT THE LOOM\n")
+    expect few_shafts.stdout.contains("shafts: needs 4, and the loom has 3 (1 too few)\n")
+    expect few_shafts.stdout.contains("pedals: needs 4, and the loom has 4\n")
+
+    few_pedals = run_command("twill --shafts 4 --pedals 3")
+    expect few_pedals.stdout.starts_with("DOES NOT FIT THE LOOM\n")
+    expect few_pedals.stdout.contains("pedals: needs 4, and the loom has 3 (1 too few)\n")
+
+    for ran in [few_shafts, few_pedals] {
+      expect ran.exit_code == 1
+      expect ran.stderr
+        == "loom: twill doesn't fit this loom: the setup found needs 4 shafts and 4 pedals\n"
+      expect weaver.read_sheets(ran.stdout).follow() == ["##..", ".##.", "..##", "#..#"]
+    }
+
+    expect read_file("twill") == twill
+  })
+}
+
+test "the loom has to be described" with scenarios {
+  with_tool(() => {
+    ran = run_command(each("twill --shafts 4", "twill --pedals 4", "twill --shafts 0 --pedals 4"))
+    expect ran.exit_code == 2 and ran.stdout == ""
   })
 }
 
@@ -56,9 +97,11 @@ test "a weaver who follows the sheets gets the design" (threads: Threads, rows: 
   picture: List<Text> =
     rows.map(row => threads.map(bit => if (row >> bit) & 1 == 1 { "#" } else { "." }).join(""))
   with_tool(() => {
-    ran = run_command("-", input: "motif m\n{picture.join("\n")}\nweave m")
+    ran = on_small_loom("-", input: "motif m\n{picture.join("\n")}\nweave m")
     printed = weaver.read_sheets(ran.stdout)
-    expect ran.exit_code == 0
+    fits = printed.threading.all(shaft => shaft <= 4) and printed.ties.all((pedal, _) => pedal <= 6)
+    expect ran.exit_code == if fits { 0 } else { 1 }
+    expect ran.stdout.starts_with("FITS") == fits
     expect printed.follow() == picture
     expect printed.picture == picture
     for a in 0..threads.size {
@@ -79,16 +122,16 @@ test "a design that can't be read is refused" with scenarios {
     write_file("typo", "motif a\n#.\nweave b")
     write_file("empty", "")
     write_file("latin", [u8(0xe1), 'a'])
-    expect run_command("typo") == refused("typo, line 3: nothing above this line is named `b`")
-    expect run_command("empty") == refused("empty: there's no `weave` line to say what to weave")
-    expect run_command("latin") == refused("latin: save the design as UTF-8 text")
-    expect run_command("x") == refused("\"x\": no such file or folder")
+    expect on_small_loom("typo") == refused("typo, line 3: nothing above this line is named `b`")
+    expect on_small_loom("empty") == refused("empty: there's no `weave` line to say what to weave")
+    expect on_small_loom("latin") == refused("latin: save the design as UTF-8 text")
+    expect on_small_loom("x") == refused("\"x\": no such file or folder")
   })
 }
 
 test "a reader that goes away ends the tool with 141" with scenarios {
   with_tool(() => {
-    process = start_command("twill")
+    process = start_command("twill --shafts 4 --pedals 6")
     process.close_output()
     expect process.wait_for_exit(1m) == 141
   })

@@ -19,10 +19,10 @@ expect_text() {
 }
 
 printf 'motif twill\n##..\n.##.\n..##\n#..#\nweave twill\n' > twill
-expect_exit 0 "$PROGRAM" twill
+expect_exit 0 "$PROGRAM" twill --shafts 4 --pedals 4
 expect_text out 'pedal 4 raises shafts 1 4'
 
-expect_exit 2 "$PROGRAM" missing
+expect_exit 2 "$PROGRAM" missing --shafts 4 --pedals 4
 expect_text err 'no such file or folder'
 
 expect_exit 0 "$PROGRAM" --help

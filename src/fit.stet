@@ -1,0 +1,42 @@
+// Says whether a setup fits a loom, and what's short if it doesn't.
+import ./setup { Setup }
+
+pub type Count = Int where it >= 1, "has to be 1 or more"
+pub data Loom { shafts: Count, pedals: Count }
+
+pub fn Loom.fits(self, setup: Setup) -> Bool {
+  claim result == (setup.shaft_count <= @shafts and setup.ties.size <= @pedals)
+
+  // A weaver who's told that it fits never reaches for a shaft or a pedal that isn't there.
+  claim if result {
+    every shaft in setup.threading { shaft < @shafts }
+  }
+
+  claim if result {
+    every press in setup.order { press.needs_only(@pedals) }
+  }
+
+  setup.shaft_count <= @shafts and setup.ties.size <= @pedals
+}
+
+// The verdict that goes above the sheets.
+pub fn Loom.summary(self, setup: Setup) -> Text {
+  heading = if @fits(setup) { "FITS THE LOOM" } else { "DOES NOT FIT THE LOOM" }
+  var summary = """
+    {heading}
+      cloth:  {setup.threading.size.with_noun("thread")} by {setup.order.size.with_noun("row")}
+      shafts: {comparison(setup.shaft_count, @shafts)}
+      pedals: {comparison(setup.ties.size, @pedals)}
+
+    """
+  if not @fits(setup) {
+    summary.add("The design is unchanged. The sheets below are for a larger loom.\n")
+  }
+
+  summary
+}
+
+fn comparison(needed: Size, available: Count) -> Text {
+  both = "needs {needed}, and the loom has {available}"
+  if needed > available { "{both} ({needed - available} too few)" } else { both }
+}
