@@ -1,4 +1,5 @@
 // Says whether a setup fits a loom, and what's short if it doesn't.
+import ./masks
 import ./setup { Setup }
 
 pub type Count = Int where it >= 1, "has to be 1 or more"
@@ -29,6 +30,13 @@ pub fn Loom.summary(self, setup: Setup) -> Text {
       pedals: {comparison(setup.ties.size, @pedals)}
 
     """
+  if setup.shaft_count > @shafts {
+    summary.add(
+      "No setup has fewer shafts, since each holds threads that rise in a different way.\n"
+    )
+  }
+
+  if setup.ties.size > @pedals { summary.add(@pedal_outlook(setup)) }
   if not @fits(setup) {
     summary.add("The design is unchanged. The sheets below are for a larger loom.\n")
   }
@@ -36,7 +44,25 @@ pub fn Loom.summary(self, setup: Setup) -> Text {
   summary
 }
 
+// Says whether a better setup could exist, since the search for pedals may have been cut short.
+fn Loom.pedal_outlook(self, setup: Setup) -> Text {
+  if setup.pedal_floor == setup.ties.size {
+    return "No setup has fewer pedals, even with two pressed at once.\n"
+  }
+
+  bound = "No setup has fewer than {setup.pedal_floor} pedals"
+  if setup.pedal_floor > @pedals { return "{bound}, even with two pressed at once.\n" }
+
+  advice = if setup.shaft_count > masks.max_shafts {
+    "Pairs of pedals aren't searched for above {masks.max_shafts} shafts."
+  } else {
+    "To search for longer, raise --effort."
+  }
+
+  "{bound}, but one with {@pedals} wasn't ruled out.\n{advice}\n"
+}
+
 fn comparison(needed: Size, available: Count) -> Text {
-  both = "needs {needed}, and the loom has {available}"
+  both = "uses {needed}, and the loom has {available}"
   if needed > available { "{both} ({needed - available} too few)" } else { both }
 }

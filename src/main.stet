@@ -17,9 +17,15 @@ data Options {
   design: cli.FileOrDash,  // the design file, or - for standard input
   shafts: fit.Count,       // how many shafts the loom has
   pedals: fit.Count,       // how many pedals the loom has
+  effort: Effort = 1,      // search N times as long for fewer pedals
 }
 
 Options is cli.Cli { design as "DESIGN" }
+
+type Effort = Int where 1 <= it <= Int.max_value() / steps_per_effort
+
+// About a second's work.
+const steps_per_effort = 300_000_000
 
 const does_not_fit: u8 = 1
 const bad_input: u8 = 2
@@ -44,7 +50,7 @@ fn main() -> u8 {
   }
 
   loom = fit.Loom { shafts: options.shafts, pedals: options.pedals }
-  found = setup.compile(crossings)
+  found = setup.compile(crossings, loom.pedals, options.effort * steps_per_effort)
   output = loom.summary(found) + "\n" + sheets.write(found)
   io.with_stdout(add => add(output)) catch e {
     return report(lost_output, "the sheets are incomplete: {e}")

@@ -16,8 +16,8 @@ test "the sheets for a twill" with scenarios {
   expected = """
     FITS THE LOOM
       cloth:  4 threads by 4 rows
-      shafts: needs 4, and the loom has 4
-      pedals: needs 4, and the loom has 6
+      shafts: uses 4, and the loom has 4
+      pedals: uses 4, and the loom has 6
 
     THREADING
     The shaft for each thread. Seated at the loom, start from your right hand.
@@ -62,12 +62,12 @@ test "a loom that's one shaft or one pedal short is reported, and the design is 
 
     few_shafts = run_command("twill --shafts 3 --pedals 4")
     expect few_shafts.stdout.starts_with("DOES NOT FIT THE LOOM\n")
-    expect few_shafts.stdout.contains("shafts: needs 4, and the loom has 3 (1 too few)\n")
-    expect few_shafts.stdout.contains("pedals: needs 4, and the loom has 4\n")
+    expect few_shafts.stdout.contains("shafts: uses 4, and the loom has 3 (1 too few)\n")
+    expect few_shafts.stdout.contains("pedals: uses 4, and the loom has 4\n")
 
     few_pedals = run_command("twill --shafts 4 --pedals 3")
     expect few_pedals.stdout.starts_with("DOES NOT FIT THE LOOM\n")
-    expect few_pedals.stdout.contains("pedals: needs 4, and the loom has 3 (1 too few)\n")
+    expect few_pedals.stdout.contains("pedals: uses 4, and the loom has 3 (1 too few)\n")
 
     for ran in [few_shafts, few_pedals] {
       expect ran.exit_code == 1
@@ -77,6 +77,27 @@ test "a loom that's one shaft or one pedal short is reported, and the design is 
     }
 
     expect read_file("twill") == twill
+  })
+}
+
+test "two pedals are pressed at once only if the loom has too few for one each" with scenarios {
+  with_tool(() => {
+    picture: List<Text> = ["##..", ".##.", "..##", "#..#", "#.#.", ".#.#", "...."]
+    write_file("mixed", "motif m\n{picture.join("\n")}\nweave m")
+
+    roomy = run_command("mixed --shafts 4 --pedals 6")
+    expect roomy.stdout.contains("rows 1-7:  1  2  3  4  5  6  -\n")
+
+    tight = run_command("mixed --shafts 4 --pedals 4")
+    expect tight.exit_code == 0
+    expect tight.stdout.contains("rows 1-7:  1+2  2+3  3+4  1+4  1+3  2+4    -\n")
+    expect weaver.read_sheets(tight.stdout).follow() == picture
+
+    short = run_command("mixed --shafts 4 --pedals 3")
+    expect short.exit_code == 1
+    expect short.stdout.contains(
+      "pedals: uses 4, and the loom has 3 (1 too few)\nNo setup has fewer pedals,"
+    )
   })
 }
 

@@ -2,12 +2,14 @@
 import ./grid { Grid }
 import ./groups
 import ./pedals { Pedaling, Press }
+import ./search { Found }
 
 pub type Setup {
   pub readonly shaft_count: Size,
   pub readonly threading: List<Size>,   // the shaft of each thread
   pub readonly ties: List<List<Bool>>,  // for each pedal, whether it raises each shaft
   pub readonly order: List<Press>,      // the pedals of each row
+  pub readonly pedal_floor: Size,       // no setup for the same cloth has fewer pedals than this
 }
   claim @threading.size > 0 and @order.size > 0
   claim every shaft in @threading { shaft < @shaft_count }
@@ -30,29 +32,31 @@ pub fn Setup.weave(self) -> Grid {
 }
 
 // Returns the pedals and their ties for rows that have these lifts.
-fn pedal_rows(row_lifts: Grid) -> Pedaling {
-  claim result.presses.size == row_lifts.rows.size
-  claim every tie in result.ties { tie.size == row_lifts.thread_count }
-  claim every press in result.presses { press.needs_only(result.ties.size) }
+fn pedal_rows(row_lifts: Grid, loom_pedals: Int, steps: Int) -> Found {
+  claim result.pedaling.presses.size == row_lifts.rows.size
+  claim every tie in result.pedaling.ties { tie.size == row_lifts.thread_count }
+  claim every press in result.pedaling.presses { press.needs_only(result.pedaling.ties.size) }
   claim every row in 0..row_lifts.rows.size {
     every shaft in 0..row_lifts.thread_count {
-      result.presses[row].raises(result.ties, shaft) == row_lifts.rows[row][shaft]
+      result.pedaling.presses[row].raises(result.pedaling.ties, shaft) == row_lifts.rows[row][shaft]
     }
   }
 
   lifts = groups.group(row_lifts.rows)
-  proposed = pedals.one_pedal_each(lifts.kinds)
-  pedaling = Pedaling { ..proposed, presses: lifts.kind_of.map(lift => proposed.presses[lift]) }
+  found = search.choose_pedals(lifts.kinds, row_lifts.thread_count, loom_pedals, steps)
+  presses = lifts.kind_of.map(lift => found.pedaling.presses[lift])
+  pedaling = Pedaling { ties: found.pedaling.ties, presses }
   if not pedaling.makes(row_lifts) { panic("the pedals don't weave the design") }
 
-  pedaling
+  Found { pedaling, floor: found.floor }
 }
 
 spec fn rise_together(design: Grid, a: Int, b: Int) -> Bool {
   every row in 0..design.rows.size { design.rows[row][a] == design.rows[row][b] }
 }
 
-pub fn compile(design: Grid) -> Setup {
+// `steps` limits the search for pedals. The setup may need more pedals than the loom has.
+pub fn compile(design: Grid, loom_pedals: Int, steps: Int) -> Setup {
   // The setup reproduces every crossing.
   claim result.order.size == design.rows.size and result.threading.size == design.thread_count
   claim every row in 0..design.rows.size {
@@ -72,6 +76,12 @@ pub fn compile(design: Grid) -> Setup {
   shafts = groups.group(design.transposed().rows)
   shaft_count = shafts.kinds.size
   row_lifts = Grid.new(design.rows.size, shaft_count, (row, shaft) => shafts.kinds[shaft][row])
-  pedaling = pedal_rows(row_lifts)
-  Setup { shaft_count, threading: shafts.kind_of, ties: pedaling.ties, order: pedaling.presses }
+  Found { pedaling, floor } = pedal_rows(row_lifts, loom_pedals, steps)
+  Setup {
+    shaft_count,
+    threading: shafts.kind_of,
+    ties: pedaling.ties,
+    order: pedaling.presses,
+    pedal_floor: floor,
+  }
 }
