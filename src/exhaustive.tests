@@ -1,8 +1,4 @@
-import random
-
-fn raises_all(ties: [Mask], lifts: [Mask]) -> Bool {
-  lifts.all(lift => ties.any(a => ties.any(b => a | b == lift)))
-}
+import ./helpers { planted_lifts, raises_all }
 
 fn settle(lifts: [Mask], pedal_count: Size) -> Outcome {
   var steps = Int.max_value()
@@ -52,10 +48,7 @@ test "on four shafts, every set of lifts is settled as trying all ties settles i
 }
 
 test "lifts that were made from six pedals are never said to need more" (seed: u32) {
-  var rng = random.new(seed), lifts = List<Mask>()
-  ties = List.filled_by(6, _ => u64(1 + rng.below(1023)))
-  for _ in 0..12 { lifts.push_unique(ties[rng.below(6)] | ties[rng.below(6)]) }
-
+  lifts = planted_lifts(seed, 10, 6, 12)
   expect settle(lifts, 6) is :enough(found) and found.size <= 6 and raises_all(found, lifts)
 }
 

@@ -1,8 +1,12 @@
 // Chooses the pedals for a design's lifts.
 //
+// The exhaustive search goes first, and usually settles the matter up to about 12 pedals. If it
+// doesn't finish, its floor is kept, and a quicker search finds the ties.
+//
 // Finding the fewest pedals is a hard problem, so the work is limited. It's counted in steps and
 // not in seconds, so that a design gets the same sheets on every computer.
 import ./exhaustive
+import ./improve
 import ./masks { Mask }
 import ./pedals { Pedaling }
 
@@ -16,13 +20,17 @@ pub fn choose_pedals(
   loom_pedals: Int,
   steps: Int,
 ) -> Found {
+  require not lifts.is_empty()
+
   simple = pedals.one_pedal_each(lifts)
   counted = floor_by_counting(simple.ties.size)
 
   // One foot is easier to weave with than two, so pedals are only saved when they have to be.
-  if simple.ties.size <= loom_pedals or shaft_count > masks.max_shafts {
-    return Found { pedaling: simple, floor: counted }
-  }
+  is_needed = simple.ties.size > loom_pedals
+
+  // Even using the search's answer means comparing each lift with each pedal.
+  is_affordable = shaft_count <= masks.max_shafts and lifts.size <= steps / lifts.size
+  if not (is_needed and is_affordable) { return Found { pedaling: simple, floor: counted } }
 
   (ties, floor) = fewest_ties(simple.ties.map(tie => masks.of(tie)), counted, steps)
   Found { pedaling: in_order_of_use(ties.sorted(), lifts, shaft_count), floor }
@@ -44,7 +52,7 @@ fn fewest_ties(lifts: [Mask], known_floor: Size, steps: Int) -> (List<Mask>, Siz
     match exhaustive.try_pedals(smallest_first, floor, edit steps_left) {
       :enough(ties) => return (ties, floor)
       :too_few => floor += 1
-      :out_of_steps => break
+      :out_of_steps => return (improve.few_ties(lifts, floor, steps), floor)
     }
   }
 
