@@ -1,0 +1,136 @@
+// Builds larger designs from smaller ones.
+//
+// Each operation works in either direction. A line is a thread when it goes across, and a row when
+// it goes down. `limit` is the most crossings that a result may have.
+import ./grid { Grid }
+
+pub type Direction = across | down
+
+// Whether neighboring copies each have their own edge line, or have one in common.
+pub table Edge | overlap: Size {
+  separate     | 0
+  shared       | 1
+}
+
+pub type Refusal = too_large | edges_differ
+
+// The number of lines.
+pub fn length(shape: Grid, direction: Direction) -> Size {
+  if direction == :across { shape.thread_count } else { shape.rows.size }
+}
+
+// The number of crossings in each line.
+pub fn breadth(shape: Grid, direction: Direction) -> Size {
+  if direction == :across { shape.rows.size } else { shape.thread_count }
+}
+
+fn crossing(shape: Grid, direction: Direction, line: Size, at: Size) -> Bool {
+  if direction == :across { shape.rows[at][line] } else { shape.rows[line][at] }
+}
+
+// Line i of `a` is the same as line j of `b`.
+spec fn same_line(direction: Direction, a: Grid, i: Int, b: Grid, j: Int) -> Bool {
+  match direction {
+    :across => a.rows.size == b.rows.size
+      and every row in 0..a.rows.size { a.rows[row][i] == b.rows[row][j] }
+    :down => a.thread_count == b.thread_count
+      and every thread in 0..a.thread_count { a.rows[i][thread] == b.rows[j][thread] }
+  }
+}
+
+// The size is checked before any memory is taken, since a count may be a slip of the finger.
+fn build(
+  direction: Direction,
+  lines: i128,
+  line_size: Size,
+  limit: Size,
+  rises: fn(Size, Size) -> Bool,
+) -> Grid {
+  require lines > 0, line_size > 0
+
+  if lines > limit / line_size { fail Refusal.too_large }
+  match direction {
+    :across => Grid.new(line_size, Size(lines), (row, thread) => rises(thread, row))
+    :down => Grid.new(Size(lines), line_size, (row, thread) => rises(row, thread))
+  }
+}
+
+// Lays `times` copies one after another.
+pub fn repeat(shape: Grid, direction: Direction, times: Int, edge: Edge, limit: Size) -> Grid {
+  require times >= 1
+  spec size = length(shape, direction)
+  claim if succeeds {
+    length(result, direction) == times * (size - edge.overlap) + edge.overlap
+  }
+
+  claim if succeeds {
+    every number in 0..times {
+      every line in 0..size {
+        same_line(direction, result, number * (size - edge.overlap) + line, shape, line)
+      }
+    }
+  }
+
+  period = length(shape, direction) - edge.overlap
+  if times == 1 or period == 0 { return shape }
+
+  line_size = breadth(shape, direction)
+  if edge == :shared {
+    for at in 0..line_size {
+      if crossing(shape, direction, 0, at) != crossing(shape, direction, period, at) {
+        fail Refusal.edges_differ
+      }
+    }
+  }
+
+  lines = i128(times) * period + edge.overlap
+  build(
+    direction,
+    lines,
+    line_size,
+    limit,
+    (line, at) => crossing(shape, direction, line % period, at),
+  )
+}
+
+// Follows the shape with its reflection.
+pub fn mirror(shape: Grid, direction: Direction, edge: Edge, limit: Size) -> Grid {
+  claim if succeeds {
+    length(result, direction) == 2 * length(shape, direction) - edge.overlap
+  }
+
+  claim if succeeds {
+    every line in 0..length(shape, direction) {
+      same_line(direction, result, line, shape, line)
+        and same_line(direction, result, length(result, direction) - 1 - line, shape, line)
+    }
+  }
+
+  lines = 2 * length(shape, direction) - edge.overlap
+  build(
+    direction,
+    lines,
+    breadth(shape, direction),
+    limit,
+    (line, at) => crossing(shape, direction, min(line, lines - 1 - line), at),
+  )
+}
+
+// Returns just the reflection.
+pub fn flip(shape: Grid, direction: Direction, limit: Size) -> Grid {
+  claim if succeeds { length(result, direction) == length(shape, direction) }
+  claim if succeeds {
+    every line in 0..length(shape, direction) {
+      same_line(direction, result, length(shape, direction) - 1 - line, shape, line)
+    }
+  }
+
+  lines = length(shape, direction)
+  build(
+    direction,
+    lines,
+    breadth(shape, direction),
+    limit,
+    (line, at) => crossing(shape, direction, lines - 1 - line, at),
+  )
+}

@@ -1,0 +1,36 @@
+import ./helpers { drawn }
+
+const limit = 1000
+
+test "repeats" {
+  expect repeat(drawn("#.. .#."), :across, 2, :separate, limit).rows == drawn("#..#.. .#..#.").rows
+  expect repeat(drawn("#. .."), :down, 2, :separate, limit).rows == drawn("#. .. #. ..").rows
+  expect repeat(drawn("#..#"), :across, 3, :shared, limit).rows == drawn("#..#..#..#").rows
+  expect repeat(drawn("#."), :down, 5, :shared, limit).rows == drawn("#.").rows
+}
+
+test "copies can't share an edge if that would change a crossing" {
+  expect repeat(drawn("#.# ##."), :across, 2, :shared, limit) fails :edges_differ
+  expect repeat(drawn("#.# ##."), :across, 1, :shared, limit).rows == drawn("#.# ##.").rows
+}
+
+test "mirrors and flips" {
+  shape = drawn("#.. .##")
+  expect mirror(shape, :across, :separate, limit).rows == drawn("#....# .####.").rows
+  expect mirror(shape, :across, :shared, limit).rows == drawn("#...# .###.").rows
+  expect mirror(shape, :down, :separate, limit).rows == drawn("#.. .## .## #..").rows
+  expect mirror(shape, :down, :shared, limit).rows == drawn("#.. .## #..").rows
+  expect flip(shape, :across, limit).rows == drawn("..# ##.").rows
+  expect flip(shape, :down, limit).rows == drawn(".## #..").rows
+}
+
+test "a shape may reach the limit, but not pass it" {
+  expect repeat(drawn("#. .#"), :down, 250, :separate, limit).rows.size == 500
+  expect repeat(
+    drawn("#. .#"),
+    :down,
+    each(251, Int.max_value()),
+    :separate,
+    limit,
+  ) fails :too_large
+}
