@@ -1,6 +1,7 @@
 // Reads a design file, and works out the crossings that it describes. README.md has the language.
 import unicode
 import ./grid { Grid }
+import ./steps
 
 // Something in the file that the weaver has to correct. Lines are counted from 1.
 pub data Mistake { line: Int?, message: Text }
@@ -12,22 +13,28 @@ fn Line.mistake(self, message: Str) -> Mistake { Mistake { line: @number, messag
 fn Line.is_row(self) -> Bool { @text.starts_with("#") or @text.starts_with(".") }
 
 // What the lines so far have defined. The keys of `named` ignore case, and how accents are typed.
-type Design { named: Map<Text, Grid> = Map(), cloth: Grid? = none }
+type Design { max_crossings: Size, named: Map<Text, Grid> = Map(), cloth: Grid? = none }
 
-pub fn parse(source: Str) -> Grid fails Mistake {
+// No step may make a shape of more than `max_crossings`.
+pub fn parse(source: Str, max_crossings: Size) -> Grid fails Mistake {
   lines = lines_of(source)
-  var design = Design {}, rest = lines[..]
+  var design = Design { max_crossings }, rest = lines[..]
   while rest.first() is some(line) {
     rest = rest[1..]
+    if line.text.cut('=') is (name, some(recipe)) {
+      design.define(line, unicode.trim(name), design.follow(line, recipe))
+      continue
+    }
+
     match unicode.words(line.text) {
       ["motif", name] => {
         row_count = rest.find_where(next => not next.is_row()) else rest.size
         design.define(line, name, parse_motif(line, rest[..row_count]))
         rest = rest[row_count..]
       }
-      ["weave", name] => {
+      ["weave", ..] => {
         if design.cloth is not none { fail line.mistake("a design has only one `weave` line") }
-        design.cloth = design.look_up(line, name)
+        design.cloth = design.follow(line, line.text.trim_prefix("weave"))
       }
       else => fail line.mistake(explain_stray(line))
     }
@@ -51,7 +58,7 @@ fn explain_stray(line: Line) -> Str {
   if line.is_row() {
     "a row of crossings has to follow a `motif NAME` line. A comment begins with //"
   } else {
-    "expected `motif NAME`, a row of # and ., or `weave NAME`"
+    "expected `motif NAME`, a row of # and ., `NAME = ...` or `weave ...`"
   }
 }
 
@@ -109,4 +116,21 @@ fn Design.define(edit self, line: Line, name: Str, take crossings: Grid) {
 fn Design.look_up(self, line: Line, name: Str) -> Grid {
   @named.get(unicode.name_key(name))
     else fail line.mistake("nothing above this line is named `{name}`")
+}
+
+// A recipe is a name and then any number of steps, with commas between them.
+fn Design.follow(self, line: Line, recipe: Str) -> Grid {
+  parts = recipe.split(',').map(part => unicode.trim(part))
+  if unicode.words(parts[0]).size != 1 {
+    fail line.mistake("expected one name, and then a comma before each step")
+  }
+
+  var shape = @look_up(line, parts[0])
+  for step in parts[1..] {
+    shape = steps.apply(step, shape, @max_crossings) catch e {
+      fail line.mistake(if step.is_empty() { e.message } else { "`{step}`: {e.message}" })
+    }
+  }
+
+  shape
 }

@@ -1,23 +1,25 @@
 import ./helpers { drawn }
 
+fn read_design(source: Str) -> Grid { parse(source, 1000) }
+
 // The message for a file, after the number of its line.
 fn mistake_in(source: Str) -> Text {
-  _ = parse(source) catch e { return "{e.line else 0}: {e.message}" }
+  _ = read_design(source) catch e { return "{e.line else 0}: {e.message}" }
   "no mistake"
 }
 
 test "a motif is read as it's drawn" {
-  expect parse("motif a\n##.\n..#\nmotif b\n#\nweave a").rows == drawn("##. ..#").rows
+  expect read_design("motif a\n##.\n..#\nmotif b\n#\nweave a").rows == drawn("##. ..#").rows
 }
 
 test "comments, blank lines, spaces and a Windows editor's marks are ignored" {
   source = "\u{feff}// a sample\r\nmotif a // small\r\n  # # .\r\n\r\n\t..# // last\r\nweave a\r\n"
-  expect parse(source).rows == drawn("##. ..#").rows
+  expect read_design(source).rows == drawn("##. ..#").rows
 }
 
 test "names may be Spanish or Mayan, whatever their case or how an accent is typed" {
-  expect parse("motif Pájaro\n#.\nweave pa\u{301}jaro").thread_count == 2
-  expect parse("motif k'an-2\n#.\nweave K'AN-2").thread_count == 2
+  expect read_design("motif Pájaro\n#.\nweave pa\u{301}jaro").thread_count == 2
+  expect read_design("motif k'an-2\n#.\nweave K'AN-2").thread_count == 2
 }
 
 test "a mistake in a motif is reported with its line" {
@@ -38,4 +40,35 @@ test "a mistake in a name is reported with its line" {
 test "a design weaves exactly one thing" {
   expect mistake_in("") == "0: there's no `weave` line to say what to weave"
   expect mistake_in("motif a\n#\nweave a\nweave a") == "4: a design has only one `weave` line"
+}
+
+test "steps apply from left to right, and leave the named shape as it was" {
+  shapes = "motif a\n#..\nb = a, mirror across sharing edge, repeat 2 across sharing edge\n"
+  expect read_design("{shapes}weave b, repeat 2 down").rows == drawn("#...#...# #...#...#").rows
+  expect read_design("{shapes}weave a,flip across").rows == drawn("..#").rows
+  expect mistake_in("{shapes}a = a, flip down") == "4: the name `a` is already in use"
+  expect mistake_in("a = a, flip down") == "1: nothing above this line is named `a`"
+}
+
+fn mistake_in_recipe(recipe: Str) -> Text {
+  mistake_in("motif a\n#.\nweave {recipe}").trim_prefix("3: ")
+}
+
+test "a mistake in a step is explained" {
+  expect mistake_in_recipe(each("", "a mirror down"))
+    == "expected one name, and then a comma before each step"
+  expect mistake_in_recipe("a,") == "a step is missing after a comma"
+  expect mistake_in_recipe("a, spin").starts_with("`spin`: a step begins with repeat, ")
+  expect mistake_in_recipe("a, repeat 2").starts_with("`repeat 2`: write `repeat N across`")
+  expect mistake_in_recipe("a, flip up") == "`flip up`: expected `across` or `down`, and not `up`"
+  expect mistake_in_recipe("a, flip down sharing edge")
+    .ends_with("write `flip across` or `flip down`")
+  expect mistake_in_recipe("a, repeat 2 across sharing edge")
+    .ends_with("the copies can't share one")
+}
+
+test "a count has to be a whole number, and of a sensible size" {
+  count = each("0", "-1", "1.5", "two", "99999999999999999999")
+  expect mistake_in_recipe("a, repeat {count} down").contains("`{count}` can't be a count")
+  expect mistake_in_recipe("a, repeat 501 down").contains("more than 1,000 crossings")
 }

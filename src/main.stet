@@ -14,10 +14,11 @@ claim never uses files except [files.read]
 
 // Turns a design of motifs into a foot loom's threading, pedal ties and pedal order.
 data Options {
-  design: cli.FileOrDash,  // the design file, or - for standard input
-  shafts: fit.Count,       // how many shafts the loom has
-  pedals: fit.Count,       // how many pedals the loom has
-  effort: Effort = 1,      // search N times as long for fewer pedals
+  design: cli.FileOrDash,            // the design file, or - for standard input
+  shafts: fit.Count,                 // how many shafts the loom has
+  pedals: fit.Count,                 // how many pedals the loom has
+  effort: Effort = 1,                // search N times as long for fewer pedals
+  max_crossings: Size = 25_000_000,  // take a larger design for a mistyped count
 }
 
 Options is cli.Cli { design as "DESIGN" }
@@ -44,7 +45,7 @@ fn main() -> u8 {
 
   name = options.design.text()
   source = bytes.utf8() else return report(bad_input, "{name}: save the design as UTF-8 text")
-  crossings = design.parse(source) catch mistake {
+  crossings = design.parse(source, options.max_crossings) catch mistake {
     place = if mistake.line is some(line) { "{name}, line {line}" } else { "{name}" }
     return report(bad_input, "{place}: {mistake.message}")
   }

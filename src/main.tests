@@ -150,6 +150,16 @@ test "a design that can't be read is refused" with scenarios {
   })
 }
 
+test "a huge design is taken for a slip, unless the weaver says otherwise" with scenarios {
+  with_tool(() => {
+    write_file("slip", "motif a\n#.\nweave a, repeat 9000000000000 down")
+    write_file("small", "motif a\n#.\nweave a, repeat 3 down")
+    expect on_small_loom("slip").stderr.contains("more than 25,000,000 crossings")
+    expect on_small_loom("small --max-crossings 5").exit_code == 2
+    expect on_small_loom("small --max-crossings 6").exit_code == 0
+  })
+}
+
 test "a reader that goes away ends the tool with 141" with scenarios {
   with_tool(() => {
     process = start_command("twill --shafts 4 --pedals 6")
