@@ -1,7 +1,7 @@
 // Reads a design file, and works out the crossings that it describes. README.md has the language.
 import unicode
 import ./grid { Grid }
-import ./steps
+import ./recipes
 
 // Something in the file that the weaver has to correct. Lines are counted from 1.
 pub data Mistake { line: Int?, message: Text }
@@ -12,8 +12,8 @@ data Line { number: Int, text: Str }
 fn Line.mistake(self, message: Str) -> Mistake { Mistake { line: @number, message } }
 fn Line.is_row(self) -> Bool { @text.starts_with("#") or @text.starts_with(".") }
 
-// What the lines so far have defined. The keys of `named` ignore case, and how accents are typed.
-type Design { max_crossings: Size, named: Map<Text, Grid> = Map(), cloth: Grid? = none }
+// What the lines so far have defined.
+type Design { max_crossings: Size, names: recipes.Names = recipes.Names.new(), cloth: Grid? = none }
 
 // No step may make a shape of more than `max_crossings`.
 pub fn parse(source: Str, max_crossings: Size) -> Grid fails Mistake {
@@ -108,29 +108,9 @@ fn Design.define(edit self, line: Line, name: Str, take crossings: Grid) {
     )
   }
 
-  key = unicode.name_key(name)
-  if @named.has(key) { fail line.mistake("the name `{name}` is already in use") }
-  @named[key] = crossings
+  if not @names.add(name, crossings) { fail line.mistake("the name `{name}` is already in use") }
 }
 
-fn Design.look_up(self, line: Line, name: Str) -> Grid {
-  @named.get(unicode.name_key(name))
-    else fail line.mistake("nothing above this line is named `{name}`")
-}
-
-// A recipe is a name and then any number of steps, with commas between them.
 fn Design.follow(self, line: Line, recipe: Str) -> Grid {
-  parts = recipe.split(',').map(part => unicode.trim(part))
-  if unicode.words(parts[0]).size != 1 {
-    fail line.mistake("expected one name, and then a comma before each step")
-  }
-
-  var shape = @look_up(line, parts[0])
-  for step in parts[1..] {
-    shape = steps.apply(step, shape, @max_crossings) catch e {
-      fail line.mistake(if step.is_empty() { e.message } else { "`{step}`: {e.message}" })
-    }
-  }
-
-  shape
+  recipes.follow(recipe, @names, @max_crossings) catch e { fail line.mistake(e.message) }
 }

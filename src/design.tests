@@ -72,3 +72,13 @@ test "a count has to be a whole number, and of a sensible size" {
   expect mistake_in_recipe("a, repeat {count} down").contains("`{count}` can't be a count")
   expect mistake_in_recipe("a, repeat 501 down").contains("more than 1,000 crossings")
 }
+
+test "a mistake in a border or a join is explained" {
+  expect mistake_in_recipe("a, border a").starts_with("`border a`: write `border NAME sides`")
+  expect mistake_in_recipe("a, border b ends")
+    == "`border b ends`: nothing above this line is named `b`"
+  expect mistake_in_recipe("a, mirror down, beside a")
+    == "`beside a`: the two need the same number of rows, but have 2 and 1"
+  expect mistake_in_recipe("a, mirror across, above a")
+    == "`above a`: the two need the same number of threads, but have 4 and 2"
+}

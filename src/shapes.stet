@@ -12,7 +12,7 @@ pub table Edge | overlap: Size {
   shared       | 1
 }
 
-pub type Refusal = too_large | edges_differ
+pub type Refusal = too_large | edges_differ | sizes_differ(Direction, Size, Size)
 
 // The number of lines.
 pub fn length(shape: Grid, direction: Direction) -> Size {
@@ -133,4 +133,69 @@ pub fn flip(shape: Grid, direction: Direction, limit: Size) -> Grid {
     limit,
     (line, at) => crossing(shape, direction, lines - 1 - line, at),
   )
+}
+
+// Puts `second` to the right of `first`, or below it.
+pub fn join(first: Grid, second: Grid, direction: Direction, limit: Size) -> Grid {
+  claim if succeeds {
+    length(result, direction) == length(first, direction) + length(second, direction)
+  }
+
+  claim if succeeds {
+    every line in 0..length(first, direction) { same_line(direction, result, line, first, line) }
+  }
+
+  claim if succeeds {
+    every line in 0..length(second, direction) {
+      same_line(direction, result, length(first, direction) + line, second, line)
+    }
+  }
+
+  (line_size, other_size) = (breadth(first, direction), breadth(second, direction))
+  if line_size != other_size { fail Refusal.sizes_differ(direction, line_size, other_size) }
+
+  seam = length(first, direction)
+  build(direction, seam + length(second, direction), line_size, limit, (line, at) => {
+    if line < seam {
+      crossing(first, direction, line, at)
+    } else {
+      crossing(second, direction, line - seam, at)
+    }
+  })
+}
+
+// Puts a band before the field, and its reflection after. The band is the motif, repeated along the
+// field's edge and cut off where that ends.
+pub fn border(field: Grid, motif: Grid, direction: Direction, limit: Size) -> Grid {
+  spec band = length(motif, direction)
+  claim if succeeds {
+    length(result, direction) == length(field, direction) + 2 * band
+  }
+
+  claim if succeeds {
+    every line in 0..length(field, direction) {
+      same_line(direction, result, band + line, field, line)
+    }
+  }
+
+  claim if succeeds {
+    every line in 0..band {
+      same_line(direction, result, length(result, direction) - 1 - line, result, line)
+        and every at in 0..breadth(field, direction) {
+          crossing(result, direction, line, at)
+            == crossing(motif, direction, line, at % breadth(motif, direction))
+        }
+    }
+  }
+
+  width = length(motif, direction)
+  lines = length(field, direction) + 2 * width
+  build(direction, lines, breadth(field, direction), limit, (line, at) => {
+    from_edge = min(line, lines - 1 - line)
+    if from_edge < width {
+      crossing(motif, direction, from_edge, at % breadth(motif, direction))
+    } else {
+      crossing(field, direction, line - width, at)
+    }
+  })
 }

@@ -34,3 +34,16 @@ test "a shape may reach the limit, but not pass it" {
     limit,
   ) fails :too_large
 }
+
+test "shapes are joined only if their edges are the same size" {
+  expect join(drawn("# ."), drawn(".. ##"), :across, limit).rows == drawn("#.. .##").rows
+  expect join(drawn("#."), drawn(".. ##"), :down, limit).rows == drawn("#. .. ##").rows
+  expect join(drawn("#."), drawn(".. ##"), :across, limit) fails :sizes_differ(:across, 1, 2)
+}
+
+test "a border is repeated along the edge, cut off at its end, and mirrored on the far side" {
+  expect border(drawn("# # #"), drawn("#. .."), :across, limit).rows
+    == drawn("#.#.# ..#.. #.#.#").rows
+  expect border(drawn("###"), drawn("#. .."), :down, limit).rows
+    == drawn("#.# ... ### ... #.#").rows
+}
