@@ -8,6 +8,7 @@ import ./design
 import ./fit
 import ./setup
 import ./sheets
+import ./warnings
 
 // The design's file is never changed.
 claim never uses files except [files.read]
@@ -52,7 +53,7 @@ fn main() -> u8 {
 
   loom = fit.Loom { shafts: options.shafts, pedals: options.pedals }
   found = setup.compile(crossings, loom.pedals, options.effort * steps_per_effort)
-  output = loom.summary(found) + "\n" + sheets.write(found)
+  output = loom.summary(found) + warnings.write(crossings) + "\n" + sheets.write(found)
   io.with_stdout(add => add(output)) catch e {
     return report(lost_output, "the sheets are incomplete: {e}")
   }

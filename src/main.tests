@@ -86,6 +86,7 @@ test "two pedals are pressed at once only if the loom has too few for one each" 
     write_file("mixed", "motif m\n{picture.join("\n")}\nweave m")
 
     roomy = run_command("mixed --shafts 4 --pedals 6")
+    expect roomy.stdout.contains("Warning: row 7 stays on one face")
     expect roomy.stdout.contains("rows 1-7:  1  2  3  4  5  6  -\n")
 
     tight = run_command("mixed --shafts 4 --pedals 4")
