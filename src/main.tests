@@ -1,5 +1,6 @@
 // These tests run the real main on a simulated machine.
 import server/scenarios { CommandResult, read_file, run_command, start_command, write_file }
+import ./model
 import ./weaver
 
 const twill = "motif twill\n##..\n.##.\n..##\n#..#\nweave twill\n"
@@ -131,6 +132,41 @@ test "a weaver who follows the sheets gets the design" (threads: Threads, rows: 
         expect (printed.threading[a] == printed.threading[b])
           == picture.all(row => row[a] == row[b])
       }
+    }
+  })
+}
+
+type Side = Int where 1 <= it <= 3
+type Steps = List<model.Step> where it.size <= 4
+data Motif { threads: Side, rows: Side, bits: u16 }
+
+fn Motif.picture(self) -> model.Picture {
+  List.filled_by(@rows, row => {
+    List
+      .filled_by(@threads, thread => if (@bits >> (row * 3 + thread)) & 1 == 1 { "#" } else { "." })
+      .join("")
+  })
+}
+
+test "any recipe is woven as a plain model of the language has it" (
+  first: Motif,
+  other: Motif,
+  steps: Steps,
+) with scenarios {
+  var recipe = "first", expected: model.Picture? = first.picture()
+  for step in steps {
+    recipe.add(", {step.written()}")
+    if expected is some(rows) { expected = step.taken(rows, other.picture()) }
+  }
+
+  motifs = ["motif first"] + first.picture() + ["motif other"] + other.picture()
+  with_tool(() => {
+    ran = on_small_loom("-", input: "{motifs.join("\n")}\nweave {recipe}")
+    if expected is some(picture) {
+      printed = weaver.read_sheets(ran.stdout)
+      expect printed.follow() == picture and printed.picture == picture
+    } else {
+      expect ran.exit_code == 2 and ran.stdout == ""
     }
   })
 }
