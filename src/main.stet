@@ -19,12 +19,13 @@ data Options {
   shafts: fit.Count,                 // how many shafts the loom has
   pedals: fit.Count,                 // how many pedals the loom has
   effort: Effort = 1,                // search N times as long for fewer pedals
-  max_crossings: Size = 25_000_000,  // take a larger design for a mistyped count
+  max_crossings: Size = 25_000_000,  // refuse a step that makes more crossings
 }
 
 Options is cli.Cli { design as "DESIGN" }
 
-type Effort = Int where 1 <= it <= Int.max_value() / steps_per_effort
+type Effort = Int
+  where 1 <= it <= Int.max_value() / steps_per_effort, "has to be a number such as 1 or 10"
 
 // About a second's work.
 const steps_per_effort = 300_000_000

@@ -171,6 +171,17 @@ test "any recipe is woven as a plain model of the language has it" (
   })
 }
 
+const diamonds: [u8] = embed "../examples/diamonds.txt"
+const birds: [u8] = embed "../examples/birds.txt"
+
+test "the examples fit the looms that README.md says they do" with scenarios {
+  with_tool(() => {
+    expect run_command("- --shafts 4 --pedals 4", input: diamonds).exit_code == 0
+    expect run_command("- --shafts 8 --pedals 8", input: birds).exit_code == 1
+    expect run_command("- --shafts 13 --pedals 9", input: birds).exit_code == 0
+  })
+}
+
 fn refused(message: Str) -> CommandResult {
   CommandResult { exit_code: 2, stderr: "loom: {message}\n" }
 }

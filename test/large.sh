@@ -1,0 +1,33 @@
+#!/bin/sh
+# Runs the built program on the largest designs that it takes without --max-crossings.
+set -eu
+
+# A twill of 2,000 threads by 12,500 rows, whose picture is compared with one that awk draws.
+printf 'motif a\n##..\n.##.\n..##\n#..#\nweave a, repeat 500 across, repeat 3125 down\n' > twill
+"$PROGRAM" twill --shafts 4 --pedals 4 > out
+tail -n 12500 out | awk '{ print $2 }' > picture
+awk 'BEGIN {
+  split("##.. .##. ..## #..#", motif)
+  for (row = 1; row <= 4; row++) for (i = 0; i < 500; i++) line[row] = line[row] motif[row]
+  for (row = 0; row < 12500; row++) print line[row % 4 + 1]
+}' | cmp - picture
+
+# Designs with no pattern at all, for which the search for pedals has to give up in good time.
+noise() {
+  awk -v threads="$1" -v rows="$2" 'BEGIN {
+    for (row = 0; row < rows; row++) {
+      for (thread = 0; thread < threads; thread++) printf "%s", (rand() < 0.5 ? "#" : ".")
+      print ""
+    }
+  }' > rows
+  { echo 'motif noise'; cat rows; echo 'weave noise'; } > noise
+  code=0
+  "$PROGRAM" noise --shafts 8 --pedals 8 > out 2> err || code=$?
+  [ "$code" = 1 ] || { echo "$1 by $2: exit code $code: $(cat err)"; exit 1; }
+  tail -n "$2" out | awk '{ print $2 }' | cmp - rows
+}
+
+noise 12 40
+noise 20 17000
+noise 64 390625
+noise 5000 5000
