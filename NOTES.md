@@ -17,3 +17,20 @@
 5. My design is never changed, whether it fits or not.
 6. I'm told that no setup has fewer pedals only when that's true.
 7. Repeats, mirrors and borders put each crossing where I said.
+
+## Other rules that a weaver would notice
+- A design's top row is woven first, and its left thread is at the seated weaver's right hand. So the
+  cloth grows upside down, and isn't a mirror image.
+- Each thread goes on exactly one shaft. Threads that never rise count as a shaft too, which is tied
+  to no pedal. A row in which nothing rises takes no pedal.
+- A thread or a row that stays on one face gets a warning, and is still set up as designed.
+- Shafts and pedals are numbered in the order that the design first uses them. Any two pedals can be
+  pressed together, and a row takes two only if no single pedal of the setup raises its shafts.
+- The same design and options always give the same sheets.
+- Pairs of pedals aren't searched for above 64 shafts, or above about 17,000 different rows unless
+  `--effort` is raised. Each different row then gets its own pedal.
+- A name begins with a letter, and goes on with letters, digits, `-`, `_` or an apostrophe. Case
+  doesn't matter, but accents do. It's defined once, above its first use.
+- A motif's rows run until the next line that isn't a row. Blank lines, and spaces within a row, are
+  ignored. The file has to be UTF-8, and only its first mistake is reported.
+- The picture is never wrapped, however wide the cloth is.
