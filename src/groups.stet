@@ -18,9 +18,7 @@ pub fn group(lines: [List<Bool>]) -> Groups {
   claim every kind in 0..result.kinds.size { result.kind_of.has(kind) }
 
   var kinds = List<List<Bool>>(), kind_of = List<Size>(), seen = Map<List<Bool>, Size>()
-  for at, line in lines {
-    invariant kind_of.size == at
-    invariant every i in 0..at { kind_of[i] < kinds.size and kinds[kind_of[i]] == lines[i] }
+  for line in lines {
     invariant every key, kind in seen { kind < kinds.size and kinds[kind] == key }
 
     if seen.get(line) is some(kind) {
