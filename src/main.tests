@@ -103,6 +103,105 @@ test "two pedals are pressed at once only if the loom has too few for one each" 
   })
 }
 
+// Checks the ties and the pedal order, as printed, and that a weaver gets the picture from them.
+fn expect_pedals(ran: CommandResult, ties: [Str], order: [Str], picture: Str) {
+  printed_ties = ran.stdout.lines().filter(line => line.starts_with("  pedal "))
+  expect printed_ties.map(line => line.cut_text("raises ").1 else "") == ties
+  expect ran.stdout.lines().filter(line => line.starts_with("  rows ")).map(line => line.trim())
+    == order
+
+  printed = weaver.read_sheets(ran.stdout)
+  expect printed.follow().join(" ") == picture and printed.picture.join(" ") == picture
+}
+
+fn run_motif(rows: Str, options: Str, steps: Str = "") -> CommandResult {
+  run_command("- {options}", input: "motif a\n{rows.replace(" ", "\n")}\nweave a{steps}")
+}
+
+test "a pedal that's first pressed in a pair gets the next number" with scenarios {
+  with_tool(() => {
+    rows = "##.. ###. .#.. ##.# #.#. ...#"
+    tight = run_motif(rows, "--shafts 4 --pedals 4")
+    expect tight.exit_code == 0
+    expect_pedals(
+      tight,
+      ["shafts 1 2", "shafts 1 3", "shaft 2", "shaft 4"],
+      ["rows 1-6:    1  1+2    3  1+4    2    4"],
+      rows,
+    )
+
+    roomy = run_motif(rows, "--shafts 4 --pedals 6")
+    expect roomy.exit_code == 0
+    expect_pedals(
+      roomy,
+      ["shafts 1 2", "shafts 1 2 3", "shaft 2", "shafts 1 2 4", "shafts 1 3", "shaft 4"],
+      ["rows 1-6:  1  2  3  4  5  6"],
+      rows,
+    )
+  })
+}
+
+test "a row takes two pedals that were met before, when no pair is lower" with scenarios {
+  with_tool(() => {
+    rows = ".##. ..## .### ##.. .#.#"
+    ran = run_motif(rows, "--shafts 4 --pedals 4")
+    expect ran.exit_code == 0
+    expect_pedals(
+      ran,
+      ["shafts 2 3", "shafts 3 4", "shafts 1 2", "shafts 2 4"],
+      ["rows 1-5:    1    2  1+2    3    4"],
+      rows,
+    )
+  })
+}
+
+test "pedals are in order on the sheets for a design that doesn't fit" with scenarios {
+  with_tool(() => {
+    mirrors = ", mirror across sharing edge, mirror down sharing edge"
+    ran = run_motif("##.. ##.# ###. #.#. .### .#.# #...", "--shafts 4 --pedals 3", mirrors)
+    expect ran.exit_code == 1 and ran.stderr.contains("doesn't fit")
+    expect ran.stdout.contains("the loom has 3 (1 too few)\nNo setup has fewer pedals,")
+    expect_pedals(
+      ran,
+      ["shafts 1 2", "shafts 2 4", "shaft 3", "shaft 1"],
+      [
+        "rows  1-10:    1  1+2  1+3  3+4  2+3    2    4    2  2+3  3+4",
+        "rows 11-13:  1+3  1+2    1",
+      ],
+      "##...## ##.#.## ###.### #.#.#.# .#####. .#.#.#. #.....# "
+        + ".#.#.#. .#####. #.#.#.# ###.### ##.#.## ##...##",
+    )
+  })
+}
+
+test "pedals stay in order past a row that takes none" with scenarios {
+  with_tool(() => {
+    rows = "#..#. ##.#. ..... #.... .###. .##.# #.### ###.."
+    ran = run_motif(rows, "--shafts 8 --pedals 6")
+    expect ran.exit_code == 0
+    expect_pedals(
+      ran,
+      ["shafts 1 4", "shafts 2 4", "shaft 1", "shafts 2 3", "shafts 3 5"],
+      ["rows 1-8:    1  1+2    -    3  2+4  4+5  1+5  3+4"],
+      rows,
+    )
+  })
+}
+
+test "pedals are in order for a repeated motif" with scenarios {
+  with_tool(() => {
+    rows = "#... ..## .### ..#. ##.. ###. .#.# #.##"
+    ran = run_motif(rows, "--shafts 4 --pedals 6", ", repeat 3 across")
+    expect ran.exit_code == 0
+    expect_pedals(
+      ran,
+      ["shaft 1", "shafts 3 4", "shafts 2 4", "shaft 3", "shafts 1 2"],
+      ["rows 1-8:    1    2  2+3    4    5  4+5    3  1+2"],
+      rows.words().map(row => row.repeat(3)).join(" "),
+    )
+  })
+}
+
 test "the loom has to be described" with scenarios {
   with_tool(() => {
     ran = run_command(each("twill --shafts 4", "twill --pedals 4", "twill --shafts 0 --pedals 4"))
