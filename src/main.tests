@@ -226,6 +226,7 @@ test "a weaver who follows the sheets gets the design" (threads: Threads, rows: 
     expect ran.stdout.starts_with("FITS") == fits
     expect printed.follow() == picture
     expect printed.picture == picture
+    printed.check_pedal_order()
     for a in 0..threads.size {
       for b in 0..a {
         expect (printed.threading[a] == printed.threading[b])

@@ -16,6 +16,36 @@ pub fn Press.needs_only(self, pedal_count: Int) -> Bool {
   }
 }
 
+pub spec fn Press.has(self, pedal: Int) -> Bool {
+  match self {
+    :rest => false
+    :one(only) => pedal == only
+    :two(left, right) => pedal == left or pedal == right
+  }
+}
+
+// Whether a weaver who reads these presses from the first, and each pair from the left, meets the
+// pedals in the order of their numbers, with none skipped or left over.
+pub spec fn are_met_in_order(presses: [Press], pedal_count: Int) -> Bool {
+  smaller_is_first = every press in presses {
+    if press is :two(left, right) { left < right }
+  }
+
+  none_is_skipped = every at in 0..presses.size {
+    every pedal in 1..pedal_count {
+      if presses[at].has(pedal) {
+        any earlier in 0..=at { presses[earlier].has(pedal - 1) }
+      }
+    }
+  }
+
+  none_is_left_over = every pedal in 0..pedal_count {
+    any at in 0..presses.size { presses[at].has(pedal) }
+  }
+
+  smaller_is_first and none_is_skipped and none_is_left_over
+}
+
 // How a loom behaves: a shaft rises if any pedal that's pressed is tied to it.
 pub fn Press.raises(self, ties: [List<Bool>], shaft: Size) -> Bool {
   match self {

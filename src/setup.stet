@@ -15,6 +15,7 @@ pub type Setup {
   claim every shaft in @threading { shaft < @shaft_count }
   claim every tie in @ties { tie.size == @shaft_count }
   claim every press in @order { press.needs_only(@ties.size) }
+  claim pedals.are_met_in_order(@order, @ties.size)
 
 // Whether a thread rises in a row, for a weaver who follows this setup.
 fn Setup.rises(self, row: Size, thread: Size) -> Bool {

@@ -41,7 +41,34 @@ pub fn read_sheets(printed: Str) -> Sheets {
 pub fn Sheets.follow(self) -> List<Text> {
   @order.map(pressed => {
     expect pressed.size <= 2
-    raised = pressed.flat_map(pedal => @ties.get(pedal) else panic("a pedal has no ties"))
+    raised = @raised_by(pressed)
     @threading.map(shaft => if raised.has(shaft) { "#" } else { "." }).join("")
   })
+}
+
+// Checks that the pedals come as 1, 2, 3, and that each row takes the first that would do for it.
+pub fn Sheets.check_pedal_order(self) {
+  numbers = List.filled_by(@ties.size, at => at + 1)
+  var met = List<Int>()
+  for pressed in @order {
+    for pedal in pressed { met.push_unique(pedal) }
+  }
+
+  expect met == numbers and @ties.keys() == numbers
+
+  // No pedal, then each one alone, and then the pairs from the lowest.
+  var choices: List<List<Int>> = [[]]
+  for pedal in numbers { choices.push([pedal]) }
+  for left in numbers {
+    for right in numbers[left..] { choices.push([left, right]) }
+  }
+
+  var first_choice = Map<List<Int>, List<Int>>()
+  for choice in choices { _ = first_choice.get_or_insert(@raised_by(choice), choice) }
+  for pressed in @order { expect first_choice.get(@raised_by(pressed)) == pressed }
+}
+
+fn Sheets.raised_by(self, pressed: [Int]) -> List<Int> {
+  shafts = pressed.flat_map(pedal => @ties.get(pedal) else panic("a pedal has no ties"))
+  Set.of(shafts).keys().sorted()
 }
