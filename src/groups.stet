@@ -16,6 +16,11 @@ pub fn group(lines: [List<Bool>]) -> Groups {
   }
 
   claim every kind in 0..result.kinds.size { result.kind_of.has(kind) }
+  claim every i in 0..lines.size {
+    every kind in 0..result.kind_of[i] {
+      any earlier in 0..i { result.kind_of[earlier] == kind }
+    }
+  }
 
   var kinds = List<List<Bool>>(), kind_of = List<Size>(), seen = Map<List<Bool>, Size>()
   for line in lines {

@@ -24,7 +24,8 @@ pub fn to_list(mask: Mask, shaft_count: Size) -> List<Bool> {
 
 pub fn is_within(part: Mask, whole: Mask) -> Bool { part & ~whole == 0 }
 
-// Returns the fewest pedals that raise exactly this lift, or none if two aren't enough.
+// Returns the fewest pedals that raise exactly this lift, or none if two aren't enough. Of
+// several pairs, it takes the one with the lowest first pedal, and then the lowest second.
 pub fn press_for(ties: [Mask], lift: Mask) -> Press? {
   if lift == 0 { return :rest }
   if ties.find(lift) is some(pedal) { return :one(pedal) }

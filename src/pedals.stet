@@ -57,8 +57,13 @@ pub fn Press.raises(self, ties: [List<Bool>], shaft: Size) -> Bool {
 
 // Gives each lift a pedal of its own, unless it raises nothing.
 pub fn one_pedal_each(lifts: [List<Bool>]) -> Pedaling {
+  claim result.presses.size == lifts.size and are_met_in_order(result.presses, result.ties.size)
+
   var ties = List<List<Bool>>(), presses = List<Press>()
   for lift in lifts {
+    invariant every press in presses { press.needs_only(ties.size) }
+    invariant are_met_in_order(presses, ties.size)
+
     if lift.has(true) {
       presses.push(:one(ties.size))
       ties.push(lift)

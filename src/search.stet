@@ -8,7 +8,7 @@
 import ./exhaustive
 import ./improve
 import ./masks { Mask }
-import ./pedals { Pedaling }
+import ./pedals { Pedaling, Press }
 
 // `floor` is a number of pedals that no setup can go below.
 pub data Found { pedaling: Pedaling, floor: Size }
@@ -21,6 +21,8 @@ pub fn choose_pedals(
   steps: Int,
 ) -> Found {
   require not lifts.is_empty()
+  claim result.pedaling.presses.size == lifts.size
+  claim pedals.are_met_in_order(result.pedaling.presses, result.pedaling.ties.size)
 
   simple = pedals.one_pedal_each(lifts)
   counted = floor_by_counting(simple.ties.size)
@@ -33,7 +35,8 @@ pub fn choose_pedals(
   if not (is_needed and is_affordable) { return Found { pedaling: simple, floor: counted } }
 
   (ties, floor) = fewest_ties(simple.ties.map(tie => masks.of(tie)), counted, steps)
-  Found { pedaling: in_order_of_use(ties.sorted(), lifts, shaft_count), floor }
+  needed = without_spares(ties.sorted(), lifts)
+  Found { pedaling: in_order_of_use(needed, lifts, shaft_count), floor }
 }
 
 // n pedals, pressed alone or in pairs, make at most n(n + 1)/2 lifts.
@@ -59,8 +62,9 @@ fn fewest_ties(lifts: [Mask], known_floor: Size, steps: Int) -> (List<Mask>, Siz
   (copy lifts, floor)
 }
 
-// Numbers the pedals as the weaver first meets them, and drops any that's never pressed.
-fn in_order_of_use(ties: [Mask], lifts: [List<Bool>], shaft_count: Size) -> Pedaling {
+// Drops any tie that the lifts don't call on. This has to come before the numbering, since a row
+// would take a spare pedal whenever that made a lower pair, and the loom would then need it.
+fn without_spares(ties: [Mask], lifts: [List<Bool>]) -> List<Mask> {
   var used = List<Mask>()
   for lift in lifts {
     match press_for(ties, lift) {
@@ -73,12 +77,50 @@ fn in_order_of_use(ties: [Mask], lifts: [List<Bool>], shaft_count: Size) -> Peda
     }
   }
 
+  used
+}
+
+// The first `met` ties have their final numbers, and the others wait behind them.
+type Numbering { ties: List<Mask>, met: Size = 0 }
+
+// Returns a pedal's final number, which is the next one up if it hasn't been met yet. The ties
+// after it stay where they are.
+fn Numbering.meet(edit self, pedal: Size) -> Size {
+  if pedal < @met { return pedal }
+
+  tie = @ties.remove(pedal)
+  @ties.insert(@met, tie)
+  @met += 1
+  @met - 1
+}
+
+// Numbers the pedals as the weaver first meets them, and drops any that's never pressed.
+//
+// A lift's pair depends on the numbers, and the numbers on the pairs, so they're chosen together.
+// A waiting pedal can only get a higher number than those that were met, so the pair that's lowest
+// when it's chosen is still the lowest at the end.
+fn in_order_of_use(ties: [Mask], lifts: [List<Bool>], shaft_count: Size) -> Pedaling {
+  claim result.presses.size == lifts.size
+  claim pedals.are_met_in_order(result.presses, result.ties.size)
+
+  var numbering = Numbering { ties }, presses = List<Press>()
+  for lift in lifts {
+    invariant every press in presses { press.needs_only(numbering.met) }
+    invariant pedals.are_met_in_order(presses, numbering.met)
+
+    presses.push(match press_for(numbering.ties, lift) {
+      :rest => :rest
+      :one(pedal) => :one(numbering.meet(pedal))
+      :two(left, right) => :two(numbering.meet(left), numbering.meet(right))
+    })
+  }
+
   Pedaling {
-    ties: used.map(tie => masks.to_list(tie, shaft_count)),
-    presses: lifts.map(lift => press_for(used, lift)),
+    ties: numbering.ties[..numbering.met].map(tie => masks.to_list(tie, shaft_count)),
+    presses,
   }
 }
 
-fn press_for(ties: [Mask], lift: [Bool]) -> pedals.Press {
+fn press_for(ties: [Mask], lift: [Bool]) -> Press {
   masks.press_for(ties, masks.of(lift)) else panic("the search left a lift without pedals")
 }

@@ -16,3 +16,23 @@ test "wherever the searches stop, the floor is true and each pedal is used" (see
     expect Set.of(pressed).size == found.pedaling.ties.size
   }
 }
+
+// The search is cut short here, and leaves 20 ties. With all of them on offer, each is in the
+// lowest pair for some row.
+test "a spare pedal isn't kept just to give a row a lower pair" {
+  rows: List<Mask> = [
+    85, 88, 242, 95, 73, 70, 246, 159, 46, 214, 231, 14,
+    156, 241, 80, 255, 202, 160, 53, 224, 23, 82, 181, 118,
+  ]
+  found = choose_pedals(rows.map(row => masks.to_list(row, 8)), 8, 1, 9_000)
+  expect found.pedaling.ties.size <= 19
+}
+
+test "a pedal is dropped if lower pairs take all of its rows" {
+  // In the order given, the last row would take the first two ties.
+  ties: List<Mask> = [0b001, 0b110, 0b011]
+  rows: List<Mask> = [0b011, 0b110, 0b111]
+  pedaling = in_order_of_use(ties, rows.map(row => masks.to_list(row, 3)), 3)
+  expect pedaling.ties.map(tie => masks.of(tie)) == [0b011, 0b110]
+  expect pedaling.presses == [:one(0), :one(1), :two(0, 1)]
+}

@@ -43,6 +43,8 @@ fn pedal_rows(row_lifts: Grid, loom_pedals: Int, steps: Int) -> Found {
     }
   }
 
+  claim pedals.are_met_in_order(result.pedaling.presses, result.pedaling.ties.size)
+
   lifts = groups.group(row_lifts.rows)
   found = search.choose_pedals(lifts.kinds, row_lifts.thread_count, loom_pedals, steps)
   presses = lifts.kind_of.map(lift => found.pedaling.presses[lift])
