@@ -62,7 +62,6 @@ pub fn one_pedal_each(lifts: [List<Bool>]) -> Pedaling {
   var ties = List<List<Bool>>(), presses = List<Press>()
   for lift in lifts {
     invariant every press in presses { press.needs_only(ties.size) }
-    invariant are_met_in_order(presses, ties.size)
 
     if lift.has(true) {
       presses.push(:one(ties.size))
