@@ -13,6 +13,7 @@ awk 'BEGIN {
 }' | cmp - picture
 
 # Designs with no pattern at all, for which the search for pedals has to give up in good time.
+# That's about two seconds, and a run is killed after ten seconds of processor time.
 noise() {
   awk -v threads="$1" -v rows="$2" 'BEGIN {
     for (row = 0; row < rows; row++) {
@@ -22,12 +23,13 @@ noise() {
   }' > rows
   { echo 'motif noise'; cat rows; echo 'weave noise'; } > noise
   code=0
-  "$PROGRAM" noise --shafts 8 --pedals 8 > out 2> err || code=$?
+  (ulimit -t 10; exec "$PROGRAM" noise --shafts 8 --pedals 8) > out 2> err || code=$?
   [ "$code" = 1 ] || { echo "$1 by $2: exit code $code: $(cat err)"; exit 1; }
   tail -n "$2" out | awk '{ print $2 }' | cmp - rows
 }
 
 noise 12 40
 noise 20 17000
+noise 26 17000
 noise 64 390625
 noise 5000 5000
