@@ -29,7 +29,9 @@ noise() {
 }
 
 noise 12 40
-noise 20 17000
-noise 26 17000
+
+# This is about the most rows that are paired. The width decides how many pedals they share.
+for threads in 16 18 20 22 24 26 28 32 64; do noise "$threads" 17000; done
+
 noise 64 390625
 noise 5000 5000
