@@ -27,13 +27,24 @@ pub fn is_within(part: Mask, whole: Mask) -> Bool { part & ~whole == 0 }
 // Returns the fewest pedals that raise exactly this lift, or none if two aren't enough. Of
 // several pairs, it takes the one with the lowest first pedal, and then the lowest second.
 pub fn press_for(ties: [Mask], lift: Mask) -> Press? {
+  claim if result is some(:two(left, right)) { left < right }
+
   if lift == 0 { return :rest }
   if ties.find(lift) is some(pedal) { return :one(pedal) }
 
-  for left, tie in ties {
-    if not is_within(tie, lift) { continue }
-    for right in left + 1..ties.size {
-      if tie | ties[right] == lift { return :two(left, right) }
+  // There may be thousands of pedals, so only those that raise nothing else are paired.
+  var within = List<Size>()
+  for pedal, tie in ties {
+    invariant every at in 0..within.size {
+      within[at] < pedal and every earlier in 0..at { within[earlier] < within[at] }
+    }
+
+    if is_within(tie, lift) { within.push(pedal) }
+  }
+
+  for at, left in within {
+    for right in within[at + 1..] {
+      if ties[left] | ties[right] == lift { return :two(left, right) }
     }
   }
 
