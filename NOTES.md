@@ -1,12 +1,7 @@
 # Notes
 
 ## Open questions
-- **Do the cooperative's pedals raise shafts, or pull them down?** The spec speaks of threads that
-  rise, so a pedal raises the shafts that are tied to it, and two pedals raise the shafts of both.
-  On a loom whose pedals pull shafts down, the same sheets weave the cloth face down. A countermarch
-  loom can't take two pedals at once without special ties, and isn't provided for.
-- **Should the words be in Spanish or a Mayan language?** The spec is in English, so the keywords and
-  the sheets are too. Motifs can have names such as `pájaro` or `k'an`.
+None.
 
 ## Rules that must always hold
 1. If I follow the sheets, every crossing comes out as I designed it.
@@ -17,6 +12,7 @@
 5. My design is never changed, whether it fits or not.
 6. I'm told that no setup has fewer pedals only when that's true.
 7. Repeats, mirrors and borders put each crossing where I said.
+8. As I weave from row 1, I meet the pedals in the order 1, 2, 3, with none skipped or left over.
 
 ## Other rules that a weaver would notice
 - A design's top row is woven first, and its left thread is at the seated weaver's right hand. So the
@@ -24,8 +20,9 @@
 - Each thread goes on exactly one shaft. Threads that never rise count as a shaft too, which is tied
   to no pedal. A row in which nothing rises takes no pedal.
 - A thread or a row that stays on one face gets a warning, and is still set up as designed.
-- Shafts and pedals are numbered in the order that the design first uses them. Any two pedals can be
-  pressed together, and a row takes two only if no single pedal of the setup raises its shafts.
+- Shafts are numbered in the order that the design first uses them. Any two pedals can be pressed
+  together.
+- Keywords and sheets are in English. Motifs can have names such as `pájaro` or `k'an`.
 - The same design and options always give the same sheets.
 - Pairs of pedals aren't searched for above 64 shafts, or above about 17,000 different rows unless
   `--effort` is raised. Each different row then gets its own pedal.

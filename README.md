@@ -18,6 +18,13 @@ pedals, with up to two pressed at once. That takes up to about two seconds, and 
 matter up to about 12 pedals. If the setup has too many, the report says whether fewer are
 impossible or just weren't found. `--effort 10` searches ten times as long.
 
+Pedals raise shafts, and two pedals raise the shafts of both. A loom whose pedals pull shafts down
+weaves these sheets face down. Countermarch looms aren't provided for.
+
+Pedals are numbered as you meet them from row 1, whether or not the design fits, and every pedal on
+the ties sheet is pressed in some row. A pair has its smaller number first. A row takes one pedal if
+one will do, and otherwise the pair with the lowest first number, and then the lowest second.
+
 ## Writing a design
 
     // Diamonds, with a band of plain weave at each end.
@@ -60,6 +67,8 @@ crossings is taken for a mistyped count, unless you raise `--max-crossings`.
 Proved:
 - Two threads share a shaft exactly when they rise together in every row, and no shaft is empty.
 - No row takes more than two pedals. The type of a row's pedals can't hold a third.
+- From row 1, a setup's pedals are met in the order 1, 2, 3, with none skipped or left over, and a
+  pair has its smaller number first.
 - A setup is judged to fit exactly when the loom has enough shafts and enough pedals for it.
 - Each repeat, mirror, flip, join or border that isn't refused puts every crossing in its place.
 - The program writes no file, so a design is never changed.
@@ -74,6 +83,8 @@ Only tested:
   model of the language.
 - The printed sheets, picture, warnings and exit codes. A simulated weaver reads the sheets back and
   weaves from them.
+- That a row takes one pedal if one will do, and otherwise the lowest pair. The simulated weaver
+  tries every pedal and pair on the sheets of generated designs.
 - That no setup has fewer pedals, when the report says so. The exhaustive search is compared with
   trying all ties, for every design of up to four shafts. On more shafts, it's tried on designs that
   were made from a known number of pedals.
