@@ -38,6 +38,11 @@ spec fn same_line(direction: Direction, a: Grid, i: Int, b: Grid, j: Int) -> Boo
   }
 }
 
+// Whether a shape with this many lines, each as long as those of `shape`, is over the limit.
+spec fn is_too_large(lines: Int, shape: Grid, direction: Direction, limit: Int) -> Bool {
+  lines * (if direction == :across { shape.rows.size } else { shape.thread_count }) > limit
+}
+
 // The size is checked before any memory is taken, since a count may be a slip of the finger.
 fn build(
   direction: Direction,
@@ -69,6 +74,17 @@ pub fn repeat(shape: Grid, direction: Direction, times: Int, edge: Edge, limit: 
         same_line(direction, result, number * (size - edge.overlap) + line, shape, line)
       }
     }
+  }
+
+  // A repeat that adds nothing is never refused.
+  spec adds_lines = times > 1 and size > edge.overlap
+  claim if adds_lines and edge == :shared and not same_line(direction, shape, 0, shape, size - 1) {
+    fails :edges_differ
+  } else if adds_lines
+      and is_too_large(times * (size - edge.overlap) + edge.overlap, shape, direction, limit) {
+    fails :too_large
+  } else {
+    succeeds
   }
 
   period = length(shape, direction) - edge.overlap
@@ -106,6 +122,12 @@ pub fn mirror(shape: Grid, direction: Direction, edge: Edge, limit: Size) -> Gri
     }
   }
 
+  claim if is_too_large(2 * length(shape, direction) - edge.overlap, shape, direction, limit) {
+    fails :too_large
+  } else {
+    succeeds
+  }
+
   lines = 2 * length(shape, direction) - edge.overlap
   build(
     direction,
@@ -123,6 +145,12 @@ pub fn flip(shape: Grid, direction: Direction, limit: Size) -> Grid {
     every line in 0..length(shape, direction) {
       same_line(direction, result, length(shape, direction) - 1 - line, shape, line)
     }
+  }
+
+  claim if is_too_large(length(shape, direction), shape, direction, limit) {
+    fails :too_large
+  } else {
+    succeeds
   }
 
   lines = length(shape, direction)
@@ -149,6 +177,22 @@ pub fn join(first: Grid, second: Grid, direction: Direction, limit: Size) -> Gri
     every line in 0..length(second, direction) {
       same_line(direction, result, length(first, direction) + line, second, line)
     }
+  }
+
+  claim if breadth(first, direction) != breadth(second, direction) {
+    fails :sizes_differ(way, a, b)
+      and way == direction
+      and a == breadth(first, direction)
+      and b == breadth(second, direction)
+  } else if is_too_large(
+    length(first, direction) + length(second, direction),
+    first,
+    direction,
+    limit,
+  ) {
+    fails :too_large
+  } else {
+    succeeds
   }
 
   (line_size, other_size) = (breadth(first, direction), breadth(second, direction))
@@ -186,6 +230,12 @@ pub fn border(field: Grid, motif: Grid, direction: Direction, limit: Size) -> Gr
             == crossing(motif, direction, line, at % breadth(motif, direction))
         }
     }
+  }
+
+  claim if is_too_large(length(field, direction) + 2 * band, field, direction, limit) {
+    fails :too_large
+  } else {
+    succeeds
   }
 
   width = length(motif, direction)

@@ -47,3 +47,15 @@ test "a border is repeated along the edge, cut off at its end, and mirrored on t
   expect border(drawn("###"), drawn("#. .."), :down, limit).rows
     == drawn("#.# ... ### ... #.#").rows
 }
+
+test "every step may reach the limit, but not pass it" {
+  (shape, way) = (drawn("#.# ..# #.#"), each(Direction.all))
+  expect mirror(shape, way, :shared, 15) succeeds
+  expect mirror(shape, way, :shared, 14) fails :too_large
+  expect flip(shape, way, 9) succeeds
+  expect flip(shape, way, 8) fails :too_large
+  expect join(shape, shape, way, 18) succeeds
+  expect join(shape, shape, way, 17) fails :too_large
+  expect border(shape, drawn("#"), way, 15) succeeds
+  expect border(shape, drawn("#"), way, 14) fails :too_large
+}
