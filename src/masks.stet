@@ -5,11 +5,22 @@ pub type Mask = u64
 
 pub const max_shafts = 64
 
+// Whether the mask has just the shafts that are true in the list.
+pub spec fn stands_for(mask: Mask, shafts: [Bool]) -> Bool {
+  shafts.size <= max_shafts and every shaft in 0..max_shafts {
+    has_bit(mask, shaft) == (shaft < shafts.size and shafts[shaft])
+  }
+}
+
 pub fn of(shafts: [Bool]) -> Mask {
   require shafts.size <= max_shafts
+  claim stands_for(result, shafts)
 
   var mask: Mask = 0
   for shaft, is_in in shafts {
+    invariant every k in 0..max_shafts { has_bit(mask, k) == (k < shaft and shafts[k]) }
+
+    proof set_bit_if(mask, shaft, is_in)
     if is_in { mask |= u64(1) << shaft }
   }
 
@@ -18,16 +29,42 @@ pub fn of(shafts: [Bool]) -> Mask {
 
 pub fn to_list(mask: Mask, shaft_count: Size) -> List<Bool> {
   require shaft_count <= max_shafts
+  claim result.size == shaft_count
+  claim every shaft in 0..shaft_count { result[shaft] == has_bit(mask, shaft) }
 
   List.filled_by(shaft_count, shaft => (mask >> shaft) & 1 == 1)
 }
 
 pub fn is_within(part: Mask, whole: Mask) -> Bool { part & ~whole == 0 }
 
+// Whether one of these pedals, or two, raise exactly this lift.
+pub spec fn can_raise(ties: [Mask], lift: Mask) -> Bool {
+  any left in ties {
+    any right in ties { left | right == lift }
+  }
+}
+
+// Whether this press raises the lift, and no fewer pedals or lower pair would.
+pub spec fn is_first_choice(press: Press, ties: [Mask], lift: Mask) -> Bool {
+  match press {
+    :rest => lift == 0
+    :one(pedal) => lift != 0 and pedal < ties.size and ties[pedal] == lift
+    :two(left, right) => lift != 0
+      and not ties.has(lift)
+      and left < right < ties.size
+      and ties[left] | ties[right] == lift
+      and (every lower in 0..left {
+        every tie in ties { ties[lower] | tie != lift }
+      })
+      and (every lower in 0..right { ties[left] | ties[lower] != lift })
+  }
+}
+
 // Returns the fewest pedals that raise exactly this lift, or none if two aren't enough. Of
 // several pairs, it takes the one with the lowest first pedal, and then the lowest second.
 pub fn press_for(ties: [Mask], lift: Mask) -> Press? {
-  claim if result is some(:two(left, right)) { left < right }
+  claim if result is some(press) { is_first_choice(press, ties, lift) }
+  claim (result is none) == (lift != 0 and not can_raise(ties, lift))
 
   if lift == 0 { return :rest }
   if ties.find(lift) is some(pedal) { return :one(pedal) }
@@ -39,11 +76,21 @@ pub fn press_for(ties: [Mask], lift: Mask) -> Press? {
       within[at] < pedal and every earlier in 0..at { within[earlier] < within[at] }
     }
 
+    invariant every other in 0..pedal {
+      if is_within(ties[other], lift) { within.has(other) }
+    }
+
     if is_within(tie, lift) { within.push(pedal) }
   }
 
   for at, left in within {
-    for right in within[at + 1..] {
+    invariant every earlier in 0..at {
+      every other in within { ties[within[earlier]] | ties[other] != lift }
+    }
+
+    for tried, right in within[at + 1..] {
+      invariant every earlier in 0..=at + tried { ties[left] | ties[within[earlier]] != lift }
+
       if ties[left] | ties[right] == lift { return :two(left, right) }
     }
   }
