@@ -1,4 +1,6 @@
 // The searches for pedals keep a set of shafts in one word, with a bit for each shaft.
+part proofs/masks
+
 import ./pedals { Press }
 
 pub type Mask = u64

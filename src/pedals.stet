@@ -46,8 +46,54 @@ pub spec fn are_met_in_order(presses: [Press], pedal_count: Int) -> Bool {
   smaller_is_first and none_is_skipped and none_is_left_over
 }
 
+spec fn is_tied(ties: [List<Bool>], pedal: Int, shaft: Int) -> Bool {
+  0 <= pedal < ties.size and 0 <= shaft < ties[pedal].size and ties[pedal][shaft]
+}
+
 // How a loom behaves: a shaft rises if any pedal that's pressed is tied to it.
+pub spec fn Press.pulls_up(self, ties: [List<Bool>], shaft: Int) -> Bool {
+  match self {
+    :rest => false
+    :one(pedal) => is_tied(ties, pedal, shaft)
+    :two(left, right) => is_tied(ties, left, shaft) or is_tied(ties, right, shaft)
+  }
+}
+
+// Whether this press raises exactly the shafts of the lift.
+pub spec fn Press.makes(self, ties: [List<Bool>], lift: [Bool]) -> Bool {
+  @needs_only(ties.size) and every shaft in 0..lift.size { @pulls_up(ties, shaft) == lift[shaft] }
+}
+
+// Fewer pedals are simpler. So is the pair with the lower first pedal, and then the lower second.
+pub spec fn Press.is_simpler_than(self, other: Press) -> Bool {
+  match (self, other) {
+    (:rest, :one(_)) | (:rest, :two(_, _)) | (:one(_), :two(_, _)) => true
+    (:two(a, b), :two(c, d)) => a < c or (a == c and b < d)
+    else => false
+  }
+}
+
+// Whether every simpler press would raise other shafts than this one does.
+pub spec fn Press.is_simplest(self, ties: [List<Bool>], shaft_count: Int) -> Bool {
+  every other: Press {
+    if other.needs_only(ties.size) and other.is_simpler_than(self) {
+      any shaft in 0..shaft_count { other.pulls_up(ties, shaft) != @pulls_up(ties, shaft) }
+    }
+  }
+}
+
+// Whether each lift is made by its press, and by no simpler one.
+pub spec fn Pedaling.serves(self, lifts: [List<Bool>], shaft_count: Int) -> Bool {
+  @presses.size == lifts.size
+    and (every tie in @ties { tie.size == shaft_count })
+    and every at in 0..lifts.size {
+      @presses[at].makes(@ties, lifts[at]) and @presses[at].is_simplest(@ties, shaft_count)
+    }
+}
+
 pub fn Press.raises(self, ties: [List<Bool>], shaft: Size) -> Bool {
+  claim result == @pulls_up(ties, shaft)
+
   match self {
     :rest => false
     :one(pedal) => ties[pedal][shaft]
@@ -58,6 +104,14 @@ pub fn Press.raises(self, ties: [List<Bool>], shaft: Size) -> Bool {
 // Gives each lift a pedal of its own, unless it raises nothing.
 pub fn one_pedal_each(lifts: [List<Bool>]) -> Pedaling {
   claim result.presses.size == lifts.size and are_met_in_order(result.presses, result.ties.size)
+  claim result.ties == lifts.filter(lift => lift.has(true))
+  claim every at in 0..lifts.size {
+    match result.presses[at] {
+      :rest => not lifts[at].has(true)
+      :one(pedal) => lifts[at].has(true) and result.ties.get(pedal) == lifts[at]
+      :two(_, _) => false
+    }
+  }
 
   var ties = List<List<Bool>>(), presses = List<Press>()
   for lift in lifts {

@@ -21,8 +21,13 @@ pub fn choose_pedals(
   steps: Int,
 ) -> Found {
   require not lifts.is_empty()
-  claim result.pedaling.presses.size == lifts.size
+  proved require every lift in lifts { lift.size == shaft_count }
+  claim result.pedaling.serves(lifts, shaft_count)
   claim pedals.are_met_in_order(result.pedaling.presses, result.pedaling.ties.size)
+
+  claim if lifts.count(lift => lift.has(true)) <= loom_pedals {
+    every press in result.pedaling.presses { press is not :two(_, _) }
+  }
 
   simple = pedals.one_pedal_each(lifts)
   counted = floor_by_counting(simple.ties.size)
@@ -86,6 +91,15 @@ type Numbering { ties: List<Mask>, met: Size = 0 }
 // Returns a pedal's final number, which is the next one up if it hasn't been met yet. The ties
 // after it stay where they are.
 fn Numbering.meet(edit self, pedal: Size) -> Size {
+  proved require @met <= @ties.size and pedal < @ties.size
+  claim result == min(pedal, old @met) and @met == max(old @met, result + 1)
+  claim @ties.size == old @ties.size and @ties[result] == (old @ties)[pedal]
+  claim every at in 0..@ties.size {
+    if at < old @met or at > pedal { @ties[at] == (old @ties)[at] }
+  }
+
+  claim every tie: Mask { @ties.has(tie) == (old @ties).has(tie) }
+
   if pedal < @met { return pedal }
 
   tie = @ties.remove(pedal)
@@ -94,31 +108,52 @@ fn Numbering.meet(edit self, pedal: Size) -> Size {
   @met - 1
 }
 
+// Returns the press with its pedals' final numbers.
+fn Numbering.meet_all(edit self, press: Press) -> Press {
+  proved require @met <= @ties.size and press.needs_only(@ties.size)
+  proved require if press is :two(left, right) { left < right }
+  claim old @met <= @met <= @ties.size and result.needs_only(@met)
+  claim every pedal in old @met..@met { result.has(pedal) }
+  claim if result is :two(left, right) { left < right }
+  claim every tie: Mask { @ties.has(tie) == (old @ties).has(tie) }
+  claim every pedal in 0..old @met { @ties[pedal] == (old @ties)[pedal] }
+  claim every lift: Mask {
+    if masks.is_first_choice(press, old @ties, lift) { masks.is_first_choice(result, @ties, lift) }
+  }
+
+  match press {
+    :rest => :rest
+    :one(pedal) => :one(@meet(pedal))
+    :two(left, right) => :two(@meet(left), @meet(right))
+  }
+}
+
 // Numbers the pedals as the weaver first meets them, and drops any that's never pressed.
 //
 // A lift's pair depends on the numbers, and the numbers on the pairs, so they're chosen together.
 // A waiting pedal can only get a higher number than those that were met, so the pair that's lowest
 // when it's chosen is still the lowest at the end.
 fn in_order_of_use(ties: [Mask], lifts: [List<Bool>], shaft_count: Size) -> Pedaling {
-  claim result.presses.size == lifts.size
+  proved require shaft_count <= masks.max_shafts
+  proved require every lift in lifts { lift.size == shaft_count }
+  claim result.serves(lifts, shaft_count)
   claim pedals.are_met_in_order(result.presses, result.ties.size)
 
   var numbering = Numbering { ties }, presses = List<Press>()
   for lift in lifts {
+    invariant numbering.met <= numbering.ties.size
     invariant every press in presses { press.needs_only(numbering.met) }
     invariant pedals.are_met_in_order(presses, numbering.met)
+    invariant every at in 0..presses.size {
+      masks.is_first_choice(presses[at], numbering.ties, masks.of(lifts[at]))
+    }
 
-    presses.push(match press_for(numbering.ties, lift) {
-      :rest => :rest
-      :one(pedal) => :one(numbering.meet(pedal))
-      :two(left, right) => :two(numbering.meet(left), numbering.meet(right))
-    })
+    presses.push(numbering.meet_all(press_for(numbering.ties, lift)))
   }
 
-  Pedaling {
-    ties: numbering.ties[..numbering.met].map(tie => masks.to_list(tie, shaft_count)),
-    presses,
-  }
+  listed = numbering.ties[..numbering.met].map(tie => masks.to_list(tie, shaft_count))
+  proof masks.first_choices_serve(presses, numbering.ties, listed, lifts, shaft_count)
+  Pedaling { ties: listed, presses }
 }
 
 fn press_for(ties: [Mask], lift: [Bool]) -> Press {

@@ -1,4 +1,6 @@
 // Compiles a design into a loom's setup, and weaves a setup back into cloth.
+part proofs/setup
+
 import ./grid { Grid }
 import ./groups
 import ./pedals { Pedaling, Press }
@@ -16,6 +18,8 @@ pub type Setup {
   claim every tie in @ties { tie.size == @shaft_count }
   claim every press in @order { press.needs_only(@ties.size) }
   claim pedals.are_met_in_order(@order, @ties.size)
+  // A row takes no pedal if nothing rises, one if one will do, and otherwise the lowest pair.
+  claim every press in @order { press.is_simplest(@ties, @shaft_count) }
 
 // Whether a thread rises in a row, for a weaver who follows this setup.
 fn Setup.rises(self, row: Size, thread: Size) -> Bool {
@@ -32,22 +36,35 @@ pub fn Setup.weave(self) -> Grid {
   Grid.new(@order.size, @threading.size, (row, thread) => @rises(row, thread))
 }
 
+spec fn lists_rising_rows(listed: [List<Bool>], rows: [List<Bool>]) -> Bool {
+  every row in rows {
+    if row.has(true) { listed.has(row) }
+  }
+}
+
+// Whether there are at most `count` different rows, leaving out those in which nothing rises.
+spec fn has_few_rows(rows: [List<Bool>], count: Int) -> Bool {
+  any listed: List<List<Bool>> { listed.size <= count and lists_rising_rows(listed, rows) }
+}
+
 // Returns the pedals and their ties for rows that have these lifts.
 fn pedal_rows(row_lifts: Grid, loom_pedals: Int, steps: Int) -> Found {
-  claim result.pedaling.presses.size == row_lifts.rows.size
-  claim every tie in result.pedaling.ties { tie.size == row_lifts.thread_count }
-  claim every press in result.pedaling.presses { press.needs_only(result.pedaling.ties.size) }
-  claim every row in 0..row_lifts.rows.size {
-    every shaft in 0..row_lifts.thread_count {
-      result.pedaling.presses[row].raises(result.pedaling.ties, shaft) == row_lifts.rows[row][shaft]
-    }
-  }
-
+  claim result.pedaling.serves(row_lifts.rows, row_lifts.thread_count)
   claim pedals.are_met_in_order(result.pedaling.presses, result.pedaling.ties.size)
+  claim if has_few_rows(row_lifts.rows, loom_pedals) {
+    every press in result.pedaling.presses { press is not :two(_, _) }
+  }
 
   lifts = groups.group(row_lifts.rows)
   found = search.choose_pedals(lifts.kinds, row_lifts.thread_count, loom_pedals, steps)
   presses = lifts.kind_of.map(lift => found.pedaling.presses[lift])
+  proof {
+    rows_meet_in_order(found.pedaling.presses, lifts.kind_of, presses, found.pedaling.ties.size)
+    if has_few_rows(row_lifts.rows, loom_pedals) {
+      few_rows_have_few_lifts(row_lifts.rows, lifts.kinds, loom_pedals)
+    }
+  }
+
   pedaling = Pedaling { ties: found.pedaling.ties, presses }
   if not pedaling.makes(row_lifts) { panic("the pedals don't weave the design") }
 
@@ -76,9 +93,19 @@ pub fn compile(design: Grid, loom_pedals: Int, steps: Int) -> Setup {
 
   claim every shaft in 0..result.shaft_count { result.threading.has(shaft) }
 
+  // A loom with a pedal for each different row is never asked for two at once.
+  claim if has_few_rows(design.rows, loom_pedals) {
+    every press in result.order { press is not :two(_, _) }
+  }
+
   shafts = groups.group(design.transposed().rows)
   shaft_count = shafts.kinds.size
   row_lifts = Grid.new(design.rows.size, shaft_count, (row, shaft) => shafts.kinds[shaft][row])
+  prove is_threaded(design, shafts.kind_of, row_lifts)
+  proof if has_few_rows(design.rows, loom_pedals) {
+    shafts_add_no_rows(design, shafts.kind_of, row_lifts, loom_pedals)
+  }
+
   Found { pedaling, floor } = pedal_rows(row_lifts, loom_pedals, steps)
   Setup {
     shaft_count,

@@ -1,0 +1,91 @@
+// Lemmas that carry facts from a design's different lifts to its rows, and from shafts to threads.
+part of setup
+
+// Pedals that are met in order among the different lifts are met in order among all the rows.
+proof fn rows_meet_in_order(kinds: [Press], kind_of: [Size], rows: [Press], pedal_count: Int) {
+  require pedals.are_met_in_order(kinds, pedal_count), rows.size == kind_of.size
+  require every row in 0..rows.size {
+    kind_of[row] < kinds.size and rows[row] == kinds[kind_of[row]]
+  }
+
+  require every kind in 0..kinds.size { kind_of.has(kind) }
+  require every row in 0..rows.size {
+    every kind in 0..kind_of[row] {
+      any earlier in 0..row { kind_of[earlier] == kind }
+    }
+  }
+
+  claim pedals.are_met_in_order(rows, pedal_count)
+
+  prove every row in 0..rows.size {
+    every pedal in 1..pedal_count {
+      if rows[row].has(pedal) {
+        any earlier in 0..=row { rows[earlier].has(pedal - 1) }
+      }
+    }
+  } by {
+    prove every kind in 0..=kind_of[row] {
+      any earlier in 0..=row { rows[earlier] == kinds[kind] }
+    }
+  }
+}
+
+proof fn few_rows_have_few_lifts(rows: [List<Bool>], kinds: [List<Bool>], count: Int) {
+  require has_few_rows(rows, count), kinds.all_distinct(kind => kind)
+  require every kind in kinds { rows.has(kind) }
+  claim kinds.count(kind => kind.has(true)) <= count
+
+  rising = kinds.filter(kind => kind.has(true))
+  prove every listed: List<List<Bool>> {
+    if lists_rising_rows(listed, rows) { rising.size <= listed.size }
+  } by {
+    pigeonhole(rising, kind => kind, listed)
+  }
+}
+
+// Whether `lifts` is the design with one column for each shaft, and no shaft is empty.
+spec fn is_threaded(design: Grid, threading: [Size], lifts: Grid) -> Bool {
+  threading.size == design.thread_count
+    and lifts.rows.size == design.rows.size
+    and (every shaft in threading { shaft < lifts.thread_count })
+    and (every shaft in 0..lifts.thread_count { threading.has(shaft) })
+    and every row in 0..design.rows.size {
+      every thread in 0..design.thread_count {
+        lifts.rows[row][threading[thread]] == design.rows[row][thread]
+      }
+    }
+}
+
+spec fn first_thread(threading: [Size], shaft: Int) -> Int {
+  claim if threading.any(each => each == shaft) {
+    0 <= result < threading.size and threading[result] == shaft
+  }
+
+  threading.find_where(each => each == shaft) else 0
+}
+
+// What a row of crossings has for the first thread of each shaft.
+spec fn on_shafts(row: [Bool], threading: [Size], shaft_count: Size) -> List<Bool> {
+  range_list(0, shaft_count).map(shaft => row.get(first_thread(threading, shaft)) == true)
+}
+
+proof fn shafts_add_no_rows(design: Grid, threading: [Size], lifts: Grid, count: Int) {
+  require is_threaded(design, threading, lifts), has_few_rows(design.rows, count)
+  claim has_few_rows(lifts.rows, count)
+
+  prove every row in 0..lifts.rows.size {
+    lifts.rows[row] == on_shafts(design.rows[row], threading, lifts.thread_count)
+      and if lifts.rows[row].has(true) { design.rows[row].has(true) }
+  }
+
+  prove every listed: List<List<Bool>> {
+    if listed.size <= count and lists_rising_rows(listed, design.rows) {
+      has_few_rows(lifts.rows, count)
+    }
+  } by {
+    prove lists_rising_rows(
+      listed.map(row => on_shafts(row, threading, lifts.thread_count)),
+      lifts.rows,
+    )
+  }
+}
