@@ -4,6 +4,8 @@
 // only to shafts that rise in all of its lifts, and tying it to all of those can do no harm. So the
 // pairs decide the ties. Ties only shrink as pairs are added, so a choice that spoils an earlier
 // lift can't be put right later.
+part proofs/exhaustive
+
 import ./masks { Mask, is_within }
 
 pub type Outcome = enough(List<Mask>) | too_few | out_of_steps
@@ -21,6 +23,10 @@ type Search {
 
 // The lifts have to be different, and none may be empty. The work is taken from `steps`.
 pub fn try_pedals(lifts: [Mask], pedal_count: Size, edit steps: Int) -> Outcome {
+  claim if result is :enough(ties) {
+    ties.size <= pedal_count and masks.can_raise_all(ties, lifts)
+  }
+
   var search = Search {
     lifts,
     chosen: List.filled(lifts.size, none),
@@ -34,16 +40,35 @@ pub fn try_pedals(lifts: [Mask], pedal_count: Size, edit steps: Int) -> Outcome 
 
 // Chooses pairs for the lifts that have none. Only the first `used` pedals are in any pair so far.
 fn Search.finish(edit self, used: Size, edit steps: Int) -> Outcome {
+  proved require @is_in_order(used)
+  claim if result is :enough(ties) {
+    ties.size <= old @allowed.size and masks.can_raise_all(ties, old @lifts)
+  }
+
+  claim if result is :too_few {
+    identical(self, Search { ..old self, needed: @needed }) and @needed.size == @allowed.size
+  }
+
   if steps <= 0 { return :out_of_steps }
 
   @update_needed()
   (lift, pairs) = @hardest_lift(used, edit steps) else return :enough(copy @allowed[..used])
+  prove every pair in pairs { @has_room_for(pair, @lifts[lift]) } by {
+    offered_pair_spoils_nothing(self, pair, @lifts[lift], used)
+  }
+
   for pair in pairs {
+    invariant identical(self, Search { ..old self, needed: @needed })
+      and @needed.size == @allowed.size
+
+    spec start = self
     before = (@allowed[pair.left], @allowed[pair.right])
     @allowed[pair.left] &= @lifts[lift]
     @allowed[pair.right] &= @lifts[lift]
     @chosen[lift] = pair
     @is_taken[@place_of(pair)] = true
+
+    proof choice_keeps_order(start, self, lift, pair, used)
 
     outcome = @finish(max(used, pair.right + 1), edit steps)
     if outcome is not :too_few { return outcome }
@@ -60,8 +85,18 @@ fn Search.finish(edit self, used: Size, edit steps: Int) -> Outcome {
 fn Search.place_of(self, pair: Pair) -> Size { pair.left * @allowed.size + pair.right }
 
 fn Search.update_needed(edit self) {
+  proved require @needed.size == @allowed.size
+  claim identical(self, Search { ..old self, needed: @needed }) and @knows_needs()
+
   for edit shafts in @needed { shafts = 0 }
   for lift, choice in @chosen {
+    invariant @needed.size == @allowed.size
+    invariant every at in 0..min(lift, @lifts.size) {
+      if @chosen[at] is some(done) and done.left <= done.right < @allowed.size {
+        covers(@needed, @allowed, done, @lifts[at])
+      }
+    }
+
     pair = choice else continue
     if pair.left == pair.right {
       @needed[pair.left] |= @lifts[lift]
@@ -74,12 +109,28 @@ fn Search.update_needed(edit self) {
 
 // Returns the open lift that has the fewest possible pairs, and those, or none if no lift is open.
 fn Search.hardest_lift(self, used: Size, edit steps: Int) -> (Size, List<Pair>)? {
-  var hardest: Size? = none, fewest = Int.max_value()
+  proved require @is_in_order(used)
+  claim if result is none {
+    every choice in @chosen { choice is not none }
+  }
+
+  claim if result is some((lift, pairs)) {
+    lift < @lifts.size
+      and @chosen[lift] is none
+      and every pair: Pair { pairs.has(pair) == @offers(pair, @lifts[lift], used) }
+  }
+
+  var hardest: Size? = none, fewest = Int.max_value(), pairs = List<Pair>()
   for lift, choice in @chosen {
+    invariant if hardest is some(open) {
+      open < @lifts.size and @chosen[open] is none
+    } else {
+      fewest == Int.max_value() and every done in 0..lift { @chosen[done] is not none }
+    }
+
     if choice is not none { continue }
 
-    var count = 0
-    @each_pair(@lifts[lift], used, edit steps, _ => count += 1)
+    count = @count_pairs(@lifts[lift], used, edit steps, edit pairs, keep: false)
     if count < fewest {
       hardest = lift
       fewest = count
@@ -89,27 +140,53 @@ fn Search.hardest_lift(self, used: Size, edit steps: Int) -> (Size, List<Pair>)?
   }
 
   lift = try hardest
-  var pairs = List<Pair>()
-  @each_pair(@lifts[lift], used, edit steps, pair => pairs.push(pair))
+  _ = @count_pairs(@lifts[lift], used, edit steps, edit pairs, keep: true)
   (lift, pairs)
 }
 
-// Visits each pair that can raise this lift without spoiling the lifts that have their pairs.
-// Unused pedals are all alike, so they're only tried in order.
-fn Search.each_pair(self, lift: Mask, used: Size, edit steps: Int, visit: fn(Pair)) {
+// Counts the pairs that can raise this lift without spoiling the lifts that have their pairs. It
+// puts them in `pairs` only if it's to keep them, since that's slower. Unused pedals are all alike,
+// so they're only tried in order.
+inline fn Search.count_pairs(
+  self,
+  lift: Mask,
+  used: Size,
+  edit steps: Int,
+  edit pairs: List<Pair>,
+  keep: Bool,
+) -> Size {
+  proved require @needed.size == @allowed.size
+  claim if keep {
+    every pair: Pair { pairs.has(pair) == @offers(pair, lift, used) }
+  }
+
+  var count: Size = 0
+  pairs.clear()
   for left in 0..min(used + 1, @allowed.size) {
+    invariant every pair: Pair {
+      pairs.has(pair) == (keep and pair.left < left and @offers(pair, lift, used))
+    }
+
     steps -= 1
     if not is_within(@needed[left], lift) { continue }
 
     end = min(max(used, left + 1) + 1, @allowed.size)
     steps -= end - left
     for right in left..end {
+      invariant every pair: Pair {
+        is_tried = pair.left < left or (pair.left == left and pair.right < right)
+        pairs.has(pair) == (keep and is_tried and @offers(pair, lift, used))
+      }
+
       pair = Pair { left, right }
       if is_within(@needed[right], lift)
           and is_within(lift, @allowed[left] | @allowed[right])
           and not @is_taken[@place_of(pair)] {
-        visit(pair)
+        count += 1
+        if keep { pairs.push(pair) }
       }
     }
   }
+
+  count
 }

@@ -46,6 +46,10 @@ pub spec fn can_raise(ties: [Mask], lift: Mask) -> Bool {
   }
 }
 
+pub spec fn can_raise_all(ties: [Mask], lifts: [Mask]) -> Bool {
+  every lift in lifts { can_raise(ties, lift) }
+}
+
 // Whether this press raises the lift, and no fewer pedals or lower pair would.
 pub spec fn is_first_choice(press: Press, ties: [Mask], lift: Mask) -> Bool {
   match press {
