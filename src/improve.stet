@@ -28,14 +28,20 @@ type OutOfSteps {}
 // it's down to `floor` pedals, or has used up its steps.
 pub fn few_ties(lifts: [Mask], floor: Size, steps: Int) -> List<Mask> {
   require floor >= 1
+  proved require not lifts.has(0)
+  claim masks.can_raise_all(result, lifts) and result.size <= lifts.size
 
   start = starting_ties(lifts)
   var best = start
   var walk = Walk { lifts, weights: [], ties: [], rng: random.new(1), steps_left: steps }
   while best.size > floor {
+    invariant walk.lifts == lifts and masks.can_raise_all(best, lifts)
+
     walk.ties = start
     walk.weights = List.filled(lifts.size, 1)
     while best.size > floor {
+      invariant walk.lifts == lifts and masks.can_raise_all(best, lifts)
+
       is_dropped = walk.drop_a_pedal() catch OutOfSteps {} { return best }
       if not is_dropped { break }
       if walk.ties.size < best.size { best = walk.ties }
@@ -47,14 +53,31 @@ pub fn few_ties(lifts: [Mask], floor: Size, steps: Int) -> List<Mask> {
 
 // Either each lift has its pedal, or one foot works the first shafts and the other foot the rest.
 fn starting_ties(lifts: [Mask]) -> List<Mask> {
+  proved require not lifts.has(0)
+  claim masks.can_raise_all(result, lifts) and result.size <= lifts.size
+
   var best = copy lifts
   for split in 1..masks.max_shafts {
+    invariant masks.can_raise_all(best, lifts)
+
     first_shafts = (u64(1) << split) - 1
     var parts = Set<Mask>()
-    for lift in lifts {
+    for at, lift in lifts {
+      invariant every done in lifts[..at] {
+        any left in parts {
+          any right in parts { left | right == done }
+        }
+      }
+
       for part in [lift & first_shafts, lift & ~first_shafts] {
         if part != 0 { parts.add(part) }
       }
+
+      spec (low, high) = (lift & first_shafts, lift & ~first_shafts)
+      prove (low == 0 or parts.has(low)) and (high == 0 or parts.has(high))
+      prove low | high == lift
+        and (low != 0 or high | high == lift)
+        and (high != 0 or low | low == lift)
     }
 
     if parts.size < best.size { best = parts.keys() }
@@ -65,6 +88,9 @@ fn starting_ties(lifts: [Mask]) -> List<Mask> {
 
 // Returns true if it finds ties that raise all the lifts with one pedal less.
 fn Walk.drop_a_pedal(edit self) -> Bool {
+  claim @lifts == old @lifts
+  claim if succeeds and result { masks.can_raise_all(@ties, @lifts) }
+
   for _ in 0..swaps_before_restart {
     @remove_pedal()
     @retie_pedal()
@@ -96,6 +122,8 @@ fn Walk.pedals_within(edit self, lift: Mask) -> List<Size> {
 
 // Returns the pedals that a lift can't do without, or none if it can't be raised at all.
 fn Walk.vital_pedals(edit self, lift: Mask) -> List<Size>? {
+  claim if succeeds and result is not none { masks.can_raise(@ties, lift) }
+
   within = @pedals_within(lift)
   var vital: List<Size>? = none
   for at, left in within {
@@ -113,6 +141,8 @@ fn Walk.vital_pedals(edit self, lift: Mask) -> List<Size>? {
 }
 
 fn Walk.missing_lifts(edit self) -> List<Size> {
+  claim if succeeds and result.is_empty() { masks.can_raise_all(@ties, @lifts) }
+
   var missing = List<Size>()
   for at, lift in @lifts {
     if @vital_pedals(lift) is none { missing.push(at) }

@@ -17,10 +17,13 @@ pub spec fn stands_for(mask: Mask, shafts: [Bool]) -> Bool {
 pub fn of(shafts: [Bool]) -> Mask {
   require shafts.size <= max_shafts
   claim stands_for(result, shafts)
+  claim (result != 0) == shafts.has(true)
 
   var mask: Mask = 0
   for shaft, is_in in shafts {
     invariant every k in 0..max_shafts { has_bit(mask, k) == (k < shaft and shafts[k]) }
+
+    invariant (mask != 0) == shafts[..shaft].has(true)
 
     proof set_bit_if(mask, shaft, is_in)
     if is_in { mask |= u64(1) << shaft }

@@ -53,6 +53,9 @@ fn floor_by_counting(lift_count: Size) -> Size {
 
 // Returns the best ties that it finds, and a floor that's at least `known_floor`.
 fn fewest_ties(lifts: [Mask], known_floor: Size, steps: Int) -> (List<Mask>, Size) {
+  proved require not lifts.has(0)
+  claim masks.can_raise_all(result.0, lifts)
+
   // A lift of few shafts says the most about its pedals, so it's tried first.
   smallest_first = lifts.sorted_by(lift => lift.count_ones())
   var floor = known_floor, steps_left = steps
@@ -67,11 +70,23 @@ fn fewest_ties(lifts: [Mask], known_floor: Size, steps: Int) -> (List<Mask>, Siz
   (copy lifts, floor)
 }
 
+// Whether these ties can raise each of the lifts in which something rises.
+spec fn suffice_for(ties: [Mask], lifts: [List<Bool>]) -> Bool {
+  every lift in lifts {
+    lift.size <= masks.max_shafts and (masks.of(lift) == 0 or masks.can_raise(ties, masks.of(lift)))
+  }
+}
+
 // Drops any tie that the lifts don't call on. This has to come before the numbering, since a row
 // would take a spare pedal whenever that made a lower pair, and the loom would then need it.
 fn without_spares(ties: [Mask], lifts: [List<Bool>]) -> List<Mask> {
+  proved require suffice_for(ties, lifts)
+  claim suffice_for(result, lifts)
+
   var used = List<Mask>()
-  for lift in lifts {
+  for at, lift in lifts {
+    invariant suffice_for(used, lifts[..at])
+
     match press_for(ties, lift) {
       :rest => {}
       :one(pedal) => used.push_unique(ties[pedal])
@@ -136,12 +151,14 @@ fn Numbering.meet_all(edit self, press: Press) -> Press {
 fn in_order_of_use(ties: [Mask], lifts: [List<Bool>], shaft_count: Size) -> Pedaling {
   proved require shaft_count <= masks.max_shafts
   proved require every lift in lifts { lift.size == shaft_count }
+  proved require suffice_for(ties, lifts)
   claim result.serves(lifts, shaft_count)
   claim pedals.are_met_in_order(result.presses, result.ties.size)
 
   var numbering = Numbering { ties }, presses = List<Press>()
   for lift in lifts {
     invariant numbering.met <= numbering.ties.size
+    invariant every tie in ties { numbering.ties.has(tie) }
     invariant every press in presses { press.needs_only(numbering.met) }
     invariant pedals.are_met_in_order(presses, numbering.met)
     invariant every at in 0..presses.size {
@@ -157,5 +174,9 @@ fn in_order_of_use(ties: [Mask], lifts: [List<Bool>], shaft_count: Size) -> Peda
 }
 
 fn press_for(ties: [Mask], lift: [Bool]) -> Press {
+  proved require lift.size <= masks.max_shafts
+  proved require masks.of(lift) == 0 or masks.can_raise(ties, masks.of(lift))
+  claim never panics
+
   masks.press_for(ties, masks.of(lift)) else panic("the search left a lift without pedals")
 }
