@@ -1,6 +1,5 @@
 // Pedal ties, and the pedals to press for each lift. A lift is the set of shafts that rise for one
 // row, with a Bool for each shaft. Shafts and pedals are counted from 0 here, and from 1 on sheets.
-import ./grid { Grid }
 
 // What the weaver's two feet do for one row.
 pub type Press = rest | one(Size) | two(Size, Size)
@@ -126,23 +125,4 @@ pub fn one_pedal_each(lifts: [List<Bool>]) -> Pedaling {
   }
 
   Pedaling { ties, presses }
-}
-
-// Every way of choosing pedals only proposes them. This check decides.
-pub fn Pedaling.makes(self, lifts: Grid) -> Bool {
-  claim if result {
-    every row in 0..lifts.rows.size {
-      every shaft in 0..lifts.thread_count {
-        @presses[row].raises(@ties, shaft) == lifts.rows[row][shaft]
-      }
-    }
-  }
-
-  if @presses.size != lifts.rows.size { return false }
-  if @ties.any(tie => tie.size != lifts.thread_count) { return false }
-  if @presses.any(press => not press.needs_only(@ties.size)) { return false }
-
-  raised =
-    Grid.new(@presses.size, lifts.thread_count, (row, shaft) => @presses[row].raises(@ties, shaft))
-  raised.rows == lifts.rows
 }

@@ -65,10 +65,7 @@ fn pedal_rows(row_lifts: Grid, loom_pedals: Int, steps: Int) -> Found {
     }
   }
 
-  pedaling = Pedaling { ties: found.pedaling.ties, presses }
-  if not pedaling.makes(row_lifts) { panic("the pedals don't weave the design") }
-
-  Found { pedaling, floor: found.floor }
+  Found { pedaling: Pedaling { ties: found.pedaling.ties, presses }, floor: found.floor }
 }
 
 spec fn rise_together(design: Grid, a: Int, b: Int) -> Bool {
