@@ -4,7 +4,7 @@
 // only to shafts that rise in all of its lifts, and tying it to all of those can do no harm. So the
 // pairs decide the ties. Ties only shrink as pairs are added, so a choice that spoils an earlier
 // lift can't be put right later.
-part proofs/exhaustive
+part proofs/enough, proofs/too_few
 
 import ./masks { Mask, is_within }
 
@@ -21,8 +21,15 @@ type Search {
   needed: List<Mask>,    // for each pedal, the shafts that a partner leaves to it
 }
 
-// The lifts have to be different, and none may be empty. The work is taken from `steps`.
+// The work is taken from `steps`.
 pub fn try_pedals(lifts: [Mask], pedal_count: Size, edit steps: Int) -> Outcome {
+  proved require lifts.all_distinct(lift => lift)
+  claim if result is :too_few {
+    every ties: List<Mask> {
+      if ties.size == pedal_count { not masks.can_raise_all(ties, lifts) }
+    }
+  }
+
   claim if result is :enough(ties) {
     ties.size <= pedal_count and masks.can_raise_all(ties, lifts)
   }
@@ -35,12 +42,22 @@ pub fn try_pedals(lifts: [Mask], pedal_count: Size, edit steps: Int) -> Outcome 
     needed: List.filled(pedal_count, u64(0)),
   }
 
+  prove every ties: List<Mask> {
+    if ties.size == pedal_count and masks.can_raise_all(ties, lifts) {
+      agree(ties, search.lifts, search.chosen, search.allowed)
+    }
+  }
+
   search.finish(0, edit steps)
 }
 
 // Chooses pairs for the lifts that have none. Only the first `used` pedals are in any pair so far.
 fn Search.finish(edit self, used: Size, edit steps: Int) -> Outcome {
-  proved require @is_in_order(used)
+  proved require @is_in_order(used) and @is_open_minded(used)
+  claim if result is :too_few {
+    every ties: List<Mask> { not agree(ties, old @lifts, old @chosen, old @allowed) }
+  }
+
   claim if result is :enough(ties) {
     ties.size <= old @allowed.size and masks.can_raise_all(ties, old @lifts)
   }
@@ -57,7 +74,17 @@ fn Search.finish(edit self, used: Size, edit steps: Int) -> Outcome {
     offered_pair_spoils_nothing(self, pair, @lifts[lift], used)
   }
 
-  for pair in pairs {
+  prove every ties: List<Mask> {
+    if agree(ties, @lifts, @chosen, @allowed) { @offers_a_way_on(@lifts[lift], used) }
+  } by {
+    a_way_on_is_offered(self, used, lift, ties)
+  }
+
+  for tried, pair in pairs {
+    invariant every at in 0..tried {
+      not leads_on(pairs[at], (old @lifts)[lift], old @lifts, old @chosen, old @allowed)
+    }
+
     invariant identical(self, Search { ..old self, needed: @needed })
       and @needed.size == @allowed.size
 
@@ -69,6 +96,14 @@ fn Search.finish(edit self, used: Size, edit steps: Int) -> Outcome {
     @is_taken[@place_of(pair)] = true
 
     proof choice_keeps_order(start, self, lift, pair, used)
+    proof choice_keeps_open_mind(start, self, lift, pair, used)
+    prove every ties: List<Mask> {
+      if agree(ties, start.lifts, start.chosen, start.allowed) and pair.raises(ties, @lifts[lift]) {
+        agree(ties, @lifts, @chosen, @allowed)
+      }
+    } by {
+      choice_keeps_ties(start, self, lift, pair, ties)
+    }
 
     outcome = @finish(max(used, pair.right + 1), edit steps)
     if outcome is not :too_few { return outcome }
@@ -85,25 +120,37 @@ fn Search.finish(edit self, used: Size, edit steps: Int) -> Outcome {
 fn Search.place_of(self, pair: Pair) -> Size { pair.left * @allowed.size + pair.right }
 
 fn Search.update_needed(edit self) {
-  proved require @needed.size == @allowed.size
-  claim identical(self, Search { ..old self, needed: @needed }) and @knows_needs()
+  proved require @is_in_order(@allowed.size)
+  claim identical(self, Search { ..old self, needed: @needed })
+  claim @knows_needs() and @needs_are_real()
 
   for edit shafts in @needed { shafts = 0 }
   for lift, choice in @chosen {
-    invariant @needed.size == @allowed.size
-    invariant every at in 0..min(lift, @lifts.size) {
-      if @chosen[at] is some(done) and done.left <= done.right < @allowed.size {
-        covers(@needed, @allowed, done, @lifts[at])
-      }
+    invariant @needed.size == @allowed.size and @needs_are_real()
+    invariant every at in 0..lift {
+      if @chosen[at] is some(done) { covers(@needed, @allowed, done, @lifts[at]) }
     }
 
     pair = choice else continue
-    if pair.left == pair.right {
-      @needed[pair.left] |= @lifts[lift]
-    } else {
-      @needed[pair.left] |= @lifts[lift] & ~@allowed[pair.right]
-      @needed[pair.right] |= @lifts[lift] & ~@allowed[pair.left]
+    add_needs(edit @needed, @allowed, pair, @lifts[lift])
+  }
+}
+
+// Each pedal of a pair is needed for the shafts that its partner isn't allowed.
+inline fn add_needs(edit needed: List<Mask>, allowed: [Mask], pair: Pair, lift: Mask) {
+  proved require pair.left <= pair.right < allowed.size and needed.size == allowed.size
+  claim have_all(needed, old needed) and covers(needed, allowed, pair, lift)
+  claim every ties: List<Mask> {
+    if have_all(allowed, ties) and pair.raises(ties, lift) and have_all(ties, old needed) {
+      have_all(ties, needed)
     }
+  }
+
+  if pair.left == pair.right {
+    needed[pair.left] |= lift
+  } else {
+    needed[pair.left] |= lift & ~allowed[pair.right]
+    needed[pair.right] |= lift & ~allowed[pair.left]
   }
 }
 

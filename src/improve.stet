@@ -24,8 +24,8 @@ fn Span.is_possible(self) -> Bool { is_within(@low, @high) }
 
 type OutOfSteps {}
 
-// Returns ties that raise all the lifts, which have to be different and not empty. It stops when
-// it's down to `floor` pedals, or has used up its steps.
+// Returns ties that raise all the lifts. It stops when it's down to `floor` pedals, or has used up
+// its steps.
 pub fn few_ties(lifts: [Mask], floor: Size, steps: Int) -> List<Mask> {
   require floor >= 1
   proved require not lifts.has(0)

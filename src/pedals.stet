@@ -103,6 +103,7 @@ pub fn Press.raises(self, ties: [List<Bool>], shaft: Size) -> Bool {
 // Gives each lift a pedal of its own, unless it raises nothing.
 pub fn one_pedal_each(lifts: [List<Bool>]) -> Pedaling {
   claim result.presses.size == lifts.size and are_met_in_order(result.presses, result.ties.size)
+  claim if lifts.all_distinct(lift => lift) { result.ties.all_distinct(tie => tie) }
   claim result.ties == lifts.filter(lift => lift.has(true))
   claim every at in 0..lifts.size {
     match result.presses[at] {

@@ -13,7 +13,6 @@ import ./pedals { Pedaling, Press }
 // `floor` is a number of pedals that no setup can go below.
 pub data Found { pedaling: Pedaling, floor: Size }
 
-// The lifts have to be different from each other.
 pub fn choose_pedals(
   lifts: [List<Bool>],
   shaft_count: Size,
@@ -22,6 +21,7 @@ pub fn choose_pedals(
 ) -> Found {
   require not lifts.is_empty()
   proved require every lift in lifts { lift.size == shaft_count }
+  proved require lifts.all_distinct(lift => lift)
   claim result.pedaling.serves(lifts, shaft_count)
   claim pedals.are_met_in_order(result.pedaling.presses, result.pedaling.ties.size)
 
@@ -53,13 +53,20 @@ fn floor_by_counting(lift_count: Size) -> Size {
 
 // Returns the best ties that it finds, and a floor that's at least `known_floor`.
 fn fewest_ties(lifts: [Mask], known_floor: Size, steps: Int) -> (List<Mask>, Size) {
-  proved require not lifts.has(0)
+  proved require not lifts.has(0) and lifts.all_distinct(lift => lift)
   claim masks.can_raise_all(result.0, lifts)
+  claim every ties: List<Mask> {
+    if known_floor <= ties.size < result.1 { not masks.can_raise_all(ties, lifts) }
+  }
 
   // A lift of few shafts says the most about its pedals, so it's tried first.
   smallest_first = lifts.sorted_by(lift => lift.count_ones())
   var floor = known_floor, steps_left = steps
   while floor < lifts.size {
+    invariant every ties: List<Mask> {
+      if known_floor <= ties.size < floor { not masks.can_raise_all(ties, lifts) }
+    }
+
     match exhaustive.try_pedals(smallest_first, floor, edit steps_left) {
       :enough(ties) => return (ties, floor)
       :too_few => floor += 1

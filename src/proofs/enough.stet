@@ -1,4 +1,4 @@
-// Why the exhaustive search's answers are right.
+// Why the ties that the exhaustive search finds raise every lift.
 part of exhaustive
 
 spec fn place(pair: Pair, pedal_count: Int) -> Int { pair.left * pedal_count + pair.right }
