@@ -45,7 +45,7 @@ pub spec fn are_met_in_order(presses: [Press], pedal_count: Int) -> Bool {
   smaller_is_first and none_is_skipped and none_is_left_over
 }
 
-spec fn is_tied(ties: [List<Bool>], pedal: Int, shaft: Int) -> Bool {
+pub spec fn is_tied(ties: [List<Bool>], pedal: Int, shaft: Int) -> Bool {
   0 <= pedal < ties.size and 0 <= shaft < ties[pedal].size and ties[pedal][shaft]
 }
 
@@ -61,6 +61,21 @@ pub spec fn Press.pulls_up(self, ties: [List<Bool>], shaft: Int) -> Bool {
 // Whether this press raises exactly the shafts of the lift.
 pub spec fn Press.makes(self, ties: [List<Bool>], lift: [Bool]) -> Bool {
   @needs_only(ties.size) and every shaft in 0..lift.size { @pulls_up(ties, shaft) == lift[shaft] }
+}
+
+pub spec fn can_make(ties: [List<Bool>], lift: [Bool]) -> Bool {
+  any press: Press { press.makes(ties, lift) }
+}
+
+pub spec fn can_make_all(ties: [List<Bool>], lifts: [List<Bool>], shaft_count: Int) -> Bool {
+  (every tie in ties { tie.size == shaft_count }) and every lift in lifts { can_make(ties, lift) }
+}
+
+// Whether these lifts take at least this many pedals, however they're tied.
+pub spec fn take_at_least(lifts: [List<Bool>], shaft_count: Int, pedal_count: Int) -> Bool {
+  every ties: List<List<Bool>> {
+    if can_make_all(ties, lifts, shaft_count) { ties.size >= pedal_count }
+  }
 }
 
 // Fewer pedals are simpler. So is the pair with the lower first pedal, and then the lower second.

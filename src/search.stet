@@ -5,6 +5,8 @@
 //
 // Finding the fewest pedals is a hard problem, so the work is limited. It's counted in steps and
 // not in seconds, so that a design gets the same sheets on every computer.
+part proofs/search
+
 import ./exhaustive
 import ./improve
 import ./masks { Mask }
@@ -23,6 +25,7 @@ pub fn choose_pedals(
   proved require every lift in lifts { lift.size == shaft_count }
   proved require lifts.all_distinct(lift => lift)
   claim result.pedaling.serves(lifts, shaft_count)
+  claim pedals.take_at_least(lifts, shaft_count, result.floor)
   claim pedals.are_met_in_order(result.pedaling.presses, result.pedaling.ties.size)
 
   claim if lifts.count(lift => lift.has(true)) <= loom_pedals {
@@ -31,6 +34,7 @@ pub fn choose_pedals(
 
   simple = pedals.one_pedal_each(lifts)
   counted = floor_by_counting(simple.ties.size)
+  proof counted_floor_is_true(simple.ties, shaft_count, counted)
 
   // One foot is easier to weave with than two, so pedals are only saved when they have to be.
   is_needed = simple.ties.size > loom_pedals
@@ -39,13 +43,19 @@ pub fn choose_pedals(
   is_affordable = shaft_count <= masks.max_shafts and lifts.size <= steps / lifts.size
   if not (is_needed and is_affordable) { return Found { pedaling: simple, floor: counted } }
 
-  (ties, floor) = fewest_ties(simple.ties.map(tie => masks.of(tie)), counted, steps)
+  rising = simple.ties.map(tie => masks.of(tie))
+  (ties, floor) = fewest_ties(rising, counted, steps)
+  proof searched_floor_is_true(simple.ties, rising, shaft_count, counted, floor)
+
   needed = without_spares(ties.sorted(), lifts)
   Found { pedaling: in_order_of_use(needed, lifts, shaft_count), floor }
 }
 
 // n pedals, pressed alone or in pairs, make at most n(n + 1)/2 lifts.
 fn floor_by_counting(lift_count: Size) -> Size {
+  claim every count in 0..result { count * (count + 1) < 2 * lift_count }
+  claim result * (result + 1) >= 2 * lift_count
+
   var count: Size = 0
   while count * (count + 1) / 2 < lift_count { count += 1 }
   count

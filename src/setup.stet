@@ -50,6 +50,7 @@ spec fn has_few_rows(rows: [List<Bool>], count: Int) -> Bool {
 // Returns the pedals and their ties for rows that have these lifts.
 fn pedal_rows(row_lifts: Grid, loom_pedals: Int, steps: Int) -> Found {
   claim result.pedaling.serves(row_lifts.rows, row_lifts.thread_count)
+  claim pedals.take_at_least(row_lifts.rows, row_lifts.thread_count, result.floor)
   claim pedals.are_met_in_order(result.pedaling.presses, result.pedaling.ties.size)
   claim if has_few_rows(row_lifts.rows, loom_pedals) {
     every press in result.pedaling.presses { press is not :two(_, _) }
