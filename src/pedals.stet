@@ -7,7 +7,7 @@ pub type Press = rest | one(Size) | two(Size, Size)
 // `ties[pedal][shaft]` is true if that pedal raises that shaft. `presses` has one for each lift.
 pub data Pedaling { ties: List<List<Bool>>, presses: List<Press> }
 
-pub fn Press.needs_only(self, pedal_count: Int) -> Bool {
+pub spec fn Press.needs_only(self, pedal_count: Int) -> Bool {
   match self {
     :rest => true
     :one(pedal) => pedal < pedal_count

@@ -6,7 +6,42 @@ import ./groups
 import ./pedals { Pedaling, Press }
 import ./search { Found }
 
+// Any way at all of setting up a loom, for claims that compare ours with the others. It may have
+// spare shafts and pedals, in any order, and may put threads that are alike on different shafts.
+pub data Plan {
+  shaft_count: Size,
+  threading: List<Size>,
+  ties: List<List<Bool>>,
+  order: List<Press>,
+}
+
+// Whether a weaver who follows this plan gets every crossing of the design.
+pub spec fn Plan.weaves(self, design: Grid) -> Bool {
+  @threading.size == design.thread_count
+    and @order.size == design.rows.size
+    and (every shaft in @threading { shaft < @shaft_count })
+    and (every press in @order { press.needs_only(@ties.size) })
+    and every row in 0..design.rows.size {
+      every thread in 0..design.thread_count {
+        @order[row].pulls_up(@ties, @threading[thread]) == design.rows[row][thread]
+      }
+    }
+}
+
+pub spec fn needs_shafts(design: Grid, count: Int) -> Bool {
+  every plan: Plan {
+    if plan.weaves(design) { plan.shaft_count >= count }
+  }
+}
+
+pub spec fn needs_pedals(design: Grid, count: Int) -> Bool {
+  every plan: Plan {
+    if plan.weaves(design) { plan.ties.size >= count }
+  }
+}
+
 pub type Setup {
+  pub readonly design: ProofOnly<Grid>,
   pub readonly shaft_count: Size,
   pub readonly threading: List<Size>,   // the shaft of each thread
   pub readonly ties: List<List<Bool>>,  // for each pedal, whether it raises each shaft
@@ -18,6 +53,15 @@ pub type Setup {
   claim every tie in @ties { tie.size == @shaft_count }
   claim every press in @order { press.needs_only(@ties.size) }
   claim pedals.are_met_in_order(@order, @ties.size)
+  // It weaves its design, which can't be woven with fewer shafts, or fewer pedals than the floor.
+  claim Plan {
+    shaft_count: @shaft_count,
+    threading: @threading,
+    ties: @ties,
+    order: @order,
+  }.weaves(@design)
+  claim needs_shafts(@design, @shaft_count)
+  claim needs_pedals(@design, @pedal_floor) and @pedal_floor <= @ties.size
   // A row takes no pedal if nothing rises, one if one will do, and otherwise the lowest pair.
   claim every press in @order { press.is_simplest(@ties, @shaft_count) }
 
@@ -28,6 +72,7 @@ fn Setup.rises(self, row: Size, thread: Size) -> Bool {
 
 // Rebuilds the cloth from the setup alone.
 pub fn Setup.weave(self) -> Grid {
+  claim result.rows == @design.rows
   claim result.rows.size == @order.size and result.thread_count == @threading.size
   claim every row in 0..@order.size {
     every thread in 0..@threading.size { result.rows[row][thread] == @rises(row, thread) }
@@ -75,14 +120,15 @@ spec fn rise_together(design: Grid, a: Int, b: Int) -> Bool {
 
 // `steps` limits the search for pedals. The setup may need more pedals than the loom has.
 pub fn compile(design: Grid, loom_pedals: Int, steps: Int) -> Setup {
+  claim result.design == design
+
   // The setup reproduces every crossing.
   claim result.order.size == design.rows.size and result.threading.size == design.thread_count
   claim every row in 0..design.rows.size {
     every thread in 0..design.thread_count { result.rises(row, thread) == design.rows[row][thread] }
   }
 
-  // Threads share a shaft exactly when they rise together, and no shaft is empty. So no setup has
-  // fewer shafts.
+  // Threads share a shaft exactly when they rise together, and no shaft is empty.
   claim every a in 0..design.thread_count {
     every b in 0..design.thread_count {
       (result.threading[a] == result.threading[b]) == rise_together(design, a, b)
@@ -105,7 +151,20 @@ pub fn compile(design: Grid, loom_pedals: Int, steps: Int) -> Setup {
   }
 
   Found { pedaling, floor } = pedal_rows(row_lifts, loom_pedals, steps)
+  prove every plan: Plan {
+    if plan.weaves(design) { plan.ties.size >= floor }
+  } by {
+    plan_makes_lifts(design, shafts.kind_of, row_lifts, plan, floor)
+  }
+
+  prove every plan: Plan {
+    if plan.weaves(design) { plan.shaft_count >= shaft_count }
+  } by {
+    plan_keeps_threads_apart(design, shafts.kind_of, shaft_count, plan)
+  }
+
   Setup {
+    design: proof_only(design),
     shaft_count,
     threading: shafts.kind_of,
     ties: pedaling.ties,

@@ -89,3 +89,40 @@ proof fn shafts_add_no_rows(design: Grid, threading: [Size], lifts: Grid, count:
     )
   }
 }
+
+// A plan may thread the loom in any way, but its pedals still have to make our lifts.
+proof fn plan_makes_lifts(design: Grid, threading: [Size], lifts: Grid, plan: Plan, floor: Int) {
+  require is_threaded(design, threading, lifts), plan.weaves(design)
+  require pedals.take_at_least(lifts.rows, lifts.thread_count, floor)
+  claim plan.ties.size >= floor
+
+  shafts =
+    range_list(0, lifts.thread_count).map(shaft => plan.threading[first_thread(threading, shaft)])
+  ties = range_list(0, plan.ties.size)
+    .map(pedal => shafts.map(shaft => pedals.is_tied(plan.ties, pedal, shaft)))
+  prove every row in 0..lifts.rows.size { plan.order[row].makes(ties, lifts.rows[row]) }
+  prove pedals.can_make_all(ties, lifts.rows, lifts.thread_count)
+}
+
+// A plan can't put threads that rise in different ways on one shaft.
+proof fn plan_keeps_threads_apart(design: Grid, threading: [Size], shaft_count: Size, plan: Plan) {
+  require plan.weaves(design), threading.size == design.thread_count
+  require every shaft in 0..shaft_count { threading.has(shaft) }
+  require every a in 0..threading.size {
+    every b in 0..threading.size {
+      if rise_together(design, a, b) { threading[a] == threading[b] }
+    }
+  }
+
+  claim plan.shaft_count >= shaft_count
+
+  prove every a in 0..threading.size {
+    every b in 0..threading.size {
+      if plan.threading[a] == plan.threading[b] { rise_together(design, a, b) }
+    }
+  }
+
+  shafts =
+    range_list(0, shaft_count).map(shaft => Int(plan.threading[first_thread(threading, shaft)]))
+  pigeonhole_in_range(shafts, shaft => shaft, 0, plan.shaft_count)
+}
