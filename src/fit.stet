@@ -1,6 +1,6 @@
 // Says whether a setup fits a loom, and what's short if it doesn't.
 import ./masks
-import ./setup { Setup }
+import ./setup { Setup, needs_pedals, needs_shafts }
 
 pub type Count = Int where it >= 1, "has to be 1 or more"
 pub data Loom { shafts: Count, pedals: Count }
@@ -20,38 +20,75 @@ pub fn Loom.fits(self, setup: Setup) -> Bool {
   setup.shaft_count <= @shafts and setup.ties.size <= @pedals
 }
 
-// The verdict that goes above the sheets.
-pub fn Loom.summary(self, setup: Setup) -> Text {
-  heading = if @fits(setup) { "FITS THE LOOM" } else { "DOES NOT FIT THE LOOM" }
-  var summary = """
-    {heading}
-      cloth:  {setup.threading.size.with_noun("thread")} by {setup.order.size.with_noun("row")}
-      shafts: {comparison(setup.shaft_count, @shafts)}
-      pedals: {comparison(setup.ties.size, @pedals)}
+// The line that compares what a setup uses with what the loom has.
+spec fn compares(line: [u8], noun: [u8], used: Int, owned: Int) -> Bool {
+  both =
+    "  " + noun + ": uses " + signed_decimal(used) + ", and the loom has " + signed_decimal(owned)
+  line
+    == if used <= owned { both } else { both + " (" + signed_decimal(used - owned) + " too few)" }
+}
 
-    """
+// Whether a line that rules out other setups is right about every way of weaving the design.
+spec fn is_true_of(line: [u8], setup: Setup) -> Bool {
+  if line.starts_with("No setup has fewer shafts") {
+    needs_shafts(setup.design, setup.shaft_count)
+  } else if line.starts_with("No setup has fewer pedals") {
+    needs_pedals(setup.design, setup.ties.size)
+  } else if line.starts_with("No setup") {
+    line.starts_with("No setup has fewer than {setup.pedal_floor} pedals")
+      and needs_pedals(setup.design, setup.pedal_floor)
+  } else {
+    true
+  }
+}
+
+// The lines of the verdict that goes above the sheets.
+pub fn Loom.summary(self, setup: Setup) -> List<Text> {
+  spec has_enough = setup.shaft_count <= @shafts and setup.ties.size <= @pedals
+  claim result.size >= 4 and (result.size == 4) == has_enough
+  claim result[0] == if has_enough { "FITS THE LOOM" } else { "DOES NOT FIT THE LOOM" }
+  claim compares(result[2], "shafts", setup.shaft_count, @shafts)
+  claim compares(result[3], "pedals", setup.ties.size, @pedals)
+
+  // A weaver never gives up a design on a sentence that's false.
+  claim every line in result { is_true_of(line, setup) }
+
+  var lines: List<Text> = [
+    if @fits(setup) { "FITS THE LOOM" } else { "DOES NOT FIT THE LOOM" },
+    "  cloth:  {setup.threading.size.with_noun("thread")} by {setup.order.size.with_noun("row")}",
+    "  shafts: {comparison(setup.shaft_count, @shafts)}",
+    "  pedals: {comparison(setup.ties.size, @pedals)}",
+  ]
   if setup.shaft_count > @shafts {
-    summary.add(
-      "No setup has fewer shafts, since each holds threads that rise in a different way.\n"
-    )
+    lines.push("No setup has fewer shafts, since each holds threads that rise in a different way.")
   }
 
-  if setup.ties.size > @pedals { summary.add(@pedal_outlook(setup)) }
+  if setup.ties.size > @pedals { lines.append(@pedal_outlook(setup)) }
   if not @fits(setup) {
-    summary.add("The design is unchanged. The sheets below are for a larger loom.\n")
+    lines.push("The design is unchanged. The sheets below are for a larger loom.")
   }
 
-  summary
+  lines
 }
 
 // Says whether a better setup could exist, since the search for pedals may have been cut short.
-fn Loom.pedal_outlook(self, setup: Setup) -> Text {
+fn Loom.pedal_outlook(self, setup: Setup) -> List<Text> {
+  proved require setup.ties.size > @pedals
+  claim every line in result { is_true_of(line, setup) }
+
+  // A weaver whose loom may have enough pedals after all is told so.
+  claim if setup.pedal_floor <= @pedals {
+    result.size == 2 and result[0].ends_with("but one with {@pedals} wasn't ruled out.")
+  } else {
+    result.size == 1 and result[0].ends_with("even with two pressed at once.")
+  }
+
   if setup.pedal_floor == setup.ties.size {
-    return "No setup has fewer pedals, even with two pressed at once.\n"
+    return ["No setup has fewer pedals, even with two pressed at once."]
   }
 
   bound = "No setup has fewer than {setup.pedal_floor} pedals"
-  if setup.pedal_floor > @pedals { return "{bound}, even with two pressed at once.\n" }
+  if setup.pedal_floor > @pedals { return ["{bound}, even with two pressed at once."] }
 
   advice = if setup.shaft_count > masks.max_shafts {
     "Pairs of pedals aren't searched for above {masks.max_shafts} shafts."
@@ -59,7 +96,7 @@ fn Loom.pedal_outlook(self, setup: Setup) -> Text {
     "To search for longer, raise --effort."
   }
 
-  "{bound}, but one with {@pedals} wasn't ruled out.\n{advice}\n"
+  ["{bound}, but one with {@pedals} wasn't ruled out.", advice]
 }
 
 fn comparison(needed: Size, available: Count) -> Text {

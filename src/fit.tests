@@ -1,12 +1,28 @@
+import ./grid { Grid }
 import ./helpers { drawn }
 import ./setup as compiler
 
 test "a search that's cut short says what it did and didn't rule out" {
   // These six lifts take four pedals, and counting alone shows that they take at least three.
   unsearched = compiler.compile(drawn("##.. .##. ..## #..# #.#. .#.#"), 3, 0)
-  expect Loom { shafts: 4, pedals: 3 }.summary(unsearched).contains(
-    "No setup has fewer than 3 pedals, but one with 3 wasn't ruled out.\nTo search for longer"
-  )
-  expect Loom { shafts: 4, pedals: 2 }.summary(unsearched)
-    .contains("No setup has fewer than 3 pedals, even with two pressed at once.\n")
+  expect Loom { shafts: 4, pedals: 3 }.summary(unsearched)[4..6] == [
+    "No setup has fewer than 3 pedals, but one with 3 wasn't ruled out.",
+    "To search for longer, raise --effort.",
+  ]
+  expect Loom { shafts: 4, pedals: 2 }.summary(unsearched)[4]
+    == "No setup has fewer than 3 pedals, even with two pressed at once."
+}
+
+test "a design that's too wide to be searched says so" {
+  design = Grid.new(65, 65, (row, thread) => row == thread)
+  expect Loom { shafts: 64, pedals: 11 }.summary(compiler.compile(design, 11, 1_000_000)) == [
+    "DOES NOT FIT THE LOOM",
+    "  cloth:  65 threads by 65 rows",
+    "  shafts: uses 65, and the loom has 64 (1 too few)",
+    "  pedals: uses 65, and the loom has 11 (54 too few)",
+    "No setup has fewer shafts, since each holds threads that rise in a different way.",
+    "No setup has fewer than 11 pedals, but one with 11 wasn't ruled out.",
+    "Pairs of pedals aren't searched for above 64 shafts.",
+    "The design is unchanged. The sheets below are for a larger loom.",
+  ]
 }

@@ -54,7 +54,8 @@ fn main() -> u8 {
 
   loom = fit.Loom { shafts: options.shafts, pedals: options.pedals }
   found = setup.compile(crossings, loom.pedals, options.effort * steps_per_effort)
-  output = loom.summary(found) + warnings.write(crossings) + "\n" + sheets.write(found)
+  verdict = loom.summary(found).join("\n")
+  output = verdict + "\n" + warnings.write(crossings) + "\n" + sheets.write(found)
   io.with_stdout(add => add(output)) catch e {
     return report(lost_output, "the sheets are incomplete: {e}")
   }
