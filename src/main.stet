@@ -6,6 +6,7 @@ import io
 import system
 import ./design
 import ./fit
+import ./grid { Grid }
 import ./setup
 import ./sheets
 import ./warnings
@@ -39,7 +40,52 @@ fn report(exit_code: u8, message: Str) -> u8 {
   io.report(exit_code, "loom: {system.unquoted_line(message)}")
 }
 
+// Prints the verdict and the sheets for a design, and returns the exit code.
+fn answer(name: Str, crossings: Grid, loom: fit.Loom, steps: Int) -> u8 {
+  // The codes are written out here, since README.md promises these numbers.
+  claim result == 0 or result == 1 or result == 3
+  claim (result == 3) == (io.with_stdout failed _)
+  claim if result != 3 {
+    any setup.compile(_, pedals, _) returned found {
+      verdict = loom.summary(found).join("\n") + "\n"
+      found.design == crossings
+        and pedals == loom.pedals
+        and (result == 0) == (found.shaft_count <= loom.shafts and found.ties.size <= loom.pedals)
+        and io.printed() == verdict + warnings.write(crossings) + "\n" + sheets.write(found)
+    }
+  }
+
+  found = setup.compile(crossings, loom.pedals, steps)
+  verdict = loom.summary(found).join("\n") + "\n"
+  output = verdict + warnings.write(crossings) + "\n" + sheets.write(found)
+  io.with_stdout(add => add(output)) catch e {
+    return report(lost_output, "the sheets are incomplete: {e}")
+  }
+
+  if loom.fits(found) { return 0 }
+
+  // By now the summary has often scrolled out of sight.
+  needs = "{found.shaft_count.with_noun("shaft")} and {found.ties.size.with_noun("pedal")}"
+  report(does_not_fit, "{name} doesn't fit this loom: the setup found needs {needs}")
+}
+
 fn main() -> u8 {
+  // The answer is for the design that was read, and the loom that was described.
+  claim before answer(_, given, loom, _) {
+    (any design.parse(_, _) returned parsed { parsed == given })
+      and any cli.read<Options>(_, _, _, _, _) returned options {
+        loom.shafts == options.shafts and loom.pedals == options.pedals
+      }
+  }
+
+  // Every design that can be read gets one answer, which decides the output and the exit code.
+  claim after design.parse(_, _) returned _ { answer called }
+  claim answer.calls.size <= 1
+  claim answer returned result
+    or cli.report returned result
+    or (result == 2 and answer never called)
+  claim never uses Stdout except [cli.read, cli.report, answer]
+
   options = cli.read<Options>("loom") catch e { return cli.report(e) }
   bytes = io.reader_or_stdin(options.design.path()).read_all() catch e {
     return report(bad_input, "{e}")
@@ -53,16 +99,5 @@ fn main() -> u8 {
   }
 
   loom = fit.Loom { shafts: options.shafts, pedals: options.pedals }
-  found = setup.compile(crossings, loom.pedals, options.effort * steps_per_effort)
-  verdict = loom.summary(found).join("\n")
-  output = verdict + "\n" + warnings.write(crossings) + "\n" + sheets.write(found)
-  io.with_stdout(add => add(output)) catch e {
-    return report(lost_output, "the sheets are incomplete: {e}")
-  }
-
-  if loom.fits(found) { return 0 }
-
-  // By now the summary has often scrolled out of sight.
-  needs = "{found.shaft_count.with_noun("shaft")} and {found.ties.size.with_noun("pedal")}"
-  report(does_not_fit, "{name} doesn't fit this loom: the setup found needs {needs}")
+  answer(name, crossings, loom, options.effort * steps_per_effort)
 }

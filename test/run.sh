@@ -27,3 +27,14 @@ expect_text err 'no such file or folder'
 
 expect_exit 0 "$PROGRAM" --help
 expect_text out usage
+
+expect_exit 1 "$PROGRAM" twill --shafts 3 --pedals 4
+expect_text out 'DOES NOT FIT THE LOOM'
+
+# Sheets that were lost aren't taken for a verdict, whether or not the design fits.
+if [ -c /dev/full ]; then
+  for shafts in 3 4; do
+    expect_exit 3 sh -c '"$PROGRAM" twill --shafts "$1" --pedals 4 > /dev/full' sh "$shafts"
+    expect_text err 'the sheets are incomplete'
+  done
+fi
