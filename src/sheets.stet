@@ -1,6 +1,7 @@
 // Writes the sheets that a weaver takes to the loom. Everything on them is counted from 1.
 import ./pedals { Press }
 import ./setup { Setup }
+import ./words { number }
 
 // Weavers thread and check in small bundles.
 const entries_per_line = 10
@@ -65,21 +66,48 @@ fn press_text(press: Press) -> Text {
   }
 }
 
-fn picture(setup: Setup) -> Text {
-  var sheet = """
-    CLOTH
-    Rebuilt from the sheets above. # is a thread over the row, and . is one under.
-    Thread 1 is at the left. Row 1 is woven first, so you'll see it grow upside down.
+const picture_heading = """
+  CLOTH
+  Rebuilt from the sheets above. # is a thread over the row, and . is one under.
+  Thread 1 is at the left. Row 1 is woven first, so you'll see it grow upside down.
 
-    """
+  """
+
+spec fn marks(crossings: [Bool]) -> List<u8> {
+  crossings.map(rises => if rises { u8('#') } else { u8('.') })
+}
+
+// The number of each row, and then its crossings.
+spec fn picture_words(rows: [List<Bool>]) -> List<List<u8>> {
+  last = rows.last() else return []
+  picture_words(rows[..rows.size - 1]) + [number(rows.size), marks(last)]
+}
+
+fn picture(setup: Setup) -> Text {
+  claim result.bytes.word_list()
+    == picture_heading.bytes.word_list() + picture_words(setup.design.rows)
+
+  var sheet: Text = picture_heading
   cloth = setup.weave()
   for row, crossings in cloth.rows {
+    invariant sheet.bytes.word_list()
+      == picture_heading.bytes.word_list() + picture_words(cloth.rows[..row])
+
+    spec above = sheet.bytes
     sheet.add("  {label(row, cloth.rows.size)}  ")
-    for rises in crossings {
+    spec labeled = above + "  " + label(row, cloth.rows.size)
+    for thread, rises in crossings {
+      invariant sheet == labeled + "  " + marks(crossings[..thread])
+
       sheet.push(if rises { '#' } else { '.' })
     }
 
     sheet.add("\n")
+    proof {
+      words.of_padded_word(above, "  ", number(row + 1), number(cloth.rows.size).size)
+      words.of_word(labeled, "  ", marks(crossings))
+      words.of_gap(labeled + "  " + marks(crossings), "\n")
+    }
   }
 
   sheet
