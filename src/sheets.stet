@@ -1,4 +1,6 @@
 // Writes the sheets that a weaver takes to the loom. Everything on them is counted from 1.
+part proofs/sheets
+
 import ./pedals { Press }
 import ./setup { Setup }
 import ./words { number }
@@ -20,28 +22,90 @@ fn threading(setup: Setup) -> Text {
   heading + numbered_lines("threads", setup.threading, shaft => "{shaft + 1}")
 }
 
+spec fn thread_noun(count: Int) -> List<u8> {
+  if count == 1 { "thread" } else { "threads" }
+}
+
+spec fn heddle_entry(shaft: Int, count: Int) -> List<List<u8>> {
+  ["shaft", number(shaft + 1), "carries", decimal_with_commas(count), thread_noun(count)]
+}
+
+// Each of the first `shaft_count` shafts, and how many threads it has.
+spec fn heddle_words(shafts: [Size], shaft_count: Int) -> List<List<u8>> {
+  if shaft_count <= 0 { return [] }
+  last = shaft_count - 1
+  heddle_words(shafts, last) + heddle_entry(last, shafts.count(shaft => shaft == last))
+}
+
 fn heddles(setup: Setup) -> Text {
+  claim result.bytes.word_list()
+    == "HEDDLES\n".bytes.word_list() + heddle_words(setup.threading, setup.shaft_count)
+
   var counts = List.filled(setup.shaft_count, 0)
-  for shaft in setup.threading { counts[shaft] += 1 }
+  for thread, shaft in setup.threading {
+    invariant every at in 0..counts.size {
+      counts[at] == setup.threading[..thread].count(each => each == at)
+    }
+
+    counts[shaft] += 1
+  }
 
   var sheet = "HEDDLES\n"
   for shaft, count in counts {
-    sheet.add("  shaft {label(shaft, counts.size)} carries {count.with_noun("thread")}\n")
+    invariant sheet.bytes.word_list()
+      == "HEDDLES\n".bytes.word_list() + heddle_words(setup.threading, shaft)
+
+    line = "  shaft {label(shaft, counts.size)} carries {count.with_noun("thread")}\n"
+    proof heddle_line(sheet, shaft, counts.size, count, line)
+    sheet.add(line)
   }
 
   sheet
 }
 
+// The number of each shaft that's tied.
+spec fn shaft_words(tie: [Bool]) -> List<List<u8>> {
+  is_tied = tie.last() else return []
+  shaft_words(tie[..tie.size - 1]) + if is_tied { [number(tie.size)] } else { [] }
+}
+
+// Each pedal, and the shafts that it raises.
+spec fn tie_words(all: [List<Bool>]) -> List<List<u8>> {
+  tie = all.last() else return []
+  noun = if tie.count(is_tied => is_tied) == 1 { "shaft" } else { "shafts" }
+  tie_words(all[..all.size - 1]) + ["pedal", number(all.size), "raises", noun] + shaft_words(tie)
+}
+
+spec fn ties_heading(setup: Setup) -> List<u8> {
+  if setup.ties.is_empty() {
+    "PEDAL TIES\n  none, since no thread ever rises\n"
+  } else {
+    "PEDAL TIES\n"
+  }
+}
+
 fn ties(setup: Setup) -> Text {
+  claim result.bytes.word_list() == ties_heading(setup).word_list() + tie_words(setup.ties)
+
   var sheet = "PEDAL TIES\n"
   if setup.ties.is_empty() { sheet.add("  none, since no thread ever rises\n") }
   for pedal, tie in setup.ties {
+    invariant sheet.bytes.word_list()
+      == ties_heading(setup).word_list() + tie_words(setup.ties[..pedal])
+
     noun = if tie.count(is_tied => is_tied) == 1 { "shaft" } else { "shafts" }
-    sheet.add("  pedal {label(pedal, setup.ties.size)} raises {noun}")
+    start = "  pedal {label(pedal, setup.ties.size)} raises {noun}"
+    proof tie_line_start(sheet, pedal, setup.ties.size, noun, start)
+    sheet.add(start)
+    spec before = sheet.bytes.word_list()
     for shaft, is_tied in tie {
+      invariant sheet.bytes.word_list() == before + shaft_words(tie[..shaft])
+
+      proof words.of_word(sheet, " ", number(shaft + 1))
       if is_tied { sheet.add(" {shaft + 1}") }
     }
 
+    proof words.of_gap(sheet, "\n")
     sheet.add("\n")
   }
 

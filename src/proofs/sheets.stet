@@ -1,0 +1,45 @@
+// The words that each kind of line adds to a sheet.
+part of sheets
+
+spec fn padded(n: Int, count: Int) -> List<u8> { number(n).pad_start(number(count).size, ' ') }
+
+proof fn heddle_line(above: [u8], shaft: Int, shaft_count: Int, count: Int, line: [u8]) {
+  require line
+    == "  shaft "
+      + padded(shaft + 1, shaft_count)
+      + " carries "
+      + decimal_with_commas(count)
+      + " "
+      + thread_noun(count)
+      + "\n"
+  claim (above + line).word_list() == above.word_list() + heddle_entry(shaft, count)
+
+  named = above + "  " + "shaft"
+  labeled = named + " " + padded(shaft + 1, shaft_count)
+  carries = labeled + " " + "carries"
+  counted = carries + " " + decimal_with_commas(count)
+  whole = counted + " " + thread_noun(count)
+  words.of_word(above, "  ", "shaft")
+  words.of_padded_word(named, " ", number(shaft + 1), number(shaft_count).size)
+  words.of_word(labeled, " ", "carries")
+  words.of_word(carries, " ", decimal_with_commas(count))
+  words.of_word(counted, " ", thread_noun(count))
+  words.of_gap(whole, "\n")
+  prove above + line == whole + "\n"
+}
+
+proof fn tie_line_start(above: [u8], pedal: Int, pedal_count: Int, noun: [u8], start: [u8]) {
+  require words.is_word(noun),
+    start == "  pedal " + padded(pedal + 1, pedal_count) + " raises " + noun
+  claim (above + start).word_list()
+    == above.word_list() + ["pedal", number(pedal + 1), "raises", noun]
+
+  named = above + "  " + "pedal"
+  labeled = named + " " + padded(pedal + 1, pedal_count)
+  raises = labeled + " " + "raises"
+  words.of_word(above, "  ", "pedal")
+  words.of_padded_word(named, " ", number(pedal + 1), number(pedal_count).size)
+  words.of_word(labeled, " ", "raises")
+  words.of_word(raises, " ", noun)
+  prove above + start == raises + " " + noun
+}
