@@ -8,18 +8,71 @@ import ./words { number }
 // Weavers thread and check in small bundles.
 const entries_per_line = 10
 
-// This is given no design, so the picture can only show what the setup weaves.
+// Only proofs can read a setup's design, so the picture can only show what the setup weaves.
 pub fn write(setup: Setup) -> Text {
-  [threading(setup), heddles(setup), ties(setup), pedal_order(setup), picture(setup)].join("\n")
+  claim result.bytes.word_list()
+    == threading_heading.bytes.word_list()
+      + threading_words(setup.threading)
+      + "HEDDLES\n".bytes.word_list()
+      + heddle_words(setup.threading, setup.shaft_count)
+      + ties_heading(setup).word_list()
+      + tie_words(setup.ties)
+      + order_heading(setup.order).word_list()
+      + order_words(setup.order)
+      + picture_heading.bytes.word_list()
+      + picture_words(setup.design.rows)
+
+  var all = threading(setup)
+  add_below(edit all, heddles(setup))
+  add_below(edit all, ties(setup))
+  add_below(edit all, pedal_order(setup))
+  add_below(edit all, picture(setup))
+  all
+}
+
+fn add_below(edit all: Text, sheet: Str) {
+  claim all.bytes.word_list() == (old all).bytes.word_list() + sheet.bytes.word_list()
+
+  proof next_sheet(all, sheet)
+  all.add("\n")
+  all.add(sheet)
+}
+
+const threading_heading = """
+  THREADING
+  The shaft for each thread. Seated at the loom, start from your right hand.
+
+  """
+
+spec fn range_word(first: Int, last: Int) -> List<u8> { number(first) + "-" + number(last) + ":" }
+
+// The first `count` entries, with a noun and a range such as "11-20:" before every ten.
+spec fn numbered_words(noun: [u8], entries: [List<u8>], count: Int) -> List<List<u8>> {
+  if not (0 < count <= entries.size) { return [] }
+  at = count - 1
+  before = numbered_words(noun, entries, at)
+  if at % 10 != 0 { return before + [entries[at]] }
+  before + [noun, range_word(count, min(at + 10, entries.size)), entries[at]]
+}
+
+spec fn threading_words(shafts: [Size]) -> List<List<u8>> {
+  numbered_words("threads", shafts.map(shaft => number(shaft + 1)), shafts.size)
 }
 
 fn threading(setup: Setup) -> Text {
-  heading = """
-    THREADING
-    The shaft for each thread. Seated at the loom, start from your right hand.
+  claim result.bytes.word_list()
+    == threading_heading.bytes.word_list() + threading_words(setup.threading)
 
-    """
-  heading + numbered_lines("threads", setup.threading, shaft => "{shaft + 1}")
+  spec shown = setup.threading.map(shaft => number(shaft + 1))
+  lines = numbered_lines("threads", setup.threading, proof_only(shown), shaft => shaft_text(shaft))
+  proof words.of_join(threading_heading, lines)
+  threading_heading + lines
+}
+
+fn shaft_text(shaft: Size) -> Text {
+  claim result == number(shaft + 1)
+
+  "{shaft + 1}"
 }
 
 spec fn thread_noun(count: Int) -> List<u8> {
@@ -112,17 +165,53 @@ fn ties(setup: Setup) -> Text {
   sheet
 }
 
+spec fn order_heading(order: [Press]) -> List<u8> {
+  pairs = if order.any(press => press is :two(_, _)) {
+    " Press two that are joined by + together."
+  } else {
+    ""
+  }
+
+  rests = if order.has(:rest) { " At a -, press none." } else { "" }
+  "PEDAL ORDER\nThe pedals for each row." + pairs + rests
+}
+
+spec fn press_word(press: Press) -> List<u8> {
+  claim words.is_word(result)
+
+  match press {
+    :rest => "-"
+    :one(pedal) => number(pedal + 1)
+    :two(left, right) => number(left + 1) + "+" + number(right + 1)
+  }
+}
+
+spec fn order_words(order: [Press]) -> List<List<u8>> {
+  numbered_words("rows", order.map(press => press_word(press)), order.size)
+}
+
 fn pedal_order(setup: Setup) -> Text {
+  claim result.bytes.word_list()
+    == order_heading(setup.order).word_list() + order_words(setup.order)
+
   var sheet = "PEDAL ORDER\nThe pedals for each row."
   if setup.order.any(press => press is :two(_, _)) {
     sheet.add(" Press two that are joined by + together.")
   }
 
   if setup.order.has(:rest) { sheet.add(" At a -, press none.") }
-  sheet + "\n" + numbered_lines("rows", setup.order, press => press_text(press))
+  prove sheet == order_heading(setup.order)
+  spec shown = setup.order.map(press => press_word(press))
+  add_below(
+    edit sheet,
+    numbered_lines("rows", setup.order, proof_only(shown), press => press_text(press)),
+  )
+  sheet
 }
 
 fn press_text(press: Press) -> Text {
+  claim result == press_word(press)
+
   match press {
     :rest => "-"
     :one(pedal) => "{pedal + 1}"
@@ -178,16 +267,44 @@ fn picture(setup: Setup) -> Text {
 }
 
 // Lists the entries in columns, on lines such as "threads 11-20:  1  2  3".
-fn numbered_lines<T>(noun: Str, entries: [T], show: fn(T) -> Text) -> Text {
+fn numbered_lines<T>(
+  noun: Str,
+  entries: [T],
+  shown: ProofOnly<List<List<u8>>>,
+  show: fn(T) -> Text,
+) -> Text {
+  proved require words.is_word(noun) and shown.size == entries.size
+  proved require every at in 0..entries.size {
+    words.is_word(shown[at]) and if show(entries[at]) returns text { text == shown[at] }
+  }
+
+  claim result.bytes.word_list() == numbered_words(noun, shown, entries.size)
+
   var width = 0
-  for entry in entries { width = max(width, show(entry).size) }
+  for each in entries { width = max(width, show(each).size) }
 
   range_width = 2 * "{entries.size}".size + 1
   var lines = ""
   for start in 0..entries.size by entries_per_line {
+    invariant lines.bytes.word_list() == numbered_words(noun, shown, min(start, entries.size))
+
     end = min(start + entries_per_line, entries.size)
-    lines.add("  {noun} {"{start + 1}-{end}".pad_start(range_width)}:")
-    for entry in entries[start..end] { lines.add("  {show(entry).pad_start(width)}") }
+    heading = "  {noun} {"{start + 1}-{end}".pad_start(range_width)}:"
+    proof numbered_line_start(lines, noun, start + 1, end, range_width, heading)
+    lines.add(heading)
+    for at in start..end {
+      invariant lines.bytes.word_list()
+        == numbered_words(noun, shown, at)
+          + if at == start { [noun, range_word(start + 1, end)] } else { [] }
+
+      proof words.of_padded_word(lines, "  ", shown[at], width)
+      prove (at % 10 == 0) == (at == start)
+      entry = show(entries[at])
+      prove entry == shown[at]
+      lines.add("  {entry.pad_start(width)}")
+    }
+
+    proof words.of_gap(lines, "\n")
     lines.add("\n")
   }
 

@@ -43,3 +43,30 @@ proof fn tie_line_start(above: [u8], pedal: Int, pedal_count: Int, noun: [u8], s
   words.of_word(raises, " ", noun)
   prove above + start == raises + " " + noun
 }
+
+proof fn numbered_line_start(
+  above: [u8],
+  noun: [u8],
+  first: Int,
+  last: Int,
+  width: Int,
+  start: [u8],
+) {
+  require words.is_word(noun)
+  require start
+    == "  " + noun + " " + (number(first) + "-" + number(last)).pad_start(width, ' ') + ":"
+  claim (above + start).word_list() == above.word_list() + [noun, range_word(first, last)]
+
+  named = above + "  " + noun
+  gap = " " + repeated_byte(' ', width - (number(first) + "-" + number(last)).char_count())
+  words.of_word(above, "  ", noun)
+  words.of_word(named, gap, range_word(first, last))
+  prove above + start == named + gap + range_word(first, last)
+}
+
+proof fn next_sheet(above: [u8], sheet: [u8]) {
+  claim (above + "\n" + sheet).word_list() == above.word_list() + sheet.word_list()
+
+  words.of_gap(above, "\n")
+  words.of_join(above + "\n", sheet)
+}
