@@ -1,5 +1,5 @@
 // Writes the sheets that a weaver takes to the loom. Everything on them is counted from 1.
-part proofs/sheets
+part wording, proofs/sheets
 
 import ./pedals { Press }
 import ./setup { Setup }
@@ -44,21 +44,6 @@ const threading_heading = """
 
   """
 
-spec fn range_word(first: Int, last: Int) -> List<u8> { number(first) + "-" + number(last) + ":" }
-
-// The first `count` entries, with a noun and a range such as "11-20:" before every ten.
-spec fn numbered_words(noun: [u8], entries: [List<u8>], count: Int) -> List<List<u8>> {
-  if not (0 < count <= entries.size) { return [] }
-  at = count - 1
-  before = numbered_words(noun, entries, at)
-  if at % 10 != 0 { return before + [entries[at]] }
-  before + [noun, range_word(count, min(at + 10, entries.size)), entries[at]]
-}
-
-spec fn threading_words(shafts: [Size]) -> List<List<u8>> {
-  numbered_words("threads", shafts.map(shaft => number(shaft + 1)), shafts.size)
-}
-
 fn threading(setup: Setup) -> Text {
   claim result.bytes.word_list()
     == threading_heading.bytes.word_list() + threading_words(setup.threading)
@@ -73,21 +58,6 @@ fn shaft_text(shaft: Size) -> Text {
   claim result == number(shaft + 1)
 
   "{shaft + 1}"
-}
-
-spec fn thread_noun(count: Int) -> List<u8> {
-  if count == 1 { "thread" } else { "threads" }
-}
-
-spec fn heddle_entry(shaft: Int, count: Int) -> List<List<u8>> {
-  ["shaft", number(shaft + 1), "carries", decimal_with_commas(count), thread_noun(count)]
-}
-
-// Each of the first `shaft_count` shafts, and how many threads it has.
-spec fn heddle_words(shafts: [Size], shaft_count: Int) -> List<List<u8>> {
-  if shaft_count <= 0 { return [] }
-  last = shaft_count - 1
-  heddle_words(shafts, last) + heddle_entry(last, shafts.count(shaft => shaft == last))
 }
 
 fn heddles(setup: Setup) -> Text {
@@ -116,27 +86,6 @@ fn heddles(setup: Setup) -> Text {
   sheet
 }
 
-// The number of each shaft that's tied.
-spec fn shaft_words(tie: [Bool]) -> List<List<u8>> {
-  is_tied = tie.last() else return []
-  shaft_words(tie[..tie.size - 1]) + if is_tied { [number(tie.size)] } else { [] }
-}
-
-// Each pedal, and the shafts that it raises.
-spec fn tie_words(all: [List<Bool>]) -> List<List<u8>> {
-  tie = all.last() else return []
-  noun = if tie.count(is_tied => is_tied) == 1 { "shaft" } else { "shafts" }
-  tie_words(all[..all.size - 1]) + ["pedal", number(all.size), "raises", noun] + shaft_words(tie)
-}
-
-spec fn ties_heading(setup: Setup) -> List<u8> {
-  if setup.ties.is_empty() {
-    "PEDAL TIES\n  none, since no thread ever rises\n"
-  } else {
-    "PEDAL TIES\n"
-  }
-}
-
 fn ties(setup: Setup) -> Text {
   claim result.bytes.word_list() == ties_heading(setup).word_list() + tie_words(setup.ties)
 
@@ -163,31 +112,6 @@ fn ties(setup: Setup) -> Text {
   }
 
   sheet
-}
-
-spec fn order_heading(order: [Press]) -> List<u8> {
-  pairs = if order.any(press => press is :two(_, _)) {
-    " Press two that are joined by + together."
-  } else {
-    ""
-  }
-
-  rests = if order.has(:rest) { " At a -, press none." } else { "" }
-  "PEDAL ORDER\nThe pedals for each row." + pairs + rests
-}
-
-spec fn press_word(press: Press) -> List<u8> {
-  claim words.is_word(result)
-
-  match press {
-    :rest => "-"
-    :one(pedal) => number(pedal + 1)
-    :two(left, right) => number(left + 1) + "+" + number(right + 1)
-  }
-}
-
-spec fn order_words(order: [Press]) -> List<List<u8>> {
-  numbered_words("rows", order.map(press => press_word(press)), order.size)
 }
 
 fn pedal_order(setup: Setup) -> Text {
@@ -225,16 +149,6 @@ const picture_heading = """
   Thread 1 is at the left. Row 1 is woven first, so you'll see it grow upside down.
 
   """
-
-spec fn marks(crossings: [Bool]) -> List<u8> {
-  crossings.map(rises => if rises { u8('#') } else { u8('.') })
-}
-
-// The number of each row, and then its crossings.
-spec fn picture_words(rows: [List<Bool>]) -> List<List<u8>> {
-  last = rows.last() else return []
-  picture_words(rows[..rows.size - 1]) + [number(rows.size), marks(last)]
-}
 
 fn picture(setup: Setup) -> Text {
   claim result.bytes.word_list()
