@@ -6,9 +6,18 @@ pub fn write(cloth: Grid) -> Text {
   loose("thread", cloth.transposed().rows) + loose("row", cloth.rows)
 }
 
-fn loose(noun: Str, lines: [List<Bool>]) -> Text {
+// Returns the first and last numbers of each run of lines that stay on one face.
+fn loose_runs(lines: [List<Bool>]) -> List<(Int, Int)> {
+  claim every run in result { 1 <= run.0 <= run.1 <= lines.size }
+  claim every at in 0..lines.size { is_in_a_run(at + 1, result) == stays_on_one_face(lines[at]) }
+
   var runs = List<(Int, Int)>()
   for at, line in lines {
+    invariant every run in runs { 1 <= run.0 <= run.1 <= at }
+    invariant every done in 0..at {
+      is_in_a_run(done + 1, runs) == stays_on_one_face(lines[done])
+    }
+
     if line.has(true) and line.has(false) { continue }
 
     number = at + 1
@@ -19,6 +28,22 @@ fn loose(noun: Str, lines: [List<Bool>]) -> Text {
     }
   }
 
+  runs
+}
+
+spec fn stays_on_one_face(line: [Bool]) -> Bool {
+  every rises in line { rises == line[0] }
+}
+
+spec fn is_in_a_run(number: Int, runs: [(Int, Int)]) -> Bool {
+  any run in runs { run.0 <= number <= run.1 }
+}
+
+fn loose(noun: Str, lines: [List<Bool>]) -> Text {
+  claim result.is_empty() == every line in lines { not stays_on_one_face(line) }
+
+  runs = loose_runs(lines)
+  prove if runs.first() is some(run) { stays_on_one_face(lines[run.0 - 1]) }
   listed =
     runs.map(((first, last)) => if first == last { "{first}" } else { "{first}-{last}" }).join(", ")
   match runs {
