@@ -46,10 +46,11 @@ fn answer(name: Str, crossings: Grid, loom: fit.Loom, steps: Int) -> u8 {
   claim result == 0 or result == 1 or result == 3
   claim (result == 3) == (io.with_stdout failed _)
   claim if result != 3 {
-    any setup.compile(_, pedals, _) returned found {
+    any setup.compile(_, pedals, allowed) returned found {
       verdict = loom.summary(found).join("\n") + "\n"
       found.design == crossings
         and pedals == loom.pedals
+        and allowed == steps
         and (result == 0) == (found.shaft_count <= loom.shafts and found.ties.size <= loom.pedals)
         and io.printed() == verdict + warnings.write(crossings) + "\n" + sheets.write(found)
     }
@@ -70,11 +71,13 @@ fn answer(name: Str, crossings: Grid, loom: fit.Loom, steps: Int) -> u8 {
 }
 
 fn main() -> u8 {
-  // The answer is for the design that was read, and the loom that was described.
-  claim before answer(_, given, loom, _) {
+  // The answer is for the design that was read, and the loom and effort that were given.
+  claim before answer(_, given, loom, steps) {
     (any design.parse(_, _) returned parsed { parsed == given })
       and any cli.read<Options>(_, _, _, _, _) returned options {
-        loom.shafts == options.shafts and loom.pedals == options.pedals
+        loom.shafts == options.shafts
+          and loom.pedals == options.pedals
+          and steps == options.effort * steps_per_effort
       }
   }
 

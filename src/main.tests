@@ -209,6 +209,15 @@ test "the loom has to be described" with scenarios {
   })
 }
 
+test "effort is a number from 1 up, and doesn't change a settled answer" with scenarios {
+  with_tool(() => {
+    ran = on_small_loom("twill --effort {each("0", "1.5", "99999999999")}")
+    expect ran.exit_code == 2 and ran.stdout == ""
+    expect run_command("twill --shafts 4 --pedals 3 --effort 10")
+      == run_command("twill --shafts 4 --pedals 3")
+  })
+}
+
 // Each thread copies one of six bits of its row, so that threads and rows are often alike.
 type Bit = Int where 0 <= it < 6
 type Threads = List<Bit> where it.size > 0

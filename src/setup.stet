@@ -137,6 +137,13 @@ pub fn compile(design: Grid, loom_pedals: Int, steps: Int) -> Setup {
 
   claim every shaft in 0..result.shaft_count { result.threading.has(shaft) }
 
+  // Shafts are numbered in the order that the threads first use them.
+  claim every thread in 0..design.thread_count {
+    every shaft in 0..result.threading[thread] {
+      any earlier in 0..thread { result.threading[earlier] == shaft }
+    }
+  }
+
   // A loom with a pedal for each different row is never asked for two at once.
   claim if has_few_rows(design.rows, loom_pedals) {
     every press in result.order { press is not :two(_, _) }

@@ -15,3 +15,18 @@ test "the pedals of any design are met in order, wherever the search stops" (see
     expect printed.follow() == picture
   }
 }
+
+// The claims cover the words, and leave their spacing to this test.
+test "numbers of different widths line up in columns" {
+  design = Grid.new(11, 11, (row, thread) => row == thread)
+  printed = write(setup.compile(design, 11, 0))
+  for lines in [
+    "\n  threads  1-10:   1   2   3   4   5   6   7   8   9  10\n  threads 11-11:  11\n\n",
+    "\n  shaft  9 carries 1 thread\n  shaft 10 carries 1 thread\n",
+    "\n  pedal  9 raises shaft 9\n  pedal 10 raises shaft 10\n",
+    "\n  rows  1-10:   1   2   3   4   5   6   7   8   9  10\n  rows 11-11:  11\n\n",
+    "\n   9  ........#..\n  10  .........#.\n",
+  ] {
+    expect printed.contains(lines)
+  }
+}
