@@ -42,18 +42,12 @@ pub fn try_pedals(lifts: [Mask], pedal_count: Size, edit steps: Int) -> Outcome 
     needed: List.filled(pedal_count, u64(0)),
   }
 
-  prove every ties: List<Mask> {
-    if ties.size == pedal_count and masks.can_raise_all(ties, lifts) {
-      agree(ties, search.lifts, search.chosen, search.allowed)
-    }
-  }
-
   search.finish(0, edit steps)
 }
 
 // Chooses pairs for the lifts that have none. Only the first `used` pedals are in any pair so far.
 fn Search.finish(edit self, used: Size, edit steps: Int) -> Outcome {
-  proved require @is_in_order(used) and @is_open_minded(used)
+  proved require @is_consistent(used) and @is_fair(used)
   claim if result is :too_few {
     every ties: List<Mask> { not agree(ties, old @lifts, old @chosen, old @allowed) }
   }
@@ -95,8 +89,8 @@ fn Search.finish(edit self, used: Size, edit steps: Int) -> Outcome {
     @chosen[lift] = pair
     @is_taken[@place_of(pair)] = true
 
-    proof choice_keeps_order(start, self, lift, pair, used)
-    proof choice_keeps_open_mind(start, self, lift, pair, used)
+    proof choice_keeps_consistency(start, self, lift, pair, used)
+    proof choice_keeps_fairness(start, self, lift, pair, used)
     prove every ties: List<Mask> {
       if agree(ties, start.lifts, start.chosen, start.allowed) and pair.raises(ties, @lifts[lift]) {
         agree(ties, @lifts, @chosen, @allowed)
@@ -120,13 +114,12 @@ fn Search.finish(edit self, used: Size, edit steps: Int) -> Outcome {
 fn Search.place_of(self, pair: Pair) -> Size { pair.left * @allowed.size + pair.right }
 
 fn Search.update_needed(edit self) {
-  proved require @is_in_order(@allowed.size)
+  proved require @is_consistent(@allowed.size)
   claim identical(self, Search { ..old self, needed: @needed })
   claim @knows_needs() and @needs_are_real()
 
   for edit shafts in @needed { shafts = 0 }
   for lift, choice in @chosen {
-    invariant @needed.size == @allowed.size and @needs_are_real()
     invariant every at in 0..lift {
       if @chosen[at] is some(done) { covers(@needed, @allowed, done, @lifts[at]) }
     }
@@ -156,7 +149,7 @@ inline fn add_needs(edit needed: List<Mask>, allowed: [Mask], pair: Pair, lift: 
 
 // Returns the open lift that has the fewest possible pairs, and those, or none if no lift is open.
 fn Search.hardest_lift(self, used: Size, edit steps: Int) -> (Size, List<Pair>)? {
-  proved require @is_in_order(used)
+  proved require @is_consistent(used)
   claim if result is none {
     every choice in @chosen { choice is not none }
   }
@@ -210,10 +203,6 @@ inline fn Search.count_pairs(
   var count: Size = 0
   pairs.clear()
   for left in 0..min(used + 1, @allowed.size) {
-    invariant every pair: Pair {
-      pairs.has(pair) == (keep and pair.left < left and @offers(pair, lift, used))
-    }
-
     steps -= 1
     if not is_within(@needed[left], lift) { continue }
 

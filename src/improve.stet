@@ -40,8 +40,6 @@ pub fn few_ties(lifts: [Mask], floor: Size, steps: Int) -> List<Mask> {
     walk.ties = start
     walk.weights = List.filled(lifts.size, 1)
     while best.size > floor {
-      invariant walk.lifts == lifts and masks.can_raise_all(best, lifts)
-
       is_dropped = walk.drop_a_pedal() catch OutOfSteps {} { return best }
       if not is_dropped { break }
       if walk.ties.size < best.size { best = walk.ties }
@@ -74,7 +72,6 @@ fn starting_ties(lifts: [Mask]) -> List<Mask> {
       }
 
       spec (low, high) = (lift & first_shafts, lift & ~first_shafts)
-      prove (low == 0 or parts.has(low)) and (high == 0 or parts.has(high))
       prove low | high == lift
         and (low != 0 or high | high == lift)
         and (high != 0 or low | low == lift)

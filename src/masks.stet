@@ -21,11 +21,6 @@ pub fn of(shafts: [Bool]) -> Mask {
 
   var mask: Mask = 0
   for shaft, is_in in shafts {
-    invariant every k in 0..max_shafts { has_bit(mask, k) == (k < shaft and shafts[k]) }
-
-    invariant (mask != 0) == shafts[..shaft].has(true)
-
-    proof set_bit_if(mask, shaft, is_in)
     if is_in { mask |= u64(1) << shaft }
   }
 

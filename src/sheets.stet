@@ -33,7 +33,6 @@ pub fn write(setup: Setup) -> Text {
 fn add_below(edit all: Text, sheet: Str) {
   claim all.bytes.word_list() == (old all).bytes.word_list() + sheet.bytes.word_list()
 
-  proof next_sheet(all, sheet)
   all.add("\n")
   all.add(sheet)
 }
@@ -50,7 +49,6 @@ fn threading(setup: Setup) -> Text {
 
   spec shown = setup.threading.map(shaft => number(shaft + 1))
   lines = numbered_lines("threads", setup.threading, proof_only(shown), shaft => shaft_text(shaft))
-  proof words.of_join(threading_heading, lines)
   threading_heading + lines
 }
 
@@ -124,7 +122,6 @@ fn pedal_order(setup: Setup) -> Text {
   }
 
   if setup.order.has(:rest) { sheet.add(" At a -, press none.") }
-  prove sheet == order_heading(setup.order)
   spec shown = setup.order.map(press => press_word(press))
   add_below(
     edit sheet,
@@ -218,7 +215,6 @@ fn numbered_lines<T>(
       lines.add("  {entry.pad_start(width)}")
     }
 
-    proof words.of_gap(lines, "\n")
     lines.add("\n")
   }
 

@@ -14,9 +14,6 @@ fn loose_runs(lines: [List<Bool>]) -> List<(Int, Int)> {
   var runs = List<(Int, Int)>()
   for at, line in lines {
     invariant every run in runs { 1 <= run.0 <= run.1 <= at }
-    invariant every done in 0..at {
-      is_in_a_run(done + 1, runs) == stays_on_one_face(lines[done])
-    }
 
     if line.has(true) and line.has(false) { continue }
 

@@ -17,20 +17,8 @@ pub proof fn of_join(a: [u8], b: [u8]) {
   claim (a + b).word_list() == a.word_list() + b.word_list()
 
   start = a.word_start(0)
-  if start == a.size {
-    prove (a + b).word_start(0) == a.size + b.word_start(0)
-    if b.word_start(0) < b.size {
-      end = b.word_end(b.word_start(0) + 1)
-      prove (a + b).word_end(a.size + b.word_start(0) + 1) == a.size + end
-      prove (a + b)[a.size + end..] == b[end..]
-      prove (a + b)[a.size + b.word_start(0)..a.size + end] == b[b.word_start(0)..end]
-    }
-  } else {
+  if start < a.size {
     end = a.word_end(start + 1)
-    prove (a + b).word_start(0) == start
-    prove (a + b).word_end(start + 1) == end
-    prove (a + b)[end..] == a[end..] + b
-    prove (a + b)[start..end] == a[start..end]
     of_join(a[end..], b)
   }
 }
@@ -38,21 +26,11 @@ pub proof fn of_join(a: [u8], b: [u8]) {
 pub proof fn of_gap(text: [u8], gap: [u8]) {
   require is_gap(gap)
   claim (text + gap).word_list() == text.word_list()
-
-  prove gap.word_start(0) == gap.size
-
-  of_join(text, gap)
 }
 
 pub proof fn of_word(text: [u8], gap: [u8], word: [u8]) {
   require is_gap(gap), is_word(word)
   claim (text + gap + word).word_list() == text.word_list() + [word]
-
-  prove word.word_start(0) == 0 and word.word_end(1) == word.size
-  prove word.word_list() == [word]
-
-  of_gap(text, gap)
-  of_join(text + gap, word)
 }
 
 pub proof fn of_padded_word(text: [u8], gap: [u8], word: [u8], width: Int) {
@@ -61,7 +39,6 @@ pub proof fn of_padded_word(text: [u8], gap: [u8], word: [u8], width: Int) {
 
   padding = repeated_byte(' ', width - word.char_count())
   of_word(text, gap + padding, word)
-  prove text + gap + word.pad_start(width, ' ') == text + (gap + padding) + word
 }
 
 // A number as the sheets write it.

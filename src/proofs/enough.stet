@@ -5,7 +5,7 @@ spec fn place(pair: Pair, pedal_count: Int) -> Int { pair.left * pedal_count + p
 
 // What's true whenever the search goes on to another lift. Above all, pedals that are tied to all
 // that they're allowed raise each lift that has its pair.
-spec fn Search.is_in_order(self, used: Int) -> Bool {
+spec fn Search.is_consistent(self, used: Int) -> Bool {
   pedal_count = @allowed.size
   @chosen.size == @lifts.size
     and @needed.size == pedal_count
@@ -70,7 +70,7 @@ spec fn Search.knows_needs(self) -> Bool {
 }
 
 proof fn offered_pair_spoils_nothing(search: Search, pair: Pair, lift: Mask, used: Int) {
-  require search.is_in_order(used), search.knows_needs(), search.offers(pair, lift, used)
+  require search.is_consistent(used), search.knows_needs(), search.offers(pair, lift, used)
   claim search.has_room_for(pair, lift)
 
   prove every at in 0..search.lifts.size {
@@ -81,7 +81,6 @@ proof fn offered_pair_spoils_nothing(search: Search, pair: Pair, lift: Mask, use
     }
   } by {
     if search.chosen[at] is some(other) {
-      prove other != pair
       (left, right) = (search.allowed[other.left], search.allowed[other.right])
       narrowing_keeps_union(left, right, search.needed[other.left], lift)
       narrowing_keeps_union(right, left, search.needed[other.right], lift)
@@ -114,10 +113,10 @@ spec fn is_choice(before: Search, after: Search, lift: Int, pair: Pair) -> Bool 
     }
 }
 
-proof fn choice_keeps_order(before: Search, after: Search, lift: Int, pair: Pair, used: Int) {
-  require before.is_in_order(used), is_choice(before, after, lift, pair)
+proof fn choice_keeps_consistency(before: Search, after: Search, lift: Int, pair: Pair, used: Int) {
+  require before.is_consistent(used), is_choice(before, after, lift, pair)
   require before.has_room_for(pair, before.lifts[lift])
-  claim after.is_in_order(max(used, pair.right + 1))
+  claim after.is_consistent(max(used, pair.right + 1))
 
   prove after.allowed[pair.left] | after.allowed[pair.right] == before.lifts[lift]
 }

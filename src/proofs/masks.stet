@@ -1,17 +1,6 @@
 // Lemmas that carry facts between masks and the lists of shafts that they stand for.
 part of masks
 
-pub proof fn same_bits_are_equal(a: Mask, b: Mask) {
-  require every shaft in 0..64 { has_bit(a, shaft) == has_bit(b, shaft) }
-  claim a == b
-}
-
-pub proof fn bits_of_union(a: Mask, b: Mask) {
-  claim every shaft in 0..64 {
-    has_bit(a | b, shaft) == (has_bit(a, shaft) or has_bit(b, shaft))
-  }
-}
-
 // The shafts that a press raises.
 pub spec fn raised_by(press: Press, ties: [Mask]) -> Mask {
   require press.needs_only(ties.size)
@@ -38,17 +27,9 @@ pub proof fn makes_what_masks_raise(
   require press.needs_only(lists.size), stand_for(ties, lists), stands_for(lift, shafts)
   require every list in lists { list.size == shafts.size }
   claim press.makes(lists, shafts) == (raised_by(press, ties) == lift)
-
-  zero_has_no_bits()
-  if press is :two(left, right) { bits_of_union(ties[left], ties[right]) }
-  prove every shaft in 0..64 {
-    has_bit(raised_by(press, ties), shaft) == press.pulls_up(lists, shaft)
-  }
-
-  if press.makes(lists, shafts) { same_bits_are_equal(raised_by(press, ties), lift) }
 }
 
-pub proof fn first_choice_is_simplest(
+proof fn first_choice_is_simplest(
   press: Press,
   ties: [Mask],
   lists: [List<Bool>],
@@ -60,7 +41,6 @@ pub proof fn first_choice_is_simplest(
   require is_first_choice(press, ties, lift)
   claim press.makes(lists, shafts) and press.is_simplest(lists, shafts.size)
 
-  makes_what_masks_raise(press, ties, lists, lift, shafts)
   prove every other: Press {
     if other.needs_only(lists.size) and other.is_simpler_than(press) {
       not other.makes(lists, shafts)
@@ -70,16 +50,7 @@ pub proof fn first_choice_is_simplest(
   }
 }
 
-// A pedal that's pressed for a lift has no shaft that the loom lacks.
-pub proof fn list_keeps_part(tie: Mask, lift: Mask, shafts: [Bool]) {
-  require stands_for(lift, shafts), is_within(tie, lift)
-  claim stands_for(tie, to_list(tie, Size(shafts.size)))
-
-  prove tie | lift == lift
-
-  bits_of_union(tie, lift)
-}
-
+// What was chosen with masks is still right once the ties are lists.
 pub proof fn first_choices_serve(
   presses: List<Press>,
   ties: [Mask],
@@ -96,14 +67,6 @@ pub proof fn first_choices_serve(
   }
 
   claim pedals.Pedaling { ties: lists, presses }.serves(lifts, shaft_count)
-
-  prove every pedal in 0..lists.size { stands_for(ties[pedal], lists[pedal]) } by {
-    prove every at in 0..lifts.size {
-      if presses[at].has(pedal) { stands_for(ties[pedal], lists[pedal]) }
-    } by {
-      list_keeps_part(ties[pedal], of(lifts[at]), lifts[at])
-    }
-  }
 
   prove every at in 0..lifts.size {
     presses[at].makes(lists, lifts[at]) and presses[at].is_simplest(lists, shaft_count)

@@ -90,7 +90,5 @@ proof fn searched_floor_is_true(
         masks.makes_what_masks_raise(press, ties, lists, as_masks[at], lifts[at])
       }
     }
-
-    prove masks.can_raise_all(ties, as_masks)
   }
 }

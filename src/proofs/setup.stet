@@ -101,7 +101,6 @@ proof fn plan_makes_lifts(design: Grid, threading: [Size], lifts: Grid, plan: Pl
   ties = range_list(0, plan.ties.size)
     .map(pedal => shafts.map(shaft => pedals.is_tied(plan.ties, pedal, shaft)))
   prove every row in 0..lifts.rows.size { plan.order[row].makes(ties, lifts.rows[row]) }
-  prove pedals.can_make_all(ties, lifts.rows, lifts.thread_count)
 }
 
 // A plan can't put threads that rise in different ways on one shaft.

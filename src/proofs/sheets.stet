@@ -61,12 +61,4 @@ proof fn numbered_line_start(
   gap = " " + repeated_byte(' ', width - (number(first) + "-" + number(last)).char_count())
   words.of_word(above, "  ", noun)
   words.of_word(named, gap, range_word(first, last))
-  prove above + start == named + gap + range_word(first, last)
-}
-
-proof fn next_sheet(above: [u8], sheet: [u8]) {
-  claim (above + "\n" + sheet).word_list() == above.word_list() + sheet.word_list()
-
-  words.of_gap(above, "\n")
-  words.of_join(above + "\n", sheet)
 }

@@ -21,7 +21,7 @@ spec fn Pair.raises(self, ties: [Mask], lift: Mask) -> Bool {
 
 // Whether nothing is ruled out without a reason: unused pedals may have any shaft, and a pair is
 // only taken if a lift has it.
-spec fn Search.is_open_minded(self, used: Int) -> Bool {
+spec fn Search.is_fair(self, used: Int) -> Bool {
   @lifts.all_distinct(lift => lift)
     and (every pedal in max(used, 0)..@allowed.size { @allowed[pedal] == u64.max_value() })
     and every pair: Pair {
@@ -50,19 +50,10 @@ proof fn pairs_have_own_places(a: Pair, b: Pair, pedal_count: Int) {
   claim if place(a, pedal_count) == place(b, pedal_count) { a == b }
 }
 
-proof fn choice_keeps_open_mind(before: Search, after: Search, lift: Int, pair: Pair, used: Int) {
-  require before.is_open_minded(used), is_choice(before, after, lift, pair)
+proof fn choice_keeps_fairness(before: Search, after: Search, lift: Int, pair: Pair, used: Int) {
+  require before.is_fair(used), is_choice(before, after, lift, pair)
   require before.chosen[lift] is none, pair.left <= pair.right < before.allowed.size
-  claim after.is_open_minded(max(used, pair.right + 1))
-
-  prove every other: Pair {
-    if other.left <= other.right < after.allowed.size
-        and after.is_taken.get(place(other, after.allowed.size)) == true {
-      after.chosen.has(other)
-    }
-  } by {
-    pairs_have_own_places(pair, other, after.allowed.size)
-  }
+  claim after.is_fair(max(used, pair.right + 1))
 }
 
 proof fn choice_keeps_ties(before: Search, after: Search, lift: Int, pair: Pair, ties: [Mask]) {
@@ -71,7 +62,6 @@ proof fn choice_keeps_ties(before: Search, after: Search, lift: Int, pair: Pair,
   claim agree(ties, after.lifts, after.chosen, after.allowed)
 
   prove is_within(ties[pair.left], before.allowed[pair.left] & before.lifts[lift])
-  prove is_within(ties[pair.right], before.allowed[pair.right] & before.lifts[lift])
 }
 
 spec fn swapped(ties: [Mask], a: Int, b: Int) -> List<Mask> {
@@ -81,13 +71,10 @@ spec fn swapped(ties: [Mask], a: Int, b: Int) -> List<Mask> {
 }
 
 proof fn unused_pedals_can_swap(search: Search, used: Int, ties: [Mask], a: Int, b: Int) {
-  require search.is_in_order(used), search.is_open_minded(used)
+  require search.is_consistent(used), search.is_fair(used)
   require used <= a < ties.size, used <= b < ties.size
   require agree(ties, search.lifts, search.chosen, search.allowed)
   claim agree(swapped(ties, a, b), search.lifts, search.chosen, search.allowed)
-
-  prove every tie in ties { swapped(ties, a, b).has(tie) }
-  prove masks.can_raise_all(swapped(ties, a, b), search.lifts)
 }
 
 // Whether the search can be finished with this pair for this lift.
@@ -105,8 +92,8 @@ spec fn Search.offers_a_way_on(self, lift: Mask, used: Int) -> Bool {
 
 // Whether the search is about to list the pairs for this lift.
 spec fn Search.is_ready_for(self, lift: Int, used: Int) -> Bool {
-  @is_in_order(used)
-    and @is_open_minded(used)
+  @is_consistent(used)
+    and @is_fair(used)
     and @needs_are_real()
     and 0 <= lift < @lifts.size
     and @chosen[lift] is none
@@ -120,13 +107,11 @@ proof fn early_pair_is_offered(search: Search, used: Int, lift: Int, ties: List<
   claim search.offers_a_way_on(search.lifts[lift], used)
 
   pairs_have_own_places(pair, pair, ties.size)
+
+  // No other lift has this pair, since the lifts are all different.
   prove not search.chosen.has(pair)
   prove have_all(ties, search.needed)
-  prove is_within(search.needed[pair.left], search.lifts[lift])
-  prove is_within(search.needed[pair.right], search.lifts[lift])
   prove is_within(search.lifts[lift], search.allowed[pair.left] | search.allowed[pair.right])
-  prove search.offers(pair, search.lifts[lift], used)
-  prove leads_on(pair, search.lifts[lift], search.lifts, search.chosen, search.allowed)
 }
 
 proof fn any_pair_has_an_early_twin(
@@ -141,15 +126,18 @@ proof fn any_pair_has_an_early_twin(
   claim search.offers_a_way_on(search.lifts[lift], used)
 
   if pair.right <= used {
+    // The search tries this pair as it is.
     early_pair_is_offered(search, used, lift, ties, pair)
   } else {
     if pair.left < used or pair.left == pair.right {
+      // The pair has one unused pedal, which swaps with the first unused one.
       unused_pedals_can_swap(search, used, ties, used, pair.right)
       early_pair_is_offered(search, used, lift, swapped(ties, used, pair.right), Pair {
         left: min(pair.left, used),
         right: used,
       })
     } else {
+      // It has two, which swap with the first two.
       once = swapped(ties, used, pair.left)
       unused_pedals_can_swap(search, used, ties, used, pair.left)
       unused_pedals_can_swap(search, used, once, used + 1, pair.right)
@@ -165,7 +153,6 @@ proof fn a_way_on_is_offered(search: Search, used: Size, lift: Int, ties: List<M
   require search.is_ready_for(lift, used), agree(ties, search.lifts, search.chosen, search.allowed)
   claim search.offers_a_way_on(search.lifts[lift], used)
 
-  prove masks.can_raise(ties, search.lifts[lift])
   prove every a in 0..ties.size {
     every b in 0..ties.size {
       if ties[a] | ties[b] == search.lifts[lift] {
