@@ -64,27 +64,46 @@ crossings is taken for a mistyped count, unless you raise `--max-crossings`.
 
 ## What's proved, and what's only tested
 
-Proved:
+The proofs begin with the crossings that were read from the design file, and end with the words
+that are printed. They cover every run that finishes.
+
+Proved of the setup:
+- It reproduces every crossing, whichever search found its pedals, and wherever that stopped.
 - Two threads share a shaft exactly when they rise together in every row, and no shaft is empty.
+  Shafts are numbered in the order that the threads first use them.
 - No row takes more than two pedals. The type of a row's pedals can't hold a third.
-- From row 1, a setup's pedals are met in the order 1, 2, 3, with none skipped or left over, and a
-  pair has its smaller number first.
-- A setup is judged to fit exactly when the loom has enough shafts and enough pedals for it.
-- Each repeat, mirror, flip, join or border that isn't refused puts every crossing in its place.
+- A row takes no pedal if nothing rises, one if one will do, and otherwise the lowest pair.
+- A loom with a pedal for each different row gets no pairs. A row where nothing rises isn't counted.
+- From row 1, its pedals are met in the order 1, 2, 3, with none skipped or left over, and a pair
+  has its smaller number first.
+
+Proved of what's printed:
+- The verdict is FITS THE LOOM exactly when the loom has enough shafts and enough pedals for the
+  setup. It gives both counts, and how many are short.
+- "No setup has fewer shafts", "No setup has fewer pedals" and "No setup has fewer than N pedals"
+  are printed only when they're true. That's of every threading, every set of ties and every pedal
+  order, on any number of shafts, where pedals raise shafts and at most two are pressed at once.
+- Read word by word, the sheets give the setup's threading, heddles, ties and pedal order, and the
+  picture gives the design's rows.
+- Once a design has been read, the output is the verdict, the warnings and the sheets for it. The
+  exit code is 3 if writing them fails, and otherwise 0 if it fits and 1 if it doesn't.
 - The program writes no file, so a design is never changed.
 
-Checked on every run:
-- The setup reproduces every crossing. The search for pedals isn't proved. Its answer is checked
-  against every row, and the program stops with a panic if it's wrong. It's proved that any setup
-  which gets past that check weaves the design exactly.
+Proved of the steps:
+- Each repeat, mirror, flip, join or border that isn't refused puts every crossing in its place.
+- One is refused only if it would pass `--max-crossings`, if the edges that a repeat shares differ,
+  or if the sides that a join meets differ in length.
 
 Only tested:
-- Reading the design file, and which steps are refused. Generated recipes are compared with a plain
-  model of the language.
-- The printed sheets, picture, warnings and exit codes. A simulated weaver reads the sheets back and
+- Reading the options and the design file, and turning a recipe's words into steps. Generated
+  recipes are compared with a plain model of the language.
+- That the search finds few pedals, and rules out as many as it can. The proofs would allow a pedal
+  for each different row, with "wasn't ruled out". The exhaustive search is compared with trying all
+  ties on four shafts, and both searches are tried on designs made from a known number of pedals.
+- The sheets' spacing, line breaks and instructions. A simulated weaver reads the sheets back and
   weaves from them.
-- That a row takes one pedal if one will do, and otherwise the lowest pair. The simulated weaver
-  tries every pedal and pair on the sheets of generated designs.
-- That no setup has fewer pedals, when the report says so. The exhaustive search is compared with
-  trying all ties, for every design of up to four shafts. On more shafts, it's tried on designs that
-  were made from a known number of pedals.
+- The verdict's other lines, and the messages on standard error.
+- The warnings' words. Which lines of crossings stay on one face is proved.
+- That a run finishes, in good time and without a panic. It's proved that no row is left without
+  pedals, but some indexes and sums are checked as the program runs. test/large.sh tries the
+  largest designs.
