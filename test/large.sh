@@ -14,17 +14,19 @@ awk 'BEGIN {
 
 # Designs with no pattern at all, for which the search for pedals has to give up in good time.
 # That's about two seconds, and a run is killed after ten seconds of processor time.
+# Half of the threads rise, unless two percentages follow the size. The rows then take those in turn.
 noise() {
-  awk -v threads="$1" -v rows="$2" 'BEGIN {
+  awk -v threads="$1" -v rows="$2" -v even="${3:-50}" -v odd="${4:-50}" 'BEGIN {
     for (row = 0; row < rows; row++) {
-      for (thread = 0; thread < threads; thread++) printf "%s", (rand() < 0.5 ? "#" : ".")
+      share = (row % 2 ? odd : even) / 100
+      for (thread = 0; thread < threads; thread++) printf "%s", (rand() < share ? "#" : ".")
       print ""
     }
   }' > rows
   { echo 'motif noise'; cat rows; echo 'weave noise'; } > noise
   code=0
   (ulimit -t 10; exec "$PROGRAM" noise --shafts 8 --pedals 8) > out 2> err || code=$?
-  [ "$code" = 1 ] || { echo "$1 by $2: exit code $code: $(cat err)"; exit 1; }
+  [ "$code" = 1 ] || { echo "noise $*: exit code $code: $(cat err)"; exit 1; }
   tail -n "$2" out | awk '{ print $2 }' | cmp - rows
 }
 
@@ -32,6 +34,8 @@ noise 12 40
 
 # This is about the most rows that are paired. The width decides how many pedals they share.
 for threads in 16 18 20 22 24 26 28 32 64; do noise "$threads" 17000; done
+
+noise 44 17000 15 90
 
 noise 64 390625
 noise 5000 5000
