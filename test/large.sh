@@ -32,10 +32,14 @@ noise() {
 
 noise 12 40
 
-# This is about the most rows that are paired. The width decides how many pedals they share.
+# This is about the most rows that are paired. The width decides how many pedals they share, and the
+# mix of light and dark rows decides how many pedals lie within one row's lift.
 for threads in 16 18 20 22 24 26 28 32 64; do noise "$threads" 17000; done
-
-noise 44 17000 15 90
+for threads in 32 44 64; do
+  for light in 5 15; do
+    for dark in 75 90 97; do noise "$threads" 17000 "$light" "$dark"; done
+  done
+done
 
 noise 64 390625
 noise 5000 5000
