@@ -73,33 +73,48 @@ pub fn press_for(ties: [Mask], lift: Mask) -> Press? {
   if lift == 0 { return :rest }
   if ties.find(lift) is some(pedal) { return :one(pedal) }
 
-  // There may be thousands of pedals, so only those that raise nothing else are paired.
-  var within = List<Size>()
-  for pedal, tie in ties {
-    invariant every at in 0..within.size {
-      within[at] < pedal and every earlier in 0..at { within[earlier] < within[at] }
-    }
-
-    invariant every other in 0..pedal {
-      if is_within(ties[other], lift) { within.has(other) }
-    }
-
-    if is_within(tie, lift) { within.push(pedal) }
-  }
-
-  for at, left in within {
-    invariant every earlier in 0..at {
-      every other in within { ties[within[earlier]] | ties[other] != lift }
-    }
-
-    for tried, right in within[at + 1..] {
-      invariant every earlier in 0..=at + tried { ties[left] | ties[within[earlier]] != lift }
-
-      if ties[left] | ties[right] == lift { return :two(left, right) }
+  // Thousands of pedals may lie within the lift, which is too many to try in pairs. But a pedal
+  // that has any partner has one among the widest.
+  partners = widest_within(ties, lift)
+  prove every tie in ties {
+    every other in ties {
+      if tie | other == lift {
+        is_within(tie, lift) and partners.any(wide => tie | wide == lift)
+      }
     }
   }
 
-  none
+  left =
+    try ties.find_where(tie => is_within(tie, lift) and partners.any(other => tie | other == lift))
+  right = try ties.find_where(tie => ties[left] | tie == lift)
+  :two(left, right)
+}
+
+// Returns the ties that lie within the lift, apart from those that lie within another such tie.
+// Where each foot has its own half of the shafts, that leaves just two.
+fn widest_within(ties: [Mask], lift: Mask) -> List<Mask> {
+  claim every wide in result { ties.has(wide) and is_within(wide, lift) }
+  claim every tie in ties {
+    if is_within(tie, lift) {
+      any wide in result { is_within(tie, wide) }
+    }
+  }
+
+  var widest = List<Mask>(), rest = ties.filter(tie => is_within(tie, lift))
+
+  // The largest number can't lie within any other.
+  while rest.max() is some(wide) {
+    invariant every tie in ties {
+      if is_within(tie, lift) {
+        rest.has(tie) or any kept in widest { is_within(tie, kept) }
+      }
+    }
+
+    widest.push(wide)
+    rest.retain(tie => not is_within(tie, wide))
+  }
+
+  widest
 }
 
 test "a set of shafts comes back from its mask, up to the last shaft" {
