@@ -17,6 +17,10 @@ test "comments, blank lines, spaces and a Windows editor's marks are ignored" {
   expect read_design(source).rows == drawn("##. ..#").rows
 }
 
+test "a comment doesn't swallow the row that follows a lone carriage return" {
+  expect read_design("motif a\n#. // first\r.#\n##\nweave a").rows == drawn("#. .# ##").rows
+}
+
 test "names may be Spanish or Mayan, whatever their case or how an accent is typed" {
   expect read_design("motif Pájaro\n#.\nweave pa\u{301}jaro").thread_count == 2
   expect read_design("motif k'an-2\n#.\nweave K'AN-2").thread_count == 2
