@@ -21,6 +21,37 @@ test "a comment doesn't swallow the row that follows a lone carriage return" {
   expect read_design("motif a\n#. // first\r.#\n##\nweave a").rows == drawn("#. .# ##").rows
 }
 
+// Unicode's mandatory line breaks.
+const line_ends: List<Text> = [
+  "\n",
+  "\r\n",
+  "\r",
+  "\u{b}",
+  "\u{c}",
+  "\u{85}",
+  "\u{2028}",
+  "\u{2029}",
+]
+
+type LineEnd = Int where 0 <= it < 8
+data TypedRow { bits: u8, has_comment: Bool, end: LineEnd }
+
+test "each row is read and each line is counted, however the lines end" (
+  first: TypedRow,
+  others: List<TypedRow>,
+) {
+  var source = "motif a\n", rows = List<Text>()
+  for typed in [first] + others {
+    row = typed.bits.to_radix(2, 8).replace("1", "#").replace("0", ".")
+    comment = if typed.has_comment { " // a note" } else { "" }
+    source.add("{row}{comment}{line_ends[typed.end]}")
+    rows.push(row)
+  }
+
+  expect read_design("{source}weave a").rows == drawn(rows.join(" ")).rows
+  expect mistake_in("{source}weave b") == "{rows.size + 2}: nothing above this line is named `b`"
+}
+
 test "names may be Spanish or Mayan, whatever their case or how an accent is typed" {
   expect read_design("motif Pájaro\n#.\nweave pa\u{301}jaro").thread_count == 2
   expect read_design("motif k'an-2\n#.\nweave K'AN-2").thread_count == 2
