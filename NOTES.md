@@ -30,6 +30,7 @@ None.
   doesn't matter, but accents do. It's defined once, above its first use.
 - A motif's rows run until the next line that isn't a row. Blank lines, and spaces within a row, are
   ignored. The file has to be UTF-8, and only its first mistake is reported.
+- A line, and any comment on it, ends at LF, CR LF, a lone CR or any other Unicode line break.
 - A repeat that adds nothing, such as `repeat 1`, is never refused, even if its edges differ or the
   shape is already over `--max-crossings`.
 - The picture is never wrapped, however wide the cloth is.

@@ -45,13 +45,19 @@ pub fn parse(source: Str, max_crossings: Size) -> Grid fails Mistake {
 }
 
 fn lines_of(source: Str) -> List<Line> {
+  all = source.lines().flat_map(line => unicode.split_where(line, is_line_break))
   var lines = List<Line>()
-  for index, line in source.lines() {
+  for index, line in all {
     text = unicode.trim(line.cut_text("//").0)
     if not text.is_empty() { lines.push(Line { number: index + 1, text }) }
   }
 
   lines
+}
+
+// The line breaks that `Str.lines` leaves in. Each has to end a comment, or a row could be lost.
+fn is_line_break(c: Char) -> Bool {
+  c is '\r' | '\u{b}' | '\u{c}' | '\u{85}' | '\u{2028}' | '\u{2029}'
 }
 
 fn explain_stray(line: Line) -> Str {
