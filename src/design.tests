@@ -57,6 +57,10 @@ test "names may be Spanish or Mayan, whatever their case or how an accent is typ
   expect read_design("motif k'an-2\n#.\nweave K'AN-2").thread_count == 2
 }
 
+test "a name is found when an editor has curled its apostrophe" {
+  expect read_design("motif k'an\n#.\nweave k’an").thread_count == 2
+}
+
 test "a mistake in a motif is reported with its line" {
   expect mistake_in("motif a\n#.\n\n#\nweave a")
     == "4: this row has 1 thread, but the motif's first row has 2"
