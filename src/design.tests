@@ -61,6 +61,30 @@ test "a name is found when an editor has curled its apostrophe" {
   expect read_design("motif k'an\n#.\nweave k’an").thread_count == 2
 }
 
+test "a name is one name, however its case, accent and apostrophe are typed" {
+  var spellings = List<Text>()
+  for apostrophe in ["'", "’", "\u{2bc}", "\u{a78c}"] {
+    for vowel in ["ä", "a\u{308}"] {
+      name = "k{apostrophe}{vowel}q"
+      spellings.append([name, unicode.upper(name)])
+    }
+  }
+
+  for defined in spellings {
+    for used in spellings {
+      expect mistake_in("motif {defined}\n#\nweave {used}, beside {used}") == "no mistake"
+      expect mistake_in("motif {defined}\n#\nmotif {used}\n.")
+        == "3: the name `{used}` is already in use"
+    }
+
+    // These are other words.
+    for other in ["käq", "k'aq", "kä'q"] {
+      expect mistake_in("motif {defined}\n#\nweave {other}")
+        == "3: nothing above this line is named `{other}`"
+    }
+  }
+}
+
 test "a mistake in a motif is reported with its line" {
   expect mistake_in("motif a\n#.\n\n#\nweave a")
     == "4: this row has 1 thread, but the motif's first row has 2"
