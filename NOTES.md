@@ -27,7 +27,8 @@ None.
 - Pairs of pedals aren't searched for above 64 shafts, or above about 17,000 different rows unless
   `--effort` is raised. Each different row then gets its own pedal.
 - A name begins with a letter, and goes on with letters, digits, `-`, `_` or an apostrophe. Case
-  doesn't matter, but accents do. It's defined once, above its first use.
+  doesn't matter, and `'`, `’`, `ʼ` and `ꞌ` are the same apostrophe, but accents matter. It's defined
+  once, above its first use.
 - A motif's rows run until the next line that isn't a row. Blank lines, and spaces within a row, are
   ignored. The file has to be UTF-8, and only its first mistake is reported.
 - A line, and any comment on it, ends at LF, CR LF, a lone CR or any other Unicode line break.

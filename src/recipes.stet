@@ -8,21 +8,27 @@ pub data BadRecipe { message: Text }
 
 fn bad(message: Str) -> BadRecipe { BadRecipe { message } }
 
-// The shapes that have names. A key ignores case, and how an accent was typed.
+// The shapes that have names.
 pub type Names { shapes: Map<Text, Grid> = Map() }
 
 pub fn Names.new() -> Names { Names {} }
 
+// A key ignores case, and how an accent or an apostrophe was typed. Editors curl an apostrophe, and
+// keyboards for Mayan languages may give the modifier letter or the saltillo.
+fn key_of(name: Str) -> Text {
+  unicode.name_key(name).replace("’", "'").replace("\u{2bc}", "'").replace("\u{a78c}", "'")
+}
+
 // Returns false if the name is taken.
 pub fn Names.add(edit self, name: Str, take shape: Grid) -> Bool {
-  key = unicode.name_key(name)
+  key = key_of(name)
   if @shapes.has(key) { return false }
   @shapes[key] = shape
   true
 }
 
 pub fn Names.get(self, name: Str) -> Grid fails BadRecipe {
-  @shapes.get(unicode.name_key(name)) else fail bad("nothing above this line is named `{name}`")
+  @shapes.get(key_of(name)) else fail bad("nothing above this line is named `{name}`")
 }
 
 // Returns the shape that a recipe makes. No step may make more than `limit` crossings.
