@@ -17,6 +17,11 @@ test "comments, blank lines, spaces and a Windows editor's marks are ignored" {
   expect read_design(source).rows == drawn("##. ..#").rows
 }
 
+test "a space of any width within a row is ignored" {
+  space = each("\u{a0}", "\u{2003}", "\u{2009}", "\u{202f}", "\u{3000}")
+  expect read_design("motif a\n#{space}#{space}.\nweave a").rows == drawn("##.").rows
+}
+
 test "a comment doesn't swallow the row that follows a lone carriage return" {
   expect read_design("motif a\n#. // first\r.#\n##\nweave a").rows == drawn("#. .# ##").rows
 }
