@@ -91,7 +91,7 @@ fn parse_row(line: Line) -> List<Bool> {
     match symbol {
       '#' => row.push(true)
       '.' => row.push(false)
-      ' ' | '\t' | '\u{a0}' => {}
+      _ if symbol.is_space() => {}
       else => fail line.mistake("`{symbol}` isn't a crossing. Write # for over and . for under")
     }
   }
