@@ -1,7 +1,18 @@
 # Notes
 
 ## Open questions
-None.
+1. Should the program try weaving a design face down? It only tries face up. The rows `#...`, `.#..`,
+   `..#.` and `##.#` are said to need 4 pedals, with "No setup has fewer pedals", but with `#` and
+   `.` swapped they take 3. It could say when that would fit, or print those sheets.
+2. Should a thread that never rises take a shaft? It does, so a 4-shaft twill with one blank column
+   doesn't fit 4 shafts, and gets a warning about that thread. The verdict could add that the
+   design would fit without it.
+3. Should a search that was cut short have its own heading and exit code? It gives DOES NOT FIT THE
+   LOOM and 1, with a line that says a fit "wasn't ruled out". A design that fits 14 pedals can get
+   that until `--effort` is raised, and from about 40 pedals the setup found can have several times
+   too many.
+4. Should a blank line end a motif? It doesn't, so if a `motif` line is forgotten, the rows below
+   it silently join the motif above, if they're as wide. They could be refused instead.
 
 ## Rules that must always hold
 1. If I follow the sheets, every crossing comes out as I designed it.

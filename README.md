@@ -12,6 +12,7 @@ they weave.
 
 The exit code is 0 if the design fits, 1 if it doesn't, 2 for a mistake in the design or the
 command, and 3 if the sheets couldn't be written. If it doesn't fit, the sheets are for a larger loom.
+A run ends with 141 if its reader stops early, as `head` does, and with 102 if memory runs out.
 
 Each row takes one pedal if the loom has enough for that. Otherwise the program looks for the fewest
 pedals, with up to two pressed at once. That takes up to about two seconds, and usually settles the
@@ -19,7 +20,8 @@ matter up to about 12 pedals. If the setup has too many, the report says whether
 impossible or just weren't found. `--effort 10` searches ten times as long.
 
 Pedals raise shafts, and two pedals raise the shafts of both. A loom whose pedals pull shafts down
-weaves these sheets face down. Countermarch looms aren't provided for.
+weaves these sheets face down, and the face is then a mirror image of the design unless you thread
+from your left hand. Countermarch looms aren't provided for.
 
 Pedals are numbered as you meet them from row 1, whether or not the design fits, and every pedal on
 the ties sheet is pressed in some row. A pair has its smaller number first. A row takes one pedal if
@@ -65,7 +67,7 @@ crossings is taken for a mistyped count, unless you raise `--max-crossings`.
 ## What's proved, and what's only tested
 
 The proofs begin with the crossings that were read from the design file, and end with the words
-that are printed. They cover every run that finishes.
+that are printed. They cover every run that finishes, and so not one that ends with 141 or 102.
 
 Proved of the setup:
 - It reproduces every crossing, whichever search found its pedals, and wherever that stopped.
@@ -82,7 +84,8 @@ Proved of what's printed:
   setup. It gives both counts, and how many are short.
 - "No setup has fewer shafts", "No setup has fewer pedals" and "No setup has fewer than N pedals"
   are printed only when they're true. That's of every threading, every set of ties and every pedal
-  order, on any number of shafts, where pedals raise shafts and at most two are pressed at once.
+  order, on any number of shafts, where the cloth is woven face up, each thread is on one shaft,
+  pedals raise shafts and at most two are pressed at once. Weaving face down may take fewer pedals.
 - Read word by word, the sheets give the setup's threading, heddles, ties and pedal order, and the
   picture gives the design's rows.
 - Once a design has been read, the output is the verdict, the warnings and the sheets for it. The
@@ -95,8 +98,8 @@ Proved of the steps:
   or if the sides that a join meets differ in length.
 
 Only tested:
-- Reading the options and the design file, and turning a recipe's words into steps. Generated
-  recipes are compared with a plain model of the language.
+- Reading the options and the design file, and turning a recipe's words into steps, including how
+  far `sharing edge` overlaps. Generated recipes are compared with a plain model of the language.
 - That the search finds few pedals, and rules out as many as it can. The proofs would allow a pedal
   for each different row, with "wasn't ruled out". The exhaustive search is compared with trying all
   ties on four shafts, and both searches are tried on designs made from a known number of pedals.
