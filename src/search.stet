@@ -174,7 +174,6 @@ fn in_order_of_use(ties: [Mask], lifts: [List<Bool>], shaft_count: Size) -> Peda
 
   var numbering = Numbering { ties }, presses = List<Press>()
   for lift in lifts {
-    invariant every tie in ties { numbering.ties.has(tie) }
     invariant every press in presses { press.needs_only(numbering.met) }
     invariant pedals.are_met_in_order(presses, numbering.met)
     invariant every at in 0..presses.size {

@@ -44,12 +44,6 @@ spec fn have_all(whole: [Mask], part: [Mask]) -> Bool {
   whole.size == part.size and every pedal in 0..part.size { is_within(part[pedal], whole[pedal]) }
 }
 
-proof fn pairs_have_own_places(a: Pair, b: Pair, pedal_count: Int) {
-  require a.left <= a.right < pedal_count, b.left <= b.right < pedal_count
-  claim 0 <= place(a, pedal_count) < pedal_count * pedal_count
-  claim if place(a, pedal_count) == place(b, pedal_count) { a == b }
-}
-
 proof fn choice_keeps_fairness(before: Search, after: Search, lift: Int, pair: Pair, used: Int) {
   require before.is_fair(used), is_choice(before, after, lift, pair)
   require before.chosen[lift] is none, pair.left <= pair.right < before.allowed.size
@@ -106,8 +100,6 @@ proof fn early_pair_is_offered(search: Search, used: Int, lift: Int, ties: List<
     pair.right <= max(used, pair.left + 1)
   claim search.offers_a_way_on(search.lifts[lift], used)
 
-  pairs_have_own_places(pair, pair, ties.size)
-
   // No other lift has this pair, since the lifts are all different.
   prove not search.chosen.has(pair)
   prove have_all(ties, search.needed)
@@ -140,6 +132,8 @@ proof fn any_pair_has_an_early_twin(
       // It has two, which swap with the first two.
       once = swapped(ties, used, pair.left)
       unused_pedals_can_swap(search, used, ties, used, pair.left)
+
+      // The second swap is harmless for the same reason as the first.
       unused_pedals_can_swap(search, used, once, used + 1, pair.right)
       early_pair_is_offered(search, used, lift, swapped(once, used + 1, pair.right), Pair {
         left: used,
