@@ -202,6 +202,48 @@ test "pedals are in order for a repeated motif" with scenarios {
   })
 }
 
+test "a design that only fits face down is woven face down" with scenarios {
+  expected = """
+    FITS THE LOOM
+      cloth:  4 threads by 4 rows
+      shafts: uses 4, and the loom has 4
+      pedals: uses 3, and the loom has 3
+      face:   down, since face up uses 4 pedals
+
+    THREADING
+    The shaft for each thread. Seated at the loom, start from your left hand.
+      threads 1-4:  1  2  3  4
+
+    HEDDLES
+      shaft 1 carries 1 thread
+      shaft 2 carries 1 thread
+      shaft 3 carries 1 thread
+      shaft 4 carries 1 thread
+
+    PEDAL TIES
+      pedal 1 raises shaft 3
+      pedal 2 raises shafts 2 4
+      pedal 3 raises shafts 1 4
+
+    PEDAL ORDER
+    The pedals for each row. Press two that are joined by + together.
+      rows 1-4:    1  1+2  1+3  2+3
+
+    CLOTH
+    Rebuilt from the sheets above. # is a thread over the row, and . is one under.
+    Thread 1 is at the left. This is the face, which is underneath as you weave.
+      1  ##.#
+      2  #...
+      3  .#..
+      4  ..#.
+
+    """
+  with_tool(() => {
+    expect run_motif("##.# #... .#.. ..#.", "--shafts 4 --pedals 3")
+      == CommandResult { stdout: expected }
+  })
+}
+
 test "the loom has to be described" with scenarios {
   with_tool(() => {
     ran = run_command(each("twill --shafts 4", "twill --pedals 4", "twill --shafts 0 --pedals 4"))
