@@ -1,5 +1,5 @@
 import ./grid { Grid }
-import ./helpers { drawn }
+import ./helpers { drawn, fewest_on_four_shafts, members }
 import ./setup as compiler
 
 test "a search that's cut short says what it did and didn't rule out" {
@@ -25,4 +25,26 @@ test "a design that's too wide to be searched says so" {
     "Pairs of pedals aren't searched for above 64 shafts.",
     "The design is unchanged. The sheets below are for a larger loom.",
   ]
+}
+
+// The rows in which something rises, as a set of lifts of four shafts.
+fn lift_set(rows: [u64]) -> Int { rows.filter(row => row != 0).sum(row => 1 << (Int(row) - 1)) }
+
+// Every set of rows on four threads, against trying all ties with each face up.
+test "a design is said to fit just the looms that can weave it, whichever face is up" {
+  set_time_limit(120s)
+  fewest_for = fewest_on_four_shafts()
+  for set in 1..1 << 16 {
+    rows = members(set >> 1) + if set & 1 == 1 { [u64(0)] } else { [] }
+    design = Grid.new(rows.size, 4, (row, thread) => (rows[row] >> thread) & 1 == 1)
+    fewest = min(fewest_for[lift_set(rows)], fewest_for[lift_set(rows.map(row => row ^ 0b1111))])
+    for pedals in max(fewest - 1, 1)..=max(fewest, 1) {
+      verdict = Loom { shafts: 4, pedals }.summary(compiler.compile(design, pedals, 1_000_000))
+      expect (verdict[0] == "FITS THE LOOM") == (pedals >= fewest)
+      if pedals < fewest {
+        expect verdict[3].starts_with("  pedals: uses {fewest},")
+        expect verdict.has("No setup has fewer pedals, even with two pressed at once.")
+      }
+    }
+  }
 }

@@ -23,3 +23,34 @@ pub fn planted_lifts(seed: u32, shaft_count: u8, pedal_count: Size, row_count: I
 
   lifts
 }
+
+// Every lift of four shafts is a number from 1 to 15, so a set of them is a number of 15 bits.
+pub fn members(set: Int) -> List<u64> {
+  var lifts = List<u64>()
+  for lift in 1..=15 {
+    if (set >> (lift - 1)) & 1 == 1 { lifts.push(u64(lift)) }
+  }
+
+  lifts
+}
+
+// The fewest pedals for each set of lifts, found by trying every set of ties.
+pub fn fewest_on_four_shafts() -> List<Int> {
+  var fewest = List.filled(1 << 15, 15)
+  for set in 0..fewest.size {
+    ties = members(set)
+    var raised = 0
+    for a in ties {
+      for b in ties { raised |= 1 << (Int(a | b) - 1) }
+    }
+
+    fewest[raised] = min(fewest[raised], ties.size)
+  }
+
+  // Ties that raise some lifts also raise any part of them.
+  for set in reverse 0..fewest.size {
+    for bit in 0..15 { fewest[set] = min(fewest[set], fewest[set | (1 << bit)]) }
+  }
+
+  fewest
+}

@@ -6,9 +6,22 @@ import ./groups
 import ./pedals { Pedaling, Press }
 import ./search { Found }
 
-// Any way at all of setting up a loom, for claims that compare ours with the others. It may have
-// spare shafts and pedals, in any order, and may put threads that are alike on different shafts.
+// Which way the cloth's face is turned on the loom.
+pub type Face = up | down
+
+// Whether a thread is over a row on the cloth's face, given whether it rose on the loom.
+spec fn Face.shows(self, has_risen: Bool) -> Bool {
+  match self {
+    :up => has_risen
+    :down => not has_risen
+  }
+}
+
+// Any way at all of setting up a loom, for claims that compare ours with the others. It may weave
+// either face up, may have spare shafts and pedals, in any order, and may put threads that are
+// alike on different shafts.
 pub data Plan {
+  face: Face,
   shaft_count: Size,
   threading: List<Size>,
   ties: List<List<Bool>>,
@@ -23,7 +36,7 @@ pub spec fn Plan.weaves(self, design: Grid) -> Bool {
     and (every press in @order { press.needs_only(@ties.size) })
     and every row in 0..design.rows.size {
       every thread in 0..design.thread_count {
-        @order[row].pulls_up(@ties, @threading[thread]) == design.rows[row][thread]
+        @face.shows(@order[row].pulls_up(@ties, @threading[thread])) == design.rows[row][thread]
       }
     }
 }
@@ -55,6 +68,7 @@ pub type Setup {
   claim pedals.are_met_in_order(@order, @ties.size)
   // It weaves its design, which can't be woven with fewer shafts, or fewer pedals than the floor.
   claim Plan {
+    face: :up,
     shaft_count: @shaft_count,
     threading: @threading,
     ties: @ties,
