@@ -1,6 +1,8 @@
 // A weaver who knows nothing of the program, and only follows the printed sheets.
 
 pub data Sheets {
+  starts_at_left_hand: Bool = false,
+  is_face_down: Bool = false,
   threading: List<Int> = [],
   ties: Map<Int, List<Int>> = Map(),
   order: List<List<Int>> = [],
@@ -13,6 +15,8 @@ pub fn read_sheets(printed: Str) -> Sheets {
   var sheets = Sheets {}, in_picture = false
   for line in printed.lines() {
     if line == "CLOTH" { in_picture = true }
+    if line.ends_with("start from your left hand.") { sheets.starts_at_left_hand = true }
+    if line.ends_with("the face, which is underneath as you weave.") { sheets.is_face_down = true }
     if not line.starts_with("  ") { continue }
 
     words = line.words().list()
@@ -37,14 +41,21 @@ pub fn read_sheets(printed: Str) -> Sheets {
   sheets
 }
 
-// Returns a row of # and . for each step of the pedal order.
+// Returns a row of # and . for each step of the pedal order, as they lie on the cloth's face. Row 1
+// is nearest to the weaver, so a row is read from their right hand.
 pub fn Sheets.follow(self) -> List<Text> {
+  from_right_hand = if @starts_at_left_hand { @threading.reversed() } else { @threading }
   @order.map(pressed => {
     expect pressed.size <= 2
     raised = @raised_by(pressed)
-    @threading.map(shaft => if raised.has(shaft) { "#" } else { "." }).join("")
+    on_loom = from_right_hand.map(shaft => raised.has(shaft))
+    face = if @is_face_down { turned_over(on_loom) } else { on_loom }
+    face.map(is_over => if is_over { "#" } else { "." }).join("")
   })
 }
+
+// Turning the cloth over swaps left with right, and over with under.
+fn turned_over(row: [Bool]) -> List<Bool> { row.reversed().map(is_over => not is_over) }
 
 // Checks that the pedals come as 1, 2, 3, and that each row takes the first that would do for it.
 pub fn Sheets.check_pedal_order(self) {
@@ -71,4 +82,12 @@ pub fn Sheets.check_pedal_order(self) {
 fn Sheets.raised_by(self, pressed: [Int]) -> List<Int> {
   shafts = pressed.flat_map(pedal => @ties.get(pedal) else panic("a pedal has no ties"))
   Set.of(shafts).keys().sorted()
+}
+
+test "threading from the wrong hand gives a mirror image, on either face" {
+  woven = Sheets { threading: [1, 2, 2], ties: Map.of_pairs([(1, [1])]), order: [[1]] }
+  expect woven.follow() == ["#.."]
+  expect Sheets { ..woven, starts_at_left_hand: true }.follow() == ["..#"]
+  expect Sheets { ..woven, starts_at_left_hand: true, is_face_down: true }.follow() == [".##"]
+  expect Sheets { ..woven, is_face_down: true }.follow() == ["##."]
 }
