@@ -45,10 +45,15 @@ spec fn is_true_of(line: [u8], setup: Setup) -> Bool {
 // The lines of the verdict that goes above the sheets.
 pub fn Loom.summary(self, setup: Setup) -> List<Text> {
   spec has_enough = setup.shaft_count <= @shafts and setup.ties.size <= @pedals
-  claim result.size >= 4 and (result.size == 4) == has_enough
+  spec table_size = if setup.face is :down { 5 } else { 4 }
+  claim result.size >= table_size and (result.size == table_size) == has_enough
   claim result[0] == if has_enough { "FITS THE LOOM" } else { "DOES NOT FIT THE LOOM" }
   claim compares(result[2], "shafts", setup.shaft_count, @shafts)
   claim compares(result[3], "pedals", setup.ties.size, @pedals)
+  claim if setup.face is :down {
+    result[4]
+      == "  face:   down, since face up uses " + signed_decimal(setup.face_up_pedals) + " pedals"
+  }
 
   // A weaver never gives up a design on a sentence that's false.
   claim every line in result { is_true_of(line, setup) }
@@ -59,6 +64,10 @@ pub fn Loom.summary(self, setup: Setup) -> List<Text> {
     "  shafts: {comparison(setup.shaft_count, @shafts)}",
     "  pedals: {comparison(setup.ties.size, @pedals)}",
   ]
+  if setup.face is :down {
+    lines.push("  face:   down, since face up uses {setup.face_up_pedals} pedals")
+  }
+
   if setup.shaft_count > @shafts {
     lines.push("No setup has fewer shafts, since each holds threads that rise in a different way.")
   }

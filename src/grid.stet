@@ -1,6 +1,6 @@
 // A rectangle of crossings: a motif, a whole design, or the cloth that a setup weaves.
 
-// `rows[row][thread]` is true where the lengthwise thread rises, and so passes over that row.
+// `rows[row][thread]` is true where the lengthwise thread passes over that row.
 pub type Grid { pub readonly thread_count: Size, pub readonly rows: List<List<Bool>> }
   claim @thread_count > 0 and @rows.size > 0
   claim every row in @rows { row.size == @thread_count }

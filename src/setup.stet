@@ -2,7 +2,7 @@
 part proofs/setup
 
 import ./grid { Grid }
-import ./groups
+import ./groups { Groups }
 import ./pedals { Pedaling, Press }
 import ./search { Found }
 
@@ -55,11 +55,13 @@ pub spec fn needs_pedals(design: Grid, count: Int) -> Bool {
 
 pub type Setup {
   pub readonly design: ProofOnly<Grid>,
+  pub readonly face: Face,
   pub readonly shaft_count: Size,
   pub readonly threading: List<Size>,   // the shaft of each thread
   pub readonly ties: List<List<Bool>>,  // for each pedal, whether it raises each shaft
   pub readonly order: List<Press>,      // the pedals of each row
-  pub readonly pedal_floor: Size,       // no setup for the same cloth has fewer pedals than this
+  pub readonly pedal_floor: Size,       // no setup for the same cloth has fewer, on either face
+  pub readonly face_up_pedals: Size,    // how many the face-up setup used
 }
   claim @threading.size > 0 and @order.size > 0
   claim every shaft in @threading { shaft < @shaft_count }
@@ -68,7 +70,7 @@ pub type Setup {
   claim pedals.are_met_in_order(@order, @ties.size)
   // It weaves its design, which can't be woven with fewer shafts, or fewer pedals than the floor.
   claim Plan {
-    face: :up,
+    face: @face,
     shaft_count: @shaft_count,
     threading: @threading,
     ties: @ties,
@@ -79,20 +81,20 @@ pub type Setup {
   // A row takes no pedal if nothing rises, one if one will do, and otherwise the lowest pair.
   claim every press in @order { press.is_simplest(@ties, @shaft_count) }
 
-// Whether a thread rises in a row, for a weaver who follows this setup.
-fn Setup.rises(self, row: Size, thread: Size) -> Bool {
-  @order[row].raises(@ties, @threading[thread])
+// Whether a thread is over a row on the cloth's face, for a weaver who follows this setup.
+fn Setup.is_over(self, row: Size, thread: Size) -> Bool {
+  @order[row].raises(@ties, @threading[thread]) == (@face is :up)
 }
 
-// Rebuilds the cloth from the setup alone.
+// Rebuilds the cloth's face from the setup alone.
 pub fn Setup.weave(self) -> Grid {
   claim result.rows == @design.rows
   claim result.rows.size == @order.size and result.thread_count == @threading.size
   claim every row in 0..@order.size {
-    every thread in 0..@threading.size { result.rows[row][thread] == @rises(row, thread) }
+    every thread in 0..@threading.size { result.rows[row][thread] == @is_over(row, thread) }
   }
 
-  Grid.new(@order.size, @threading.size, (row, thread) => @rises(row, thread))
+  Grid.new(@order.size, @threading.size, (row, thread) => @is_over(row, thread))
 }
 
 spec fn lists_rising_rows(listed: [List<Bool>], rows: [List<Bool>]) -> Bool {
@@ -128,18 +130,43 @@ fn pedal_rows(row_lifts: Grid, loom_pedals: Int, steps: Int) -> Found {
   Found { pedaling: Pedaling { ties: found.pedaling.ties, presses }, floor: found.floor }
 }
 
+// Returns the pedals that weave the design on these shafts, with its face turned this way.
+fn pedal_face(design: Grid, shafts: Groups, face: Face, loom_pedals: Int, steps: Int) -> Found {
+  row_lifts = Grid.new(
+    design.rows.size,
+    shafts.kinds.size,
+    (row, shaft) => shafts.kinds[shaft][row] == (face is :up),
+  )
+  prove is_threaded(design, shafts.kind_of, row_lifts)
+  proof if has_few_rows(design.rows, loom_pedals) {
+    shafts_add_no_rows(design, shafts.kind_of, row_lifts, loom_pedals)
+  }
+
+  found = pedal_rows(row_lifts, loom_pedals, steps)
+  prove every plan: Plan {
+    if plan.weaves(design) { plan.ties.size >= found.floor }
+  } by {
+    plan_makes_lifts(design, shafts.kind_of, row_lifts, plan, found.floor)
+  }
+
+  found
+}
+
 spec fn rise_together(design: Grid, a: Int, b: Int) -> Bool {
   every row in 0..design.rows.size { design.rows[row][a] == design.rows[row][b] }
 }
 
-// `steps` limits the search for pedals. The setup may need more pedals than the loom has.
+// `steps` limits the search for pedals on each face. The setup may need more pedals than the loom
+// has.
 pub fn compile(design: Grid, loom_pedals: Int, steps: Int) -> Setup {
   claim result.design == design
 
   // The setup reproduces every crossing.
   claim result.order.size == design.rows.size and result.threading.size == design.thread_count
   claim every row in 0..design.rows.size {
-    every thread in 0..design.thread_count { result.rises(row, thread) == design.rows[row][thread] }
+    every thread in 0..design.thread_count {
+      result.is_over(row, thread) == design.rows[row][thread]
+    }
   }
 
   // Threads share a shaft exactly when they rise together, and no shaft is empty.
@@ -165,17 +192,18 @@ pub fn compile(design: Grid, loom_pedals: Int, steps: Int) -> Setup {
 
   shafts = groups.group(design.transposed().rows)
   shaft_count = shafts.kinds.size
-  row_lifts = Grid.new(design.rows.size, shaft_count, (row, shaft) => shafts.kinds[shaft][row])
-  prove is_threaded(design, shafts.kind_of, row_lifts)
-  proof if has_few_rows(design.rows, loom_pedals) {
-    shafts_add_no_rows(design, shafts.kind_of, row_lifts, loom_pedals)
-  }
+  up = pedal_face(design, shafts, :up, loom_pedals, steps)
+  face_up_pedals = up.pedaling.ties.size
 
-  Found { pedaling, floor } = pedal_rows(row_lifts, loom_pedals, steps)
-  prove every plan: Plan {
-    if plan.weaves(design) { plan.ties.size >= floor }
-  } by {
-    plan_makes_lifts(design, shafts.kind_of, row_lifts, plan, floor)
+  // No number of pedals is ruled out until both faces have been tried.
+  var face = Face.up, pedaling = take up.pedaling, floor: Size = 0
+  if face_up_pedals > loom_pedals {
+    down = pedal_face(design, shafts, :down, loom_pedals, steps)
+    floor = min(up.floor, down.floor)
+    if down.pedaling.ties.size < face_up_pedals {
+      face = :down
+      pedaling = down.pedaling
+    }
   }
 
   prove every plan: Plan {
@@ -186,10 +214,12 @@ pub fn compile(design: Grid, loom_pedals: Int, steps: Int) -> Setup {
 
   Setup {
     design: proof_only(design),
+    face,
     shaft_count,
     threading: shafts.kind_of,
     ties: pedaling.ties,
     order: pedaling.presses,
     pedal_floor: floor,
+    face_up_pedals,
   }
 }

@@ -2,7 +2,7 @@
 part wording, proofs/sheets
 
 import ./pedals { Press }
-import ./setup { Setup }
+import ./setup { Face, Setup }
 import ./words { number }
 
 // Weavers thread and check in small bundles.
@@ -11,7 +11,7 @@ const entries_per_line = 10
 // Only proofs can read a setup's design, so the picture can only show what the setup weaves.
 pub fn write(setup: Setup) -> Text {
   claim result.bytes.word_list()
-    == threading_heading.bytes.word_list()
+    == threading_heading(setup.face).bytes.word_list()
       + threading_words(setup.threading)
       + "HEDDLES\n".bytes.word_list()
       + heddle_words(setup.threading, setup.shaft_count)
@@ -19,7 +19,7 @@ pub fn write(setup: Setup) -> Text {
       + tie_words(setup.ties)
       + order_heading(setup.order).word_list()
       + order_words(setup.order)
-      + picture_heading.bytes.word_list()
+      + picture_heading(setup.face).bytes.word_list()
       + picture_words(setup.design.rows)
 
   var all = threading(setup)
@@ -37,19 +37,23 @@ fn add_below(edit all: Text, sheet: Str) {
   all.add(sheet)
 }
 
-const threading_heading = """
-  THREADING
-  The shaft for each thread. Seated at the loom, start from your right hand.
+fn threading_heading(face: Face) -> Text {
+  // Turning the cloth over swaps its left and right, so face down it's threaded the other way.
+  hand = match face {
+    :up => "right"
+    :down => "left"
+  }
 
-  """
+  "THREADING\nThe shaft for each thread. Seated at the loom, start from your {hand} hand.\n"
+}
 
 fn threading(setup: Setup) -> Text {
   claim result.bytes.word_list()
-    == threading_heading.bytes.word_list() + threading_words(setup.threading)
+    == threading_heading(setup.face).bytes.word_list() + threading_words(setup.threading)
 
   spec shown = setup.threading.map(shaft => number(shaft + 1))
   lines = numbered_lines("threads", setup.threading, proof_only(shown), shaft => shaft_text(shaft))
-  threading_heading + lines
+  threading_heading(setup.face) + lines
 }
 
 fn shaft_text(shaft: Size) -> Text {
@@ -140,30 +144,37 @@ fn press_text(press: Press) -> Text {
   }
 }
 
-const picture_heading = """
-  CLOTH
-  Rebuilt from the sheets above. # is a thread over the row, and . is one under.
-  Thread 1 is at the left. Row 1 is woven first, so you'll see it grow upside down.
+fn picture_heading(face: Face) -> Text {
+  view = match face {
+    :up => "Row 1 is woven first, so you'll see it grow upside down."
+    :down => "This is the face, which is underneath as you weave."
+  }
 
   """
+    CLOTH
+    Rebuilt from the sheets above. # is a thread over the row, and . is one under.
+    Thread 1 is at the left. {view}
+
+    """
+}
 
 fn picture(setup: Setup) -> Text {
   claim result.bytes.word_list()
-    == picture_heading.bytes.word_list() + picture_words(setup.design.rows)
+    == picture_heading(setup.face).bytes.word_list() + picture_words(setup.design.rows)
 
-  var sheet: Text = picture_heading
+  var sheet = picture_heading(setup.face)
   cloth = setup.weave()
   for row, crossings in cloth.rows {
     invariant sheet.bytes.word_list()
-      == picture_heading.bytes.word_list() + picture_words(cloth.rows[..row])
+      == picture_heading(setup.face).bytes.word_list() + picture_words(cloth.rows[..row])
 
     spec above = sheet.bytes
     sheet.add("  {label(row, cloth.rows.size)}  ")
     spec labeled = above + "  " + label(row, cloth.rows.size)
-    for thread, rises in crossings {
+    for thread, is_over in crossings {
       invariant sheet == labeled + "  " + marks(crossings[..thread])
 
-      sheet.push(if rises { '#' } else { '.' })
+      sheet.push(if is_over { '#' } else { '.' })
     }
 
     sheet.add("\n")
