@@ -15,11 +15,13 @@ import ./pedals { Pedaling, Press }
 // `floor` is a number of pedals that no setup can go below.
 pub data Found { pedaling: Pedaling, floor: Size }
 
+// If the caller already has a setup of `to_beat` pedals, the search ends once fewer are ruled out.
 pub fn choose_pedals(
   lifts: [List<Bool>],
   shaft_count: Size,
   loom_pedals: Int,
   steps: Int,
+  to_beat: Size? = none,
 ) -> Found {
   require not lifts.is_empty()
   proved require every lift in lifts { lift.size == shaft_count }
@@ -44,7 +46,7 @@ pub fn choose_pedals(
   if not (is_needed and is_affordable) { return Found { pedaling: simple, floor: counted } }
 
   rising = simple.ties.map(tie => masks.of(tie))
-  (ties, floor) = fewest_ties(rising, counted, steps)
+  (ties, floor) = fewest_ties(rising, counted, steps, to_beat)
   proof searched_floor_is_true(simple.ties, rising, shaft_count, counted, floor)
 
   needed = without_spares(ties.sorted(), lifts)
@@ -62,7 +64,7 @@ fn floor_by_counting(lift_count: Size) -> Size {
 }
 
 // Returns the best ties that it finds, and a floor that's at least `known_floor`.
-fn fewest_ties(lifts: [Mask], known_floor: Size, steps: Int) -> (List<Mask>, Size) {
+fn fewest_ties(lifts: [Mask], known_floor: Size, steps: Int, to_beat: Size?) -> (List<Mask>, Size) {
   proved require not lifts.has(0) and lifts.all_distinct(lift => lift)
   claim masks.can_raise_all(result.0, lifts)
   claim every ties: List<Mask> {
@@ -76,6 +78,8 @@ fn fewest_ties(lifts: [Mask], known_floor: Size, steps: Int) -> (List<Mask>, Siz
     invariant every ties: List<Mask> {
       if known_floor <= ties.size < floor { not masks.can_raise_all(ties, lifts) }
     }
+
+    if to_beat is some(count) and floor >= count { break }
 
     match exhaustive.try_pedals(smallest_first, floor, edit steps_left) {
       :enough(ties) => return (ties, floor)

@@ -109,7 +109,7 @@ spec fn has_few_rows(rows: [List<Bool>], count: Int) -> Bool {
 }
 
 // Returns the pedals and their ties for rows that have these lifts.
-fn pedal_rows(row_lifts: Grid, loom_pedals: Int, steps: Int) -> Found {
+fn pedal_rows(row_lifts: Grid, loom_pedals: Int, steps: Int, to_beat: Size?) -> Found {
   claim result.pedaling.serves(row_lifts.rows, row_lifts.thread_count)
   claim pedals.take_at_least(row_lifts.rows, row_lifts.thread_count, result.floor)
   claim pedals.are_met_in_order(result.pedaling.presses, result.pedaling.ties.size)
@@ -118,7 +118,7 @@ fn pedal_rows(row_lifts: Grid, loom_pedals: Int, steps: Int) -> Found {
   }
 
   lifts = groups.group(row_lifts.rows)
-  found = search.choose_pedals(lifts.kinds, row_lifts.thread_count, loom_pedals, steps)
+  found = search.choose_pedals(lifts.kinds, row_lifts.thread_count, loom_pedals, steps, to_beat)
   presses = lifts.kind_of.map(lift => found.pedaling.presses[lift])
   proof {
     rows_meet_in_order(found.pedaling.presses, lifts.kind_of, presses, found.pedaling.ties.size)
@@ -131,7 +131,14 @@ fn pedal_rows(row_lifts: Grid, loom_pedals: Int, steps: Int) -> Found {
 }
 
 // Returns the pedals that weave the design on these shafts, with its face turned this way.
-fn pedal_face(design: Grid, shafts: Groups, face: Face, loom_pedals: Int, steps: Int) -> Found {
+fn pedal_face(
+  design: Grid,
+  shafts: Groups,
+  face: Face,
+  loom_pedals: Int,
+  steps: Int,
+  to_beat: Size?,
+) -> Found {
   row_lifts = Grid.new(
     design.rows.size,
     shafts.kinds.size,
@@ -142,7 +149,7 @@ fn pedal_face(design: Grid, shafts: Groups, face: Face, loom_pedals: Int, steps:
     shafts_add_no_rows(design, shafts.kind_of, row_lifts, loom_pedals)
   }
 
-  found = pedal_rows(row_lifts, loom_pedals, steps)
+  found = pedal_rows(row_lifts, loom_pedals, steps, to_beat)
   prove every plan: Plan {
     if plan.weaves(design) { plan.ties.size >= found.floor }
   } by {
@@ -192,13 +199,13 @@ pub fn compile(design: Grid, loom_pedals: Int, steps: Int) -> Setup {
 
   shafts = groups.group(design.transposed().rows)
   shaft_count = shafts.kinds.size
-  up = pedal_face(design, shafts, :up, loom_pedals, steps)
+  up = pedal_face(design, shafts, :up, loom_pedals, steps, to_beat: none)
   face_up_pedals = up.pedaling.ties.size
 
   // No number of pedals is ruled out until both faces have been tried.
   var face = Face.up, pedaling = take up.pedaling, floor: Size = 0
   if face_up_pedals > loom_pedals {
-    down = pedal_face(design, shafts, :down, loom_pedals, steps)
+    down = pedal_face(design, shafts, :down, loom_pedals, steps, to_beat: face_up_pedals)
     floor = min(up.floor, down.floor)
     if down.pedaling.ties.size < face_up_pedals {
       face = :down

@@ -1,4 +1,4 @@
-import ./helpers { drawn }
+import ./helpers { drawn, planted_lifts }
 
 const steps = 100_000
 
@@ -41,5 +41,36 @@ test "pairs are searched for up to 64 shafts, and a wider design is still woven 
     expect setup.shaft_count == thread_count and setup.ties.size == pedal_count
     expect setup.pedal_floor <= 7
     expect setup.weave().rows == design.rows
+  }
+}
+
+fn planted_design(seed: u32, thread_count: u8, pedal_count: Size, row_count: Int) -> Grid {
+  rows = planted_lifts(seed, thread_count, pedal_count, row_count)
+  Grid.new(rows.size, thread_count, (row, thread) => (rows[row] >> thread) & 1 == 1)
+}
+
+// Face up this is settled at once. Finding its fewest pedals face down would outlast the test.
+test "face down is searched only for as long as it could beat face up" {
+  setup = compile(planted_design(1, 40, 9, 80), 4, Int.max_value())
+  expect setup.face == :up and setup.ties.size == 9 and setup.pedal_floor == 9
+}
+
+// The model searches each face on its own, with all of the steps and nothing to beat.
+test "the face is chosen as if both had been searched in full" (seed: u32, is_reversed: Bool) {
+  planted = planted_design(seed, 8, 6, 14)
+  design = Grid.new(planted.rows.size, 8, (row, thread) => planted.rows[row][thread] != is_reversed)
+  shafts = groups.group(design.transposed().rows)
+  for allowed in [0, 1_000, 30_000] {
+    for loom_pedals in [1, 6, 9] {
+      up = pedal_face(design, shafts, :up, loom_pedals, allowed, to_beat: none)
+      down = pedal_face(design, shafts, :down, loom_pedals, allowed, to_beat: none)
+      is_down = up.pedaling.ties.size > max(loom_pedals, down.pedaling.ties.size)
+
+      setup = compile(design, loom_pedals, allowed)
+      expect (setup.face == :down) == is_down and setup.face_up_pedals == up.pedaling.ties.size
+      expect Pedaling { ties: setup.ties, presses: setup.order }
+        == if is_down { down.pedaling } else { up.pedaling }
+      if setup.ties.size > loom_pedals { expect setup.pedal_floor == min(up.floor, down.floor) }
+    }
   }
 }
