@@ -13,6 +13,26 @@ test "a search that's cut short says what it did and didn't rule out" {
     == "No setup has fewer than 3 pedals, even with two pressed at once."
 }
 
+test "a fit that wasn't ruled out on just one of the faces is still said to be possible" {
+  // Seven lifts take four pedals by counting, but on one face a row takes none, and leaves six.
+  for (plain_row, face) in [("....", compiler.Face.up), ("####", compiler.Face.down)] {
+    unsearched = compiler.compile(drawn("##.. .##. ..## #..# #.#. .#.# {plain_row}"), 3, 0)
+    expect unsearched.face == face and unsearched.ties.size == 6
+    expect Loom { shafts: 4, pedals: 3 }.summary(unsearched)
+      .has("No setup has fewer than 3 pedals, but one with 3 wasn't ruled out.")
+  }
+}
+
+test "the floor for face up isn't quoted when face down may go below it" {
+  // The search soon rules out 7 pedals face up. Face down 7 are enough, but it doesn't find them.
+  design = Grid.new(16, 16, (row, thread) => row == thread)
+  expect Loom { shafts: 16, pedals: 7 }.summary(compiler.compile(design, 7, 100_000))[3..6] == [
+    "  pedals: uses 16, and the loom has 7 (9 too few)",
+    "No setup has fewer than 6 pedals, but one with 7 wasn't ruled out.",
+    "To search for longer, raise --effort.",
+  ]
+}
+
 test "a design that's too wide to be searched says so" {
   design = Grid.new(65, 65, (row, thread) => row == thread)
   expect Loom { shafts: 64, pedals: 11 }.summary(compiler.compile(design, 11, 1_000_000)) == [
