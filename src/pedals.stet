@@ -105,6 +105,11 @@ pub spec fn Pedaling.serves(self, lifts: [List<Bool>], shaft_count: Int) -> Bool
     }
 }
 
+// Whether a loom with this many pedals has enough, and no two are pressed at once.
+pub spec fn Pedaling.is_one_footed(self, loom_pedals: Int) -> Bool {
+  @ties.size <= loom_pedals and every press in @presses { press is not :two(_, _) }
+}
+
 pub fn Press.raises(self, ties: [List<Bool>], shaft: Size) -> Bool {
   claim result == @pulls_up(ties, shaft)
 

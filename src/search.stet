@@ -31,7 +31,7 @@ pub fn choose_pedals(
   claim pedals.are_met_in_order(result.pedaling.presses, result.pedaling.ties.size)
 
   claim if lifts.count(lift => lift.has(true)) <= loom_pedals {
-    every press in result.pedaling.presses { press is not :two(_, _) }
+    result.pedaling.is_one_footed(loom_pedals)
   }
 
   simple = pedals.one_pedal_each(lifts)

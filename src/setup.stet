@@ -80,6 +80,8 @@ pub type Setup {
   claim needs_pedals(@design, @pedal_floor) and @pedal_floor <= @ties.size
   // A row takes no pedal if nothing rises, one if one will do, and otherwise the lowest pair.
   claim every press in @order { press.is_simplest(@ties, @shaft_count) }
+  // It's face down only if that saves pedals.
+  claim if @face is :down { @ties.size < @face_up_pedals } else { @ties.size == @face_up_pedals }
 
 // Whether a thread is over a row on the cloth's face, for a weaver who follows this setup.
 fn Setup.is_over(self, row: Size, thread: Size) -> Bool {
@@ -97,15 +99,17 @@ pub fn Setup.weave(self) -> Grid {
   Grid.new(@order.size, @threading.size, (row, thread) => @is_over(row, thread))
 }
 
-spec fn lists_rising_rows(listed: [List<Bool>], rows: [List<Bool>]) -> Bool {
+spec fn lists_rising_rows(listed: [List<Bool>], rows: [List<Bool>], face: Face) -> Bool {
   every row in rows {
-    if row.has(true) { listed.has(row) }
+    if row.has(face.shows(true)) { listed.has(row) }
   }
 }
 
 // Whether there are at most `count` different rows, leaving out those in which nothing rises.
-spec fn has_few_rows(rows: [List<Bool>], count: Int) -> Bool {
-  any listed: List<List<Bool>> { listed.size <= count and lists_rising_rows(listed, rows) }
+spec fn has_few_rows(rows: [List<Bool>], face: Face, count: Int) -> Bool {
+  any listed: List<List<Bool>> {
+    listed.size <= count and lists_rising_rows(listed, rows, face)
+  }
 }
 
 // Returns the pedals and their ties for rows that have these lifts.
@@ -113,8 +117,8 @@ fn pedal_rows(row_lifts: Grid, loom_pedals: Int, steps: Int, to_beat: Size?) -> 
   claim result.pedaling.serves(row_lifts.rows, row_lifts.thread_count)
   claim pedals.take_at_least(row_lifts.rows, row_lifts.thread_count, result.floor)
   claim pedals.are_met_in_order(result.pedaling.presses, result.pedaling.ties.size)
-  claim if has_few_rows(row_lifts.rows, loom_pedals) {
-    every press in result.pedaling.presses { press is not :two(_, _) }
+  claim if has_few_rows(row_lifts.rows, :up, loom_pedals) {
+    result.pedaling.is_one_footed(loom_pedals)
   }
 
   lifts = groups.group(row_lifts.rows)
@@ -122,7 +126,7 @@ fn pedal_rows(row_lifts: Grid, loom_pedals: Int, steps: Int, to_beat: Size?) -> 
   presses = lifts.kind_of.map(lift => found.pedaling.presses[lift])
   proof {
     rows_meet_in_order(found.pedaling.presses, lifts.kind_of, presses, found.pedaling.ties.size)
-    if has_few_rows(row_lifts.rows, loom_pedals) {
+    if has_few_rows(row_lifts.rows, :up, loom_pedals) {
       few_rows_have_few_lifts(row_lifts.rows, lifts.kinds, loom_pedals)
     }
   }
@@ -139,19 +143,41 @@ fn pedal_face(
   steps: Int,
   to_beat: Size?,
 ) -> Found {
+  proved require are_threads_of(shafts, design)
+  spec ties = result.pedaling.ties
+  spec order = result.pedaling.presses
+  claim Plan {
+    face,
+    shaft_count: shafts.kinds.size,
+    threading: shafts.kind_of,
+    ties,
+    order,
+  }.weaves(design)
+
+  claim every plan: Plan {
+    if plan.face == face and plan.weaves(design) { plan.ties.size >= result.floor }
+  }
+
+  claim every tie in ties { tie.size == shafts.kinds.size }
+  claim every press in order { press.is_simplest(ties, shafts.kinds.size) }
+  claim pedals.are_met_in_order(order, ties.size)
+  claim if has_few_rows(design.rows, face, loom_pedals) {
+    result.pedaling.is_one_footed(loom_pedals)
+  }
+
   row_lifts = Grid.new(
     design.rows.size,
     shafts.kinds.size,
     (row, shaft) => shafts.kinds[shaft][row] == (face is :up),
   )
-  prove is_threaded(design, shafts.kind_of, row_lifts)
-  proof if has_few_rows(design.rows, loom_pedals) {
-    shafts_add_no_rows(design, shafts.kind_of, row_lifts, loom_pedals)
+  prove is_threaded(design, face, shafts.kind_of, row_lifts)
+  proof if has_few_rows(design.rows, face, loom_pedals) {
+    shafts_add_no_rows(design, face, shafts.kind_of, row_lifts, loom_pedals)
   }
 
   found = pedal_rows(row_lifts, loom_pedals, steps, to_beat)
   prove every plan: Plan {
-    if plan.weaves(design) { plan.ties.size >= found.floor }
+    if plan.face == face and plan.weaves(design) { plan.ties.size >= found.floor }
   } by {
     plan_makes_lifts(design, shafts.kind_of, row_lifts, plan, found.floor)
   }
@@ -193,8 +219,15 @@ pub fn compile(design: Grid, loom_pedals: Int, steps: Int) -> Setup {
   }
 
   // A loom with a pedal for each different row is never asked for two at once.
-  claim if has_few_rows(design.rows, loom_pedals) {
+  claim if has_few_rows(design.rows, result.face, loom_pedals) {
     every press in result.order { press is not :two(_, _) }
+  }
+
+  // Face up comes first, but a loom with a pedal for each row on either face has enough.
+  claim if result.face_up_pedals <= loom_pedals { result.face is :up }
+  claim if has_few_rows(design.rows, :up, loom_pedals) { result.face is :up }
+  claim every turned: Face {
+    if has_few_rows(design.rows, turned, loom_pedals) { result.ties.size <= loom_pedals }
   }
 
   shafts = groups.group(design.transposed().rows)

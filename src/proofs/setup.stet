@@ -31,27 +31,41 @@ proof fn rows_meet_in_order(kinds: [Press], kind_of: [Size], rows: [Press], peda
 }
 
 proof fn few_rows_have_few_lifts(rows: [List<Bool>], kinds: [List<Bool>], count: Int) {
-  require has_few_rows(rows, count), kinds.all_distinct(kind => kind)
+  require has_few_rows(rows, :up, count), kinds.all_distinct(kind => kind)
   require every kind in kinds { rows.has(kind) }
   claim kinds.count(kind => kind.has(true)) <= count
 
   rising = kinds.filter(kind => kind.has(true))
   prove every listed: List<List<Bool>> {
-    if lists_rising_rows(listed, rows) { rising.size <= listed.size }
+    if lists_rising_rows(listed, rows, :up) { rising.size <= listed.size }
   } by {
     pigeonhole(rising, kind => kind, listed)
   }
 }
 
-// Whether `lifts` is the design with one column for each shaft, and no shaft is empty.
-spec fn is_threaded(design: Grid, threading: [Size], lifts: Grid) -> Bool {
+// Whether each of the design's threads has the path of its shaft, and no shaft is empty.
+spec fn are_threads_of(shafts: Groups, design: Grid) -> Bool {
+  shafts.kind_of.size == design.thread_count
+    and (every path in shafts.kinds { path.size == design.rows.size })
+    and (every shaft in shafts.kind_of { shaft < shafts.kinds.size })
+    and (every shaft in 0..shafts.kinds.size { shafts.kind_of.has(shaft) })
+    and every row in 0..design.rows.size {
+      every thread in 0..design.thread_count {
+        shafts.kinds[shafts.kind_of[thread]][row] == design.rows[row][thread]
+      }
+    }
+}
+
+// Whether `lifts` has what rises to weave the design on this face, with one column for each shaft,
+// and no shaft is empty.
+spec fn is_threaded(design: Grid, face: Face, threading: [Size], lifts: Grid) -> Bool {
   threading.size == design.thread_count
     and lifts.rows.size == design.rows.size
     and (every shaft in threading { shaft < lifts.thread_count })
     and (every shaft in 0..lifts.thread_count { threading.has(shaft) })
     and every row in 0..design.rows.size {
       every thread in 0..design.thread_count {
-        lifts.rows[row][threading[thread]] == design.rows[row][thread]
+        face.shows(lifts.rows[row][threading[thread]]) == design.rows[row][thread]
       }
     }
 }
@@ -64,35 +78,37 @@ spec fn first_thread(threading: [Size], shaft: Int) -> Int {
   threading.find_where(each => each == shaft) else 0
 }
 
-// What a row of crossings has for the first thread of each shaft.
-spec fn on_shafts(row: [Bool], threading: [Size], shaft_count: Size) -> List<Bool> {
-  range_list(0, shaft_count).map(shaft => row.get(first_thread(threading, shaft)) == true)
+// Whether the first thread of each shaft rises for a row of crossings.
+spec fn on_shafts(row: [Bool], face: Face, threading: [Size], shaft_count: Size) -> List<Bool> {
+  range_list(0, shaft_count)
+    .map(shaft => row.get(first_thread(threading, shaft)) == face.shows(true))
 }
 
-proof fn shafts_add_no_rows(design: Grid, threading: [Size], lifts: Grid, count: Int) {
-  require is_threaded(design, threading, lifts), has_few_rows(design.rows, count)
-  claim has_few_rows(lifts.rows, count)
+proof fn shafts_add_no_rows(design: Grid, face: Face, threading: [Size], lifts: Grid, count: Int) {
+  require is_threaded(design, face, threading, lifts), has_few_rows(design.rows, face, count)
+  claim has_few_rows(lifts.rows, :up, count)
 
   prove every row in 0..lifts.rows.size {
-    lifts.rows[row] == on_shafts(design.rows[row], threading, lifts.thread_count)
-      and if lifts.rows[row].has(true) { design.rows[row].has(true) }
+    lifts.rows[row] == on_shafts(design.rows[row], face, threading, lifts.thread_count)
+      and if lifts.rows[row].has(true) { design.rows[row].has(face.shows(true)) }
   }
 
   prove every listed: List<List<Bool>> {
-    if listed.size <= count and lists_rising_rows(listed, design.rows) {
-      has_few_rows(lifts.rows, count)
+    if listed.size <= count and lists_rising_rows(listed, design.rows, face) {
+      has_few_rows(lifts.rows, :up, count)
     }
   } by {
     prove lists_rising_rows(
-      listed.map(row => on_shafts(row, threading, lifts.thread_count)),
+      listed.map(row => on_shafts(row, face, threading, lifts.thread_count)),
       lifts.rows,
+      :up,
     )
   }
 }
 
 // A plan may thread the loom in any way, but its pedals still have to make our lifts.
 proof fn plan_makes_lifts(design: Grid, threading: [Size], lifts: Grid, plan: Plan, floor: Int) {
-  require is_threaded(design, threading, lifts), plan.weaves(design)
+  require is_threaded(design, plan.face, threading, lifts), plan.weaves(design)
   require pedals.take_at_least(lifts.rows, lifts.thread_count, floor)
   claim plan.ties.size >= floor
 
