@@ -15,13 +15,20 @@ command, and 3 if the sheets couldn't be written. If it doesn't fit, the sheets 
 A run ends with 141 if its reader stops early, as `head` does, and with 102 if memory runs out.
 
 Each row takes one pedal if the loom has enough for that. Otherwise the program looks for the fewest
-pedals, with up to two pressed at once. That takes up to about two seconds, and usually settles the
-matter up to about 12 pedals. If the setup has too many, the report says whether fewer are
-impossible or just weren't found. `--effort 10` searches ten times as long.
+pedals, with up to two pressed at once. That takes up to about two seconds for each face, and
+usually settles the matter up to about 12 pedals. `--effort 10` searches ten times as long.
+
+Face up comes first. If that uses more pedals than the loom has, a setup is worked out face down
+too, by the same rules and with the same threading, even if shafts are short. There a thread rises
+where the design has `.`. You get that setup if it uses fewer pedals than face up, whether or not it
+fits. The verdict then has a `face:` line, you thread from your left hand, and you turn the cloth
+over to see the picture. If the setup that's given has too many pedals, the report says whether
+fewer are impossible on both faces, or just weren't found.
 
 Pedals raise shafts, and two pedals raise the shafts of both. A loom whose pedals pull shafts down
-weaves these sheets face down, and the face is then a mirror image of the design unless you thread
-from your left hand. Countermarch looms aren't provided for.
+weaves face-up sheets face down, and face-down sheets face up. On such a loom, thread from the other
+hand than the sheet says, or the face will be a mirror image of the design. Countermarch looms
+aren't provided for.
 
 Pedals are numbered as you meet them from row 1, whether or not the design fits, and every pedal on
 the ties sheet is pressed in some row. A pair has its smaller number first. A row takes one pedal if
@@ -70,22 +77,27 @@ The proofs begin with the crossings that were read from the design file, and end
 that are printed. They cover every run that finishes, and so not one that ends with 141 or 102.
 
 Proved of the setup:
-- It reproduces every crossing, whichever search found its pedals, and wherever that stopped.
+- It reproduces every crossing on the cloth's face, whether that's up or down, whichever search
+  found its pedals, and wherever that stopped.
 - Two threads share a shaft exactly when they rise together in every row, and no shaft is empty.
   Shafts are numbered in the order that the threads first use them.
 - No row takes more than two pedals. The type of a row's pedals can't hold a third.
 - A row takes no pedal if nothing rises, one if one will do, and otherwise the lowest pair.
-- A loom with a pedal for each different row gets no pairs. A row where nothing rises isn't counted.
+- A loom with a pedal for each different row, on either face, has enough pedals. If that's so face
+  up, the setup is face up. If it's so on the face that's given, there are no pairs. A row where
+  nothing rises isn't counted.
+- It's face down only if its count for face up is more than the loom has, and more than it uses.
 - From row 1, its pedals are met in the order 1, 2, 3, with none skipped or left over, and a pair
   has its smaller number first.
 
 Proved of what's printed:
 - The verdict is FITS THE LOOM exactly when the loom has enough shafts and enough pedals for the
-  setup. It gives both counts, and how many are short.
+  setup. It gives both counts, and how many are short. For a face-down setup it says so, with the
+  count for face up.
 - "No setup has fewer shafts", "No setup has fewer pedals" and "No setup has fewer than N pedals"
   are printed only when they're true. That's of every threading, every set of ties and every pedal
-  order, on any number of shafts, where the cloth is woven face up, each thread is on one shaft,
-  pedals raise shafts and at most two are pressed at once. Weaving face down may take fewer pedals.
+  order, on any number of shafts and with either face up, where each thread is on one shaft, pedals
+  raise shafts and at most two are pressed at once.
 - Read word by word, the sheets give the setup's threading, heddles, ties and pedal order, and the
   picture gives the design's rows.
 - Once a design has been read, the output is the verdict, the warnings and the sheets for it. The
@@ -103,10 +115,14 @@ Only tested:
 - That the search finds few pedals, and rules out as many as it can. The proofs would allow a pedal
   for each different row, with "wasn't ruled out". The exhaustive search is compared with trying all
   ties on four shafts, and both searches are tried on designs made from a known number of pedals.
-- The sheets' spacing, line breaks and instructions. A simulated weaver reads the sheets back and
-  weaves from them.
+- That the count for face up is that of the face-up setup, and that face down is given whenever its
+  search would find fewer. The choice is compared with searching each face in full, and the verdict
+  with trying all ties on both faces, for every set of rows on four threads.
+- The sheets' spacing, line breaks and instructions, including the hand to start from, which is what
+  prevents a mirror image. A simulated weaver reads the sheets back, threads from that hand, weaves,
+  and turns the cloth over if they say so.
 - The verdict's other lines, and the messages on standard error.
 - The warnings' words. Which lines of crossings stay on one face is proved.
 - That a run finishes, in good time and without a panic. It's proved that no row is left without
-  pedals, but some indexes and sums are checked as the program runs. test/large.sh tries the
-  largest designs.
+  pedals, but some indexes and sums are checked as the program runs. test/large.sh and
+  test/mixes.sh try the largest designs.
