@@ -75,6 +75,7 @@ fn fewest_ties(lifts: [Mask], known_floor: Size, steps: Int, to_beat: Size?) -> 
   smallest_first = lifts.sorted_by(lift => lift.count_ones())
   var floor = known_floor, steps_left = steps
   while floor < lifts.size {
+    // The floor is true wherever the search stops.
     invariant every ties: List<Mask> {
       if known_floor <= ties.size < floor { not masks.can_raise_all(ties, lifts) }
     }

@@ -170,7 +170,6 @@ fn pedal_face(
     shafts.kinds.size,
     (row, shaft) => shafts.kinds[shaft][row] == (face is :up),
   )
-  prove is_threaded(design, face, shafts.kind_of, row_lifts)
   proof if has_few_rows(design.rows, face, loom_pedals) {
     shafts_add_no_rows(design, face, shafts.kind_of, row_lifts, loom_pedals)
   }

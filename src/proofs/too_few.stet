@@ -131,6 +131,8 @@ proof fn any_pair_has_an_early_twin(
     } else {
       // It has two, which swap with the first two.
       once = swapped(ties, used, pair.left)
+
+      // No lift has either pedal yet, so the first swap is harmless.
       unused_pedals_can_swap(search, used, ties, used, pair.left)
 
       // The second swap is harmless for the same reason as the first.
