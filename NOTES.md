@@ -1,16 +1,13 @@
 # Notes
 
 ## Open questions
-1. Which comes first, the whole `--effort` for face down, or taking at most twice as long as face up
-   alone? The effort does. The face-down search ends as soon as it can't beat face up, so the two
-   seldom clash. But a design that's settled at once face up and is hard face down can take up to
-   two seconds more, since stopping sooner could miss a setup that fits. A diagonal of 11 threads on
-   8 pedals takes 0.07 s to fit face down, where face up is ruled out in 0.01 s.
+None.
 
 ## Rules that must always hold
 1. If I follow the sheets, and turn the cloth over when they say face down, every crossing comes out
    as I designed it, and not as a mirror image.
-2. Two threads share a shaft when they rise together in every row, and only then.
+2. Two threads share a shaft only if they rise together in every row. Without `--threading`, all
+   that do share one.
 3. No row asks me to press more than two pedals.
 4. I'm told that a design fits only if my loom has the shafts and the pedals for it. Otherwise I'm
    told what's short.
@@ -18,6 +15,9 @@
 6. I'm told that no setup has fewer pedals only when that's true, whichever face is up.
 7. Repeats, mirrors and borders put each crossing where I said.
 8. As I weave from row 1, I meet the pedals in the order 1, 2, 3, with none skipped or left over.
+9. With `--threading`, if I move just the threads that are listed and follow the other sheets, every
+   crossing comes out as I designed it, and not as a mirror image.
+10. No fewer moves would do, for the face that's given.
 
 ## Other rules that a weaver would notice
 - A design's top row is woven first. Face up, its left thread is at the seated weaver's right hand,
@@ -28,10 +28,11 @@
 - A search that was cut short gives DOES NOT FIT THE LOOM and exit code 1 like any other, since its
   verdict says that a fit wasn't ruled out.
 - A thread or a row that stays on one face gets a warning, and is still set up as designed.
-- Shafts are numbered in the order that the design first uses them. Any two pedals can be pressed
-  together.
+- Shafts are numbered in the order that the design first uses them, unless it fits and `--threading`
+  gives the loom's own numbers. Any two pedals can be pressed together.
+- Face down gets the whole `--effort`, even if the run then takes over twice as long as face up alone.
 - Keywords and sheets are in English. Motifs can have names such as `pájaro` or `k'an`.
-- The same design and options always give the same sheets.
+- The same design, threading and options always give the same sheets.
 - Pairs of pedals aren't searched for above 64 shafts, or above about 17,000 different rows unless
   `--effort` is raised. Each different row then gets its own pedal.
 - A name begins with a letter, and goes on with letters, digits, `-`, `_` or an apostrophe. Case
@@ -39,8 +40,16 @@
   once, above its first use.
 - A motif's rows run until the next line that isn't a row. A blank line doesn't end a motif, since
   it's a handy way to group rows. Spaces within a row are ignored.
-- The file has to be UTF-8, and only its first mistake is reported.
+- A design or a threading has to be UTF-8, and only its first mistake is reported.
 - A line, and any comment on it, ends at LF, CR LF, a lone CR or any other Unicode line break.
 - A repeat that adds nothing, such as `repeat 1`, is never refused, even if its edges differ or the
   shape is already over `--max-crossings`.
 - The picture is never wrapped, however wide the cloth is.
+- With `--threading`, face down is searched only if face up is short of pedals or moves more threads.
+  If that search is cut short before it finds few enough pedals, face down counts as not fitting.
+- A threading's `x` is a small letter with a space on each side, and it repeats just its own line.
+- In an earlier answer, the threading sheet runs to the next heading in capitals. Its thread numbers
+  have to follow on, and the rest of the answer is ignored. A second `THREADING` line is a mistake,
+  since either sheet could be the one on the loom.
+- A threading's own mistakes are reported before a count of threads that differs from the design's.
+- The lines of the moves sheet aren't padded into columns.
