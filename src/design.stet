@@ -2,15 +2,7 @@
 import unicode
 import ./grid { Grid }
 import ./recipes
-
-// Something in the file that the weaver has to correct. Lines are counted from 1.
-pub data Mistake { line: Int?, message: Text }
-
-// A line of the file, without its comment or the spaces around it.
-data Line { number: Int, text: Str }
-
-fn Line.mistake(self, message: Str) -> Mistake { Mistake { line: @number, message } }
-fn Line.is_row(self) -> Bool { @text.starts_with("#") or @text.starts_with(".") }
+import ./text_file { Line, Mistake, lines_of }
 
 // What the lines so far have defined.
 type Design { max_crossings: Size, names: recipes.Names = recipes.Names.new(), cloth: Grid? = none }
@@ -28,7 +20,7 @@ pub fn parse(source: Str, max_crossings: Size) -> Grid fails Mistake {
 
     match unicode.words(line.text) {
       ["motif", name] => {
-        row_count = rest.find_where(next => not next.is_row()) else rest.size
+        row_count = rest.find_where(next => not is_row(next)) else rest.size
         design.define(line, name, parse_motif(line, rest[..row_count]))
         rest = rest[row_count..]
       }
@@ -44,24 +36,10 @@ pub fn parse(source: Str, max_crossings: Size) -> Grid fails Mistake {
     else fail Mistake { line: none, message: "there's no `weave` line to say what to weave" }
 }
 
-fn lines_of(source: Str) -> List<Line> {
-  all = source.lines().flat_map(line => unicode.split_where(line, is_line_break))
-  var lines = List<Line>()
-  for index, line in all {
-    text = unicode.trim(line.cut_text("//").0)
-    if not text.is_empty() { lines.push(Line { number: index + 1, text }) }
-  }
-
-  lines
-}
-
-// The line breaks that `Str.lines` leaves in. Each has to end a comment, or a row could be lost.
-fn is_line_break(c: Char) -> Bool {
-  c is '\r' | '\u{b}' | '\u{c}' | '\u{85}' | '\u{2028}' | '\u{2029}'
-}
+fn is_row(line: Line) -> Bool { line.text.starts_with("#") or line.text.starts_with(".") }
 
 fn explain_stray(line: Line) -> Str {
-  if line.is_row() {
+  if is_row(line) {
     "a row of crossings has to follow a `motif NAME` line. A comment begins with //"
   } else {
     "expected `motif NAME`, a row of # and ., `NAME = ...` or `weave ...`"
