@@ -9,10 +9,21 @@ pub data Line { number: Int, text: Str }
 
 pub fn Line.mistake(self, message: Str) -> Mistake { Mistake { line: @number, message } }
 
+pub fn decode(bytes: [u8]) -> Str fails Mistake {
+  bytes.utf8() else {
+    at = bytes.find_invalid_utf8() else panic("text that isn't UTF-8 has a first bad byte")
+    line = split_lines(bytes[..=at].utf8_lossy()).size
+    fail Mistake { line, message: "save this file as UTF-8 text" }
+  }
+}
+
+fn split_lines(source: Str) -> List<Str> {
+  source.lines().flat_map(line => unicode.split_where(line, is_line_break))
+}
+
 pub fn lines_of(source: Str) -> List<Line> {
-  all = source.lines().flat_map(line => unicode.split_where(line, is_line_break))
   var lines = List<Line>()
-  for index, line in all {
+  for index, line in split_lines(source) {
     text = unicode.trim(line.cut_text("//").0)
     if not text.is_empty() { lines.push(Line { number: index + 1, text }) }
   }

@@ -1,0 +1,64 @@
+// Reads the file that says what's on the loom now. README.md has its forms.
+import unicode
+import ./text_file { Line, Mistake }
+
+// The shafts on one line of the file. Its copies aren't made until the threads have been counted,
+// since a slip could ask for billions.
+data Run { line: Line, shafts: List<Size>, copies: Int }
+
+// Returns the shaft of each thread, counted from 0, starting from the seated weaver's right hand.
+pub fn parse(bytes: [u8], loom_shafts: Int, thread_count: Size) -> List<Size> fails Mistake {
+  lines = text_file.lines_of(text_file.decode(bytes))
+  threads_of(lines.map(line => parse_run(line, loom_shafts)), thread_count)
+}
+
+fn parse_run(line: Line, loom_shafts: Int) -> Run {
+  words = unicode.words(line.text)
+  if words.size < 3 or words[words.size - 2] != "x" {
+    return Run { line, shafts: parse_shafts(line, words, loom_shafts), copies: 1 }
+  }
+
+  shafts = parse_shafts(line, words[..words.size - 2], loom_shafts)
+  count = words[words.size - 1]
+  copies = counting_number(count)
+    else fail line.mistake("`{count}` isn't a number of copies, such as 1 or 12")
+  Run { line, shafts, copies }
+}
+
+fn parse_shafts(line: Line, words: [Str], loom_shafts: Int) -> List<Size> {
+  words.map(word => {
+    shaft = counting_number(word) else fail line.mistake(
+      "`{word}` isn't a shaft. Write numbers from 1, as in `1 2 3 4` or `1 2 3 4 x 12`"
+    )
+    if shaft > loom_shafts {
+      fail line.mistake("there's no shaft {shaft}, since the loom has {loom_shafts}")
+    }
+
+    Size(shaft - 1)
+  })
+}
+
+fn counting_number(word: Str) -> Int? {
+  number = try word.parse_digits(10)
+  if number >= 1 { number } else { none }
+}
+
+fn threads_of(runs: [Run], thread_count: Size) -> List<Size> {
+  wanted = "the design has {thread_count.with_noun("thread")}"
+  var total = 0
+  for run in runs {
+    total = Int.of(i128(run.copies) * run.shafts.size + total)
+      else fail run.line.mistake("this makes too many threads to count, but {wanted}")
+  }
+
+  if total != thread_count {
+    fail Mistake { line: none, message: "this has {total.with_noun("thread")}, but {wanted}" }
+  }
+
+  var threads = List<Size>()
+  for run in runs {
+    for _ in 0..run.copies { threads.extend(run.shafts) }
+  }
+
+  threads
+}

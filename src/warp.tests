@@ -1,0 +1,53 @@
+// The shafts as a weaver numbers them, on a loom of eight.
+fn read_warp(source: [u8], thread_count: Size) -> List<Int> {
+  parse(source, 8, thread_count).map(shaft => shaft + 1)
+}
+
+test "shafts are separated by spaces or line breaks, and a line can stand for its copies" {
+  expect read_warp("1 2\n3\t8", 4) == [1, 2, 3, 8]
+  expect read_warp("7\n1 2 3 x 2\n4 x 1\n5 x 3", 11) == [7, 1, 2, 3, 1, 2, 3, 4, 5, 5, 5]
+}
+
+test "comments, blank lines, spaces and line ends are as in a design" {
+  end = each("\n", "\r\n", "\r", "\u{2028}")
+  source = "\u{feff}// 5 5{end} 1\u{a0}2 x 2 // x 3{end}{end}3{end}"
+  expect read_warp(source, 5) == [1, 2, 1, 2, 3]
+  expect read_warp("{source}9", 6) fails Mistake { line: 5, .. }
+}
+
+test "anything else is a mistake on its line" {
+  line = each("0", "-1", "+1", "1.5", "1,2", "one", "#.", "99999999999999999999", "x", "x 2", "1 x")
+  expect read_warp("1\n{line}\n1", 3) fails Mistake { line: 2, .. }
+}
+
+test "copies are counted once, from 1, at the end of a line" {
+  line = each("1 x 0", "1 x -1", "1 x two", "1 x2", "1x 2", "1 X 2", "1 x 2 3", "1 x 2 x 2")
+  expect read_warp("1\n{line}\n1", 4) fails Mistake { line: 2, .. }
+}
+
+test "a shaft that the loom lacks is reported before the count of threads" {
+  expect read_warp("1 8\n\n1 9 x 2\n0", 1) fails Mistake {
+    line: 3,
+    message: "there's no shaft 9, since the loom has 8",
+  }
+}
+
+test "bytes that aren't UTF-8 are a mistake on their line" {
+  source = concat(["1\r2\n", each("", "// p"), [u8(0xe1)], "\n3"])
+  expect read_warp(source, 3) fails Mistake { line: 3, message: "save this file as UTF-8 text" }
+}
+
+test "another number of threads than the design's is refused, however large" {
+  for (source, count) in [
+    ("// bare", "0 threads"),
+    ("1", "1 thread"),
+    ("1 2 x 2", "4 threads"),
+    ("1 2 x 9000000000000", "18,000,000,000,000 threads"),
+  ] {
+    expect read_warp(source, 3) fails Mistake { line: none, message }
+      and message == "this has {count}, but the design has 3 threads"
+  }
+
+  // These would add up to 3 if the sum wrapped around.
+  expect read_warp("1 x 5\n1 2 x {Int.max_value()}", 3) fails Mistake { line: 2, .. }
+}
