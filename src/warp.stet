@@ -9,7 +9,40 @@ data Run { line: Line, shafts: List<Size>, copies: Int }
 // Returns the shaft of each thread, counted from 0, starting from the seated weaver's right hand.
 pub fn parse(bytes: [u8], loom_shafts: Int, thread_count: Size) -> List<Size> fails Mistake {
   lines = text_file.lines_of(text_file.decode(bytes))
-  threads_of(lines.map(line => parse_run(line, loom_shafts)), thread_count)
+  match lines.filter(line => line.text == "THREADING") {
+    [] => threads_of(lines.map(line => parse_run(line, loom_shafts)), thread_count)
+    [heading] => {
+      below = lines.filter(line => line.number > heading.number)
+      parse_sheet(heading, below, loom_shafts, thread_count)
+    }
+    [_, second, ..] => fail second.mistake("this is a second THREADING sheet. Keep just one")
+  }
+}
+
+// Reads the threading sheet of an earlier answer, which runs until the next heading.
+fn parse_sheet(heading: Line, below: [Line], loom_shafts: Int, thread_count: Size) -> List<Size> {
+  instructions = below.first() else heading
+  is_from_left = instructions.text.ends_with("start from your left hand.")
+  if not (is_from_left or instructions.text.ends_with("start from your right hand.")) {
+    fail instructions.mistake("THREADING has to be followed by the hand to start from")
+  }
+
+  var runs = List<Run>(), listed = 0
+  for line in below[1..] {
+    if line.text.bytes.all(c => c is 'A'..='Z' | ' ') { break }
+
+    words = unicode.words(line.text)
+    last = listed + words.size - 2
+    if words.size < 3 or words[..2] != ["threads", "{listed + 1}-{last}:"] {
+      fail line.mistake("expected `threads {listed + 1}-N:`, and then a shaft for each of those")
+    }
+
+    runs.push(Run { line, shafts: parse_shafts(line, words[2..], loom_shafts), copies: 1 })
+    listed = last
+  }
+
+  threads = threads_of(runs, thread_count)
+  if is_from_left { threads.reversed() } else { threads }
 }
 
 fn parse_run(line: Line, loom_shafts: Int) -> Run {

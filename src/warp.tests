@@ -1,3 +1,7 @@
+import ./grid { Grid }
+import ./setup
+import ./sheets
+
 // The shafts as a weaver numbers them, on a loom of eight.
 fn read_warp(source: [u8], thread_count: Size) -> List<Int> {
   parse(source, 8, thread_count).map(shaft => shaft + 1)
@@ -50,4 +54,57 @@ test "another number of threads than the design's is refused, however large" {
 
   // These would add up to 3 if the sum wrapped around.
   expect read_warp("1 x 5\n1 2 x {Int.max_value()}", 3) fails Mistake { line: 2, .. }
+}
+
+// Its lines of threads begin at line 5.
+fn earlier_answer(hand: Str, threads: Str) -> Text {
+  instructions = "The shaft for each thread. Seated at the loom, start from your {hand} hand."
+  "FITS THE LOOM\n\nTHREADING\n{instructions}\n{threads}\n\nHEDDLES\n  shaft 9 carries 1 thread\n"
+}
+
+test "an earlier answer is read from the hand that its threading sheet names" {
+  threads = "  threads 1-3:  1  2  3\n  threads 4-4:  8"
+  expect read_warp(earlier_answer("right", threads), 4) == [1, 2, 3, 8]
+  expect read_warp(earlier_answer("left", threads), 4) == [8, 3, 2, 1]
+  expect read_warp(earlier_answer("left", threads).replace("\n", "\r\n"), 4) == [8, 3, 2, 1]
+  expect read_warp(earlier_answer("left", threads), 5) fails Mistake {
+    line: none,
+    message: "this has 4 threads, but the design has 5 threads",
+  }
+}
+
+test "printed sheets are read back, on either face and however their columns are padded" {
+  for (pedals, face) in [(13, setup.Face.up), (12, setup.Face.down)] {
+    design = Grid.new(13, 101, (row, thread) => row == 12 or row == thread % 12)
+    found = setup.compile(design, pedals, 0)
+    expect found.face == face
+    expect parse(sheets.write(found), 12, 101)
+      == if face is :up { found.threading } else { found.threading.reversed() }
+  }
+}
+
+test "a damaged threading sheet is a mistake on its line" {
+  line = each(
+    "threads 3-4: 1",
+    "threads 3-3: 1 2",
+    "threads 4-5: 1 2",
+    "threads 3-2:",
+    "thread 3-4: 1 2",
+    "threads 3-4: 1 9",
+    "threads 3-5: 1 x 2",
+    "1 2",
+    "THREADING",
+  )
+  expect read_warp(earlier_answer("right", "threads 1-2: 1 2\n{line}"), 4) fails Mistake {
+    line: 6,
+    ..,
+  }
+}
+
+test "a sheet that names no hand is refused, and so are two answers in one file" {
+  answer = earlier_answer("right", "threads 1-2: 1 2")
+  expect read_warp(earlier_answer("other", "threads 1-2: 1 2"), 2) fails Mistake { line: 4, .. }
+  expect read_warp("THREADING\nthreads 1-2: 1 2", 2) fails Mistake { line: 2, .. }
+  expect read_warp("1 2\nTHREADING", 2) fails Mistake { line: 2, .. }
+  expect read_warp(answer + answer, 2) fails Mistake { line: 11, .. }
 }
