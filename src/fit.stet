@@ -1,5 +1,6 @@
 // Says whether a setup fits a loom, and what's short if it doesn't.
 import ./masks
+import ./moves
 import ./setup { Setup, needs_pedals, needs_shafts }
 
 pub type Count = Int where it >= 1, "has to be 1 or more"
@@ -45,10 +46,11 @@ spec fn is_true_of(line: [u8], setup: Setup) -> Bool {
 // The lines of the verdict that goes above the sheets.
 pub fn Loom.summary(self, setup: Setup) -> List<Text> {
   spec has_enough = setup.shaft_count <= @shafts and setup.ties.size <= @pedals
-  spec table_size = if setup.face is :down { 5 } else { 4 }
+  spec face_end = if setup.face is :down { 5 } else { 4 }
+  spec table_size = if setup.rethreading is none { face_end } else { face_end + 1 }
   claim result.size >= table_size and (result.size == table_size) == has_enough
   claim result[0] == if has_enough { "FITS THE LOOM" } else { "DOES NOT FIT THE LOOM" }
-  claim compares(result[2], "shafts", setup.shaft_count, @shafts)
+  claim compares(result[2], "shafts", setup.shafts_in_use, @shafts)
   claim compares(result[3], "pedals", setup.ties.size, @pedals)
   claim if setup.face is :down {
     result[4]
@@ -61,11 +63,15 @@ pub fn Loom.summary(self, setup: Setup) -> List<Text> {
   var lines: List<Text> = [
     if @fits(setup) { "FITS THE LOOM" } else { "DOES NOT FIT THE LOOM" },
     "  cloth:  {setup.threading.size.with_noun("thread")} by {setup.order.size.with_noun("row")}",
-    "  shafts: {comparison(setup.shaft_count, @shafts)}",
+    "  shafts: {comparison(setup.shafts_in_use, @shafts)}",
     "  pedals: {comparison(setup.ties.size, @pedals)}",
   ]
   if setup.face is :down {
     lines.push("  face:   down, since face up uses {setup.face_up_pedals} pedals")
+  }
+
+  if setup.rethreading is some(rethreading) {
+    lines.push("  moves:  {moves.count(rethreading.before, setup.threading).with_noun("thread")}")
   }
 
   if setup.shaft_count > @shafts {

@@ -47,6 +47,17 @@ test "a design that's too wide to be searched says so" {
   ]
 }
 
+test "on a threaded loom, the verdict counts the moves and leaves out empty shafts" {
+  fresh = compiler.compile(drawn("#.#. .#.#"), 2, 0)
+  expect Loom { shafts: 8, pedals: 2 }.summary(compiler.rethread(fresh, [6, 1, 3, 3], 8)) == [
+    "FITS THE LOOM",
+    "  cloth:  4 threads by 2 rows",
+    "  shafts: uses 3, and the loom has 8",
+    "  pedals: uses 2, and the loom has 2",
+    "  moves:  1 thread",
+  ]
+}
+
 // The rows in which something rises, as a set of lifts of four shafts.
 fn lift_set(rows: [u64]) -> Int { rows.filter(row => row != 0).sum(row => 1 << (Int(row) - 1)) }
 

@@ -1,8 +1,9 @@
 // Compiles a design into a loom's setup, and weaves a setup back into cloth.
-part proofs/setup
+part rethreading, proofs/setup
 
 import ./grid { Grid }
 import ./groups { Groups }
+import ./moves
 import ./pedals { Pedaling, Press }
 import ./search { Found }
 
@@ -56,19 +57,22 @@ pub spec fn needs_pedals(design: Grid, count: Int) -> Bool {
 pub type Setup {
   pub readonly design: ProofOnly<Grid>,
   pub readonly face: Face,
-  pub readonly shaft_count: Size,
-  pub readonly threading: List<Size>,   // the shaft of each thread
-  pub readonly ties: List<List<Bool>>,  // for each pedal, whether it raises each shaft
-  pub readonly order: List<Press>,      // the pedals of each row
-  pub readonly pedal_floor: Size,       // no setup for the same cloth has fewer, on either face
-  pub readonly face_up_pedals: Size,    // how many the face-up setup used
+  pub readonly shaft_count: Size,          // the number of the last shaft that has threads
+  pub readonly shafts_in_use: Size,        // how many have threads
+  pub readonly threading: List<Size>,      // the shaft of each thread
+  pub readonly ties: List<List<Bool>>,     // for each pedal, whether it raises each shaft
+  pub readonly order: List<Press>,         // the pedals of each row
+  pub readonly pedal_floor: Size,          // no setup for the same cloth has fewer, on either face
+  pub readonly face_up_pedals: Size,       // how many the face-up setup used
+  pub readonly rethreading: Rethreading?,  // none if it starts from a bare loom
 }
   claim @threading.size > 0 and @order.size > 0
   claim every shaft in @threading { shaft < @shaft_count }
   claim every tie in @ties { tie.size == @shaft_count }
   claim every press in @order { press.needs_only(@ties.size) }
   claim pedals.are_met_in_order(@order, @ties.size)
-  // It weaves its design, which can't be woven with fewer shafts, or fewer pedals than the floor.
+  // It weaves its design, which can't be woven with fewer pedals than the floor. From a bare loom,
+  // it can't be woven with fewer shafts either.
   claim Plan {
     face: @face,
     shaft_count: @shaft_count,
@@ -76,7 +80,7 @@ pub type Setup {
     ties: @ties,
     order: @order,
   }.weaves(@design)
-  claim needs_shafts(@design, @shaft_count)
+  claim if @rethreading is none { needs_shafts(@design, @shaft_count) }
   claim needs_pedals(@design, @pedal_floor) and @pedal_floor <= @ties.size
   // A row takes no pedal if nothing rises, one if one will do, and otherwise the lowest pair.
   claim every press in @order { press.is_simplest(@ties, @shaft_count) }
@@ -191,7 +195,7 @@ spec fn rise_together(design: Grid, a: Int, b: Int) -> Bool {
 // `steps` limits the search for pedals on each face. The setup may need more pedals than the loom
 // has.
 pub fn compile(design: Grid, loom_pedals: Int, steps: Int) -> Setup {
-  claim result.design == design
+  claim result.design == design and result.rethreading is none
 
   // The setup reproduces every crossing.
   claim result.order.size == design.rows.size and result.threading.size == design.thread_count
@@ -255,10 +259,12 @@ pub fn compile(design: Grid, loom_pedals: Int, steps: Int) -> Setup {
     design: proof_only(design),
     face,
     shaft_count,
+    shafts_in_use: shaft_count,
     threading: shafts.kind_of,
     ties: pedaling.ties,
     order: pedaling.presses,
     pedal_floor: floor,
     face_up_pedals,
+    rethreading: none,
   }
 }

@@ -11,7 +11,8 @@ const entries_per_line = 10
 // Only proofs can read a setup's design, so the picture can only show what the setup weaves.
 pub fn write(setup: Setup) -> Text {
   claim result.bytes.word_list()
-    == threading_heading(setup.face).bytes.word_list()
+    == moves_words(setup)
+      + threading_heading(setup.face).bytes.word_list()
       + threading_words(setup.threading)
       + "HEDDLES\n".bytes.word_list()
       + heddle_words(setup.threading, setup.shaft_count)
@@ -22,7 +23,12 @@ pub fn write(setup: Setup) -> Text {
       + picture_heading(setup.face).bytes.word_list()
       + picture_words(setup.design.rows)
 
-  var all = threading(setup)
+  var all = ""
+  if setup.rethreading is some(rethreading) and rethreading.before != setup.threading {
+    all = moves(setup.face, rethreading.before, setup.threading) + "\n"
+  }
+
+  all.add(threading(setup))
   add_below(edit all, heddles(setup))
   add_below(edit all, ties(setup))
   add_below(edit all, pedal_order(setup))
@@ -37,14 +43,30 @@ fn add_below(edit all: Text, sheet: Str) {
   all.add(sheet)
 }
 
-fn threading_heading(face: Face) -> Text {
-  // Turning the cloth over swaps its left and right, so face down it's threaded the other way.
-  hand = match face {
-    :up => "right"
-    :down => "left"
+// Turning the cloth over swaps its left and right, so face down it's threaded the other way.
+table hand(face: Face) -> Str {
+  :up   => "right"
+  :down => "left"
+}
+
+fn moves_heading(face: Face) -> Text {
+  "MOVES\nMove just these threads. Seated at the loom, count from your {hand(face)} hand.\n"
+}
+
+fn moves(face: Face, before: [Size], after: [Size]) -> Text {
+  var sheet = moves_heading(face)
+  for thread, from in before {
+    to = after[thread]
+    if to != from {
+      sheet.add("  thread {thread + 1} goes from shaft {from + 1} to shaft {to + 1}\n")
+    }
   }
 
-  "THREADING\nThe shaft for each thread. Seated at the loom, start from your {hand} hand.\n"
+  sheet
+}
+
+fn threading_heading(face: Face) -> Text {
+  "THREADING\nThe shaft for each thread. Seated at the loom, start from your {hand(face)} hand.\n"
 }
 
 fn threading(setup: Setup) -> Text {
@@ -79,6 +101,8 @@ fn heddles(setup: Setup) -> Text {
   for shaft, count in counts {
     invariant sheet.bytes.word_list()
       == "HEDDLES\n".bytes.word_list() + heddle_words(setup.threading, shaft)
+
+    if count == 0 { continue }
 
     line = "  shaft {label(shaft, counts.size)} carries {count.with_noun("thread")}\n"
     proof heddle_line(sheet, shaft, counts.size, count, line)

@@ -30,3 +30,23 @@ test "numbers of different widths line up in columns" {
     expect printed.contains(lines)
   }
 }
+
+test "a weaver who moves just the listed threads gets the design" (seed: u32) {
+  var rng = random.new(seed)
+  paths = List.filled_by(Size(1 + rng.below(5)), _ => rng.below(256))
+  threads = List.filled_by(Size(1 + rng.below(25)), _ => paths[rng.below(paths.size)])
+  design = Grid.new(8, threads.size, (row, thread) => (threads[thread] >> row) & 1 == 1)
+  warp = threads.map(_ => 1 + rng.below(7))
+  for pedals in [4, 5, 8] {
+    fresh = setup.compile(design, pedals, 30_000)
+    if fresh.ties.size > pedals { continue }
+
+    found = setup.rethread(fresh, warp.map(shaft => Size(shaft - 1)), 7)
+    printed = weaver.read_sheets(write(found))
+    expect printed.make_moves(warp) == printed.warp()
+    expect printed.follow()
+      == design.rows.map(row => row.map(rises => if rises { "#" } else { "." }).join(""))
+    printed.check_shafts()
+    printed.check_pedal_order()
+  }
+}

@@ -1,6 +1,11 @@
 // A weaver who knows nothing of the program, and only follows the printed sheets.
 
+pub data Move { thread: Int, from: Int, to: Int }
+
 pub data Sheets {
+  counts_from_left_hand: Bool = false,
+  moves: List<Move> = [],
+  heddles: List<(Int, Int)> = [],
   starts_at_left_hand: Bool = false,
   is_face_down: Bool = false,
   threading: List<Int> = [],
@@ -15,6 +20,7 @@ pub fn read_sheets(printed: Str) -> Sheets {
   var sheets = Sheets {}, in_picture = false
   for line in printed.lines() {
     if line == "CLOTH" { in_picture = true }
+    if line.ends_with("count from your left hand.") { sheets.counts_from_left_hand = true }
     if line.ends_with("start from your left hand.") { sheets.starts_at_left_hand = true }
     if line.ends_with("the face, which is underneath as you weave.") { sheets.is_face_down = true }
     if not line.starts_with("  ") { continue }
@@ -23,6 +29,10 @@ pub fn read_sheets(printed: Str) -> Sheets {
     if in_picture {
       expect number(words[0]) == sheets.picture.size + 1
       sheets.picture.push(words[1])
+    } else if words is ["thread", thread, "goes", "from", "shaft", from, "to", "shaft", to] {
+      sheets.moves.push(Move { thread: number(thread), from: number(from), to: number(to) })
+    } else if words is ["shaft", shaft, "carries", count, _] {
+      sheets.heddles.push((number(shaft), number(count.replace(",", ""))))
     } else if words[0] == "threads" {
       expect words[1] == "{sheets.threading.size + 1}-{sheets.threading.size + words.size - 2}:"
       for word in words[2..] { sheets.threading.push(number(word)) }
@@ -41,10 +51,35 @@ pub fn read_sheets(printed: Str) -> Sheets {
   sheets
 }
 
+// The shaft of each thread on a loom that's threaded as the sheet says, from the right hand.
+pub fn Sheets.warp(self) -> List<Int> {
+  if @starts_at_left_hand { @threading.reversed() } else { @threading }
+}
+
+// Returns a warp, from the right hand, once just the threads that are listed have been moved.
+pub fn Sheets.make_moves(self, warp: [Int]) -> List<Int> {
+  expect @moves.map(move => move.thread).is_sorted()
+  var moved = copy warp
+  for move in @moves {
+    at = if @counts_from_left_hand { warp.size - move.thread } else { move.thread - 1 }
+    expect moved[at] == move.from and move.to != move.from
+    moved[at] = move.to
+  }
+
+  moved
+}
+
+// Checks that just the shafts with threads are on the heddles sheet, and that no other is tied.
+pub fn Sheets.check_shafts(self) {
+  in_use = Set.of(@threading).keys().sorted()
+  expect @heddles == in_use.map(shaft => (shaft, Int(@threading.count(each => each == shaft))))
+  expect @ties.all((_, shafts) => shafts.all(shaft => in_use.has(shaft)))
+}
+
 // Returns a row of # and . for each step of the pedal order, as they lie on the cloth's face. Row 1
 // is nearest to the weaver, so a row is read from their right hand.
 pub fn Sheets.follow(self) -> List<Text> {
-  from_right_hand = if @starts_at_left_hand { @threading.reversed() } else { @threading }
+  from_right_hand = @warp()
   @order.map(pressed => {
     expect pressed.size <= 2
     raised = @raised_by(pressed)

@@ -13,6 +13,37 @@ spec fn numbered_words(noun: [u8], entries: [List<u8>], count: Int) -> List<List
   before + [noun, range_word(count, min(at + 10, entries.size)), entries[at]]
 }
 
+spec fn move_entry(thread: Int, from: Int, to: Int) -> List<List<u8>> {
+  [
+    "thread",
+    number(thread + 1),
+    "goes",
+    "from",
+    "shaft",
+    number(from + 1),
+    "to",
+    "shaft",
+    number(to + 1),
+  ]
+}
+
+// Each of the first `count` threads that changes its shaft.
+spec fn move_words(before: [Size], after: [Size], count: Int) -> List<List<u8>> {
+  if not (0 < count <= min(before.size, after.size)) { return [] }
+  last = count - 1
+  earlier = move_words(before, after, last)
+  if before[last] == after[last] { return earlier }
+  earlier + move_entry(last, before[last], after[last])
+}
+
+// The moves sheet, which is left out if no thread moves.
+spec fn moves_words(setup: Setup) -> List<List<u8>> {
+  rethreading = setup.rethreading else return []
+  if rethreading.before == setup.threading { return [] }
+  moves_heading(setup.face).bytes.word_list()
+    + move_words(rethreading.before, setup.threading, setup.threading.size)
+}
+
 spec fn threading_words(shafts: [Size]) -> List<List<u8>> {
   numbered_words("threads", shafts.map(shaft => number(shaft + 1)), shafts.size)
 }
@@ -25,11 +56,12 @@ spec fn heddle_entry(shaft: Int, count: Int) -> List<List<u8>> {
   ["shaft", number(shaft + 1), "carries", decimal_with_commas(count), thread_noun(count)]
 }
 
-// Each of the first `shaft_count` shafts, and how many threads it has.
+// Each of the first `shaft_count` shafts that has threads, and how many.
 spec fn heddle_words(shafts: [Size], shaft_count: Int) -> List<List<u8>> {
   if shaft_count <= 0 { return [] }
   last = shaft_count - 1
-  heddle_words(shafts, last) + heddle_entry(last, shafts.count(shaft => shaft == last))
+  count = shafts.count(shaft => shaft == last)
+  heddle_words(shafts, last) + if count == 0 { [] } else { heddle_entry(last, count) }
 }
 
 // The number of each shaft that's tied.
