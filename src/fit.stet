@@ -29,6 +29,10 @@ spec fn compares(line: [u8], noun: [u8], used: Int, owned: Int) -> Bool {
     == if used <= owned { both } else { both + " (" + signed_decimal(used - owned) + " too few)" }
 }
 
+spec fn in_threads(count: Int) -> List<u8> {
+  decimal_with_commas(count) + if count == 1 { " thread" } else { " threads" }
+}
+
 // Whether a line that rules out other setups is right about every way of weaving the design.
 spec fn is_true_of(line: [u8], setup: Setup) -> Bool {
   if line.starts_with("No setup has fewer shafts") {
@@ -52,9 +56,15 @@ pub fn Loom.summary(self, setup: Setup) -> List<Text> {
   claim result[0] == if has_enough { "FITS THE LOOM" } else { "DOES NOT FIT THE LOOM" }
   claim compares(result[2], "shafts", setup.shafts_in_use, @shafts)
   claim compares(result[3], "pedals", setup.ties.size, @pedals)
-  claim if setup.face is :down {
+  claim if setup.rethreading?.face_up_moves is some(count) {
+    result[4] == "  face:   down, since face up moves " + in_threads(count)
+  } else if setup.face is :down {
     result[4]
       == "  face:   down, since face up uses " + signed_decimal(setup.face_up_pedals) + " pedals"
+  }
+
+  claim if setup.rethreading is some(done) {
+    result[face_end] == "  moves:  " + in_threads(moves.changes(done.before, setup.threading))
   }
 
   // A weaver never gives up a design on a sentence that's false.
@@ -66,7 +76,9 @@ pub fn Loom.summary(self, setup: Setup) -> List<Text> {
     "  shafts: {comparison(setup.shafts_in_use, @shafts)}",
     "  pedals: {comparison(setup.ties.size, @pedals)}",
   ]
-  if setup.face is :down {
+  if setup.rethreading?.face_up_moves is some(count) {
+    lines.push("  face:   down, since face up moves {count.with_noun("thread")}")
+  } else if setup.face is :down {
     lines.push("  face:   down, since face up uses {setup.face_up_pedals} pedals")
   }
 

@@ -48,8 +48,9 @@ test "a design that's too wide to be searched says so" {
 }
 
 test "on a threaded loom, the verdict counts the moves and leaves out empty shafts" {
-  fresh = compiler.compile(drawn("#.#. .#.#"), 2, 0)
-  expect Loom { shafts: 8, pedals: 2 }.summary(compiler.rethread(fresh, [6, 1, 3, 3], 8)) == [
+  design = drawn("#.#. .#.#")
+  found = compiler.rethread(compiler.compile(design, 2, 0), design, [6, 1, 3, 3], 8, 2, 0)
+  expect Loom { shafts: 8, pedals: 2 }.summary(found) == [
     "FITS THE LOOM",
     "  cloth:  4 threads by 2 rows",
     "  shafts: uses 3, and the loom has 8",

@@ -9,8 +9,13 @@ import graph
 pub const max_shafts = 64
 
 // How many threads are on different shafts in the two threadings.
+pub spec fn changes(before: [Size], after: [Size]) -> Int {
+  range_list(0, before.size).count(thread => before.get(thread) != after.get(thread))
+}
+
 pub fn count(before: [Size], after: [Size]) -> Size {
   require before.size == after.size
+  claim result == changes(before, after)
 
   var moved: Size = 0
   for thread, shaft in before {

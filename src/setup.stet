@@ -84,8 +84,14 @@ pub type Setup {
   claim needs_pedals(@design, @pedal_floor) and @pedal_floor <= @ties.size
   // A row takes no pedal if nothing rises, one if one will do, and otherwise the lowest pair.
   claim every press in @order { press.is_simplest(@ties, @shaft_count) }
-  // It's face down only if that saves pedals.
-  claim if @face is :down { @ties.size < @face_up_pedals } else { @ties.size == @face_up_pedals }
+  // It's face down only if that saves moves or pedals.
+  claim if @rethreading is some(done) and done.face_up_moves is some(count) {
+    @face is :down and moves.changes(done.before, @threading) < count
+  } else if @face is :down {
+    @ties.size < @face_up_pedals
+  } else {
+    @ties.size == @face_up_pedals
+  }
 
 // Whether a thread is over a row on the cloth's face, for a weaver who follows this setup.
 fn Setup.is_over(self, row: Size, thread: Size) -> Bool {

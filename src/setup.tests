@@ -1,3 +1,4 @@
+import random
 import ./helpers { drawn, planted_lifts }
 
 const steps = 100_000
@@ -71,6 +72,60 @@ test "the face is chosen as if both had been searched in full" (seed: u32, is_re
       expect Pedaling { ties: setup.ties, presses: setup.order }
         == if is_down { down.pedaling } else { up.pedaling }
       if setup.ties.size > loom_pedals { expect setup.pedal_floor == min(up.floor, down.floor) }
+    }
+  }
+}
+
+fn on_warp(design: Grid, warp: [Size], loom_shafts: Size, loom_pedals: Int, allowed: Int) -> Setup {
+  rethread(compile(design, loom_pedals, allowed), design, warp, loom_shafts, loom_pedals, allowed)
+}
+
+test "a warp that suits face down is woven that way only if the loom has the pedals" {
+  // This takes three pedals face up, and four face down.
+  design = drawn("...#. ..### ##.## ###.#")
+  warp: List<Size> = [3, 2, 1, 0, 0]
+  expect on_warp(design, warp, 4, 3, steps).face == :up
+  expect on_warp(design, warp, 4, 4, steps).face == :down
+}
+
+// Face up this is settled at once. Finding its fewest pedals face down would outlast the test.
+test "face down is searched only for as long as it could fit the loom" {
+  planted = planted_design(1, 40, 9, 80)
+  design = Grid.new(planted.rows.size, 41, (row, thread) => planted.rows[row][thread % 39])
+  warp = compile(design, 9, Int.max_value()).threading.reversed()
+  expect on_warp(design, warp, 64, 9, Int.max_value()).face == :up
+}
+
+// The model searches each face in full, and then counts its moves.
+test "of the faces that have few enough pedals, the one with fewer moves is given" (seed: u32) {
+  var rng = random.new(seed)
+  planted = planted_design(seed, 5, 4, 9)
+  is_reversed = rng.below(2) == 0
+  threads = List.filled_by(12, _ => rng.below(5))
+  design =
+    Grid.new(planted.rows.size, 12, (row, at) => planted.rows[row][threads[at]] != is_reversed)
+  warp: List<Size> = threads.map(_ => Size(rng.below(6)))
+  shafts = groups.group(design.transposed().rows)
+  [up_moves, down_moves] = [warp, warp.reversed()].map(before => {
+    moves.count(before, moves.fewest(shafts.kind_of, shafts.kinds.size, before, 6))
+  }) else panic("there are two faces")
+
+  for allowed in [0, 1_000, 30_000] {
+    for loom_pedals in [3, 4, 5, 6, Int.max_value()] {
+      up = pedal_face(design, shafts, :up, loom_pedals, allowed, to_beat: none).pedaling
+      down = pedal_face(design, shafts, :down, loom_pedals, allowed, to_beat: none).pedaling
+      (up_fits, down_fits) = (up.ties.size <= loom_pedals, down.ties.size <= loom_pedals)
+      if not (up_fits or down_fits) { continue }
+
+      is_down = down_fits and (not up_fits or down_moves < up_moves)
+      setup = on_warp(design, warp, 6, loom_pedals, allowed)
+      done = setup.rethreading else panic("it was rethreaded")
+      expect (setup.face == :down) == is_down
+      expect done.face_up_moves == if is_down and up_fits { some(up_moves) } else { none }
+      expect moves.count(done.before, setup.threading)
+        == if is_down { down_moves } else { up_moves }
+      expect setup.order == if is_down { down.presses } else { up.presses }
+      expect setup.ties.size == if is_down { down.ties.size } else { up.ties.size }
     }
   }
 }

@@ -41,7 +41,7 @@ test "a weaver who moves just the listed threads gets the design" (seed: u32) {
     fresh = setup.compile(design, pedals, 30_000)
     if fresh.ties.size > pedals { continue }
 
-    found = setup.rethread(fresh, warp.map(shaft => Size(shaft - 1)), 7)
+    found = setup.rethread(fresh, design, warp.map(shaft => Size(shaft - 1)), 7, pedals, 30_000)
     printed = weaver.read_sheets(write(found))
     expect printed.make_moves(warp) == printed.warp()
     expect printed.follow()
