@@ -49,6 +49,7 @@ spec fn is_true_of(line: [u8], setup: Setup) -> Bool {
 
 // The lines of the verdict that goes above the sheets.
 pub fn Loom.summary(self, setup: Setup) -> List<Text> {
+  proved require setup.rethreading is none or @fits(setup)
   spec has_enough = setup.shaft_count <= @shafts and setup.ties.size <= @pedals
   spec face_end = if setup.face is :down { 5 } else { 4 }
   spec table_size = if setup.rethreading is none { face_end } else { face_end + 1 }
@@ -100,7 +101,7 @@ pub fn Loom.summary(self, setup: Setup) -> List<Text> {
 
 // Says whether a better setup could exist, since the search for pedals may have been cut short.
 fn Loom.pedal_outlook(self, setup: Setup) -> List<Text> {
-  proved require setup.ties.size > @pedals
+  proved require setup.rethreading is none and setup.ties.size > @pedals
   claim every line in result { is_true_of(line, setup) }
 
   // A weaver whose loom may have enough pedals after all is told so.

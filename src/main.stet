@@ -53,6 +53,8 @@ type Refusal { message: Text }
 
 // Returns the shaft of each thread that's on the loom, from the seated weaver's right hand.
 fn read_warp(file: cli.File, loom_shafts: Int, thread_count: Size) -> List<Size> fails Refusal {
+  claim if succeeds { warp.is_for(result, loom_shafts, thread_count) }
+
   if loom_shafts > moves.max_shafts {
     fail Refusal { message: "with --threading, --shafts can't be above {moves.max_shafts}" }
   }
@@ -65,6 +67,10 @@ fn read_warp(file: cli.File, loom_shafts: Int, thread_count: Size) -> List<Size>
 
 // Prints the verdict and the sheets for a design, and returns the exit code.
 fn answer(name: Str, crossings: Grid, loom: fit.Loom, steps: Int, on_loom: List<Size>?) -> u8 {
+  proved require if on_loom is some(threads) {
+    warp.is_for(threads, loom.shafts, crossings.thread_count)
+  }
+
   // The codes are written out here, since README.md promises these numbers.
   claim result == 0 or result == 1 or result == 3
   claim (result == 3) == (io.with_stdout failed _)

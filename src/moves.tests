@@ -84,3 +84,15 @@ test "larger warps take as few moves as trying every owner does" (seed: u32) {
   expect keeps_kinds_apart(kinds, after) and after.all(shaft => shaft < shaft_count)
   expect most_that_stay(kinds, kind_count, before, shaft_count) == kinds.size - count(before, after)
 }
+
+test "no bonuses certify owners that could be bettered, or that leave a kind out" {
+  tally: List<List<Int>> = [[3, 2], [2, 0], [1, 0]]
+  expect certify(bonuses_for([0, 0, 1], tally, 2), [0, 0, 1], tally)
+  for first in -4..=4 {
+    for second in -4..=4 {
+      for owners in [[Size(0), 1, 0], [1, 0, 1], [0, 0, 0]] {
+        expect not certify([first, second], owners, tally)
+      }
+    }
+  }
+}

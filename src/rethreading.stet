@@ -10,6 +10,22 @@ pub data Rethreading {
   face_up_moves: Size?,  // how many threads face up would move, if that's why it's face down
 }
 
+// Whether every way of weaving the design on this face, and on this loom's shafts, moves at least
+// `count` threads of the warp.
+spec fn needs_moves(design: Grid, face: Face, warp: [Size], loom_shafts: Int, count: Int) -> Bool {
+  every plan: Plan {
+    if plan.face == face and plan.shaft_count <= loom_shafts and plan.weaves(design) {
+      moves.changes(as_numbered(warp, face), plan.threading) >= count
+    }
+  }
+}
+
+// The warp's shafts in the order of the design's threads. Turning the cloth over reverses them.
+spec fn as_numbered(warp: [Size], face: Face) -> List<Size> {
+  range_list(0, warp.size)
+    .map(thread => warp[if face is :down { warp.size - 1 - thread } else { thread }])
+}
+
 // Returns a setup that moves the fewest threads. `fresh` is the one for a bare loom, and has to
 // fit. `warp` has the shaft of each thread, from the seated weaver's right hand.
 pub fn rethread(
@@ -20,6 +36,37 @@ pub fn rethread(
   loom_pedals: Int,
   steps: Int,
 ) -> Setup {
+  proved require fresh.design == design and fresh.rethreading is none
+  proved require fresh.shaft_count <= loom_shafts and fresh.ties.size <= loom_pedals
+  proved require warp.size == design.thread_count and every shaft in warp { shaft < loom_shafts }
+  spec moved = moves.changes(as_numbered(warp, result.face), result.threading)
+  claim result.design == design
+  claim result.shaft_count <= loom_shafts and result.ties.size <= loom_pedals
+
+  // The moves start from what's on the loom, and no fewer would do for the face that's given.
+  claim result.rethreading is some(done) and done.before == as_numbered(warp, result.face)
+  claim needs_moves(design, result.face, warp, loom_shafts, moved)
+  claim moves.go_together(fresh.threading, as_numbered(warp, result.face), result.threading)
+
+  // The face is only changed to save moves. Otherwise each row keeps its pedals.
+  claim if result.rethreading?.face_up_moves is some(count) {
+    fresh.face is :up and moved < count and needs_moves(design, :up, warp, loom_shafts, count)
+  } else {
+    result.face == fresh.face
+      and result.order == fresh.order
+      and result.ties.size == fresh.ties.size
+  }
+
+  // If face down has a pedal for each different row, it's never passed over for more moves.
+  claim if has_few_rows(design.rows, :down, loom_pedals) {
+    needs_moves(design, :down, warp, loom_shafts, moved)
+  }
+
+  // A loom with a pedal for each different row is still never asked for two at once.
+  claim if result.face != fresh.face and has_few_rows(design.rows, :down, loom_pedals) {
+    every press in result.order { press is not :two(_, _) }
+  }
+
   (before, after) = fresh.fewest_moves(fresh.face, warp, loom_shafts)
 
   // If it's face down already, face up has too many pedals.
@@ -42,13 +89,36 @@ fn Setup.fewest_moves(
   warp: [Size],
   loom_shafts: Size,
 ) -> (List<Size>, List<Size>) {
+  proved require @rethreading is none and warp.size == @threading.size
+  proved require every shaft in warp { shaft < loom_shafts }
+  claim result.0 == as_numbered(warp, face)
+  claim moves.is_sorted_out(@threading, result.1, loom_shafts)
+  claim moves.go_together(@threading, result.0, result.1)
+  claim needs_moves(@design, face, warp, loom_shafts, moves.changes(result.0, result.1))
+
   before = in_design_order(warp, face)
   after = moves.fewest(@threading, @shaft_count, before, loom_shafts)
+  prove every plan: Plan {
+    if plan.shaft_count <= loom_shafts and plan.weaves(@design) {
+      moves.is_sorted_out(@threading, plan.threading, loom_shafts)
+    }
+  } by {
+    plan_sorts_out_kinds(@design, @threading, plan, loom_shafts)
+  }
+
   (before, after)
 }
 
 // Returns none if the face-down setup has too many pedals.
 fn face_down_plan(design: Grid, loom_pedals: Int, steps: Int) -> Plan? {
+  claim if result is some(plan) {
+    plan.face is :down and plan.ties.size <= loom_pedals and plan.is_tidy(design)
+  }
+
+  claim if has_few_rows(design.rows, :down, loom_pedals) {
+    result is some(plan) and every press in plan.order { press is not :two(_, _) }
+  }
+
   shafts = groups.group(design.transposed().rows)
 
   // The search can end once it has ruled out the loom's pedals. No setup has more than one a row.
@@ -68,6 +138,8 @@ fn face_down_plan(design: Grid, loom_pedals: Int, steps: Int) -> Plan? {
 
 // Face up, the design's thread 1 is at the right hand. Face down, it's at the left.
 fn in_design_order(warp: [Size], face: Face) -> List<Size> {
+  claim result == as_numbered(warp, face)
+
   match face {
     :up => copy warp
     :down => warp.reversed()
@@ -75,6 +147,8 @@ fn in_design_order(warp: [Size], face: Face) -> List<Size> {
 }
 
 fn Setup.plan(self) -> Plan {
+  claim if @rethreading is none { result.is_tidy(@design) }
+
   Plan { face: @face, shaft_count: @shaft_count, threading: @threading, ties: @ties, order: @order }
 }
 
@@ -85,11 +159,32 @@ fn carried_over(
   threading: [Size],
   take rethreading: Rethreading,
 ) -> Setup {
+  proved require fresh.rethreading is none and plan.is_tidy(fresh.design)
+  proved require moves.is_sorted_out(fresh.threading, threading, moves.max_shafts)
+  proved require rethreading.before.size == threading.size
+  proved require if rethreading.face_up_moves is some(count) {
+    plan.face is :down and moves.changes(rethreading.before, threading) < count
+  } else {
+    plan.face == fresh.face and plan.ties.size == fresh.ties.size
+  }
+
+  claim result.design == fresh.design and result.rethreading == rethreading
+  claim result.face == plan.face
+    and result.order == plan.order
+    and result.ties.size == plan.ties.size
+  claim result.threading == threading and threading.has(result.shaft_count - 1)
+
   shaft_count = 1 + (threading.max() else panic("a design has threads"))
   a_thread_on = List.filled_by(shaft_count, shaft => threading.find(shaft))
   ties = plan.ties.map(tie => {
     a_thread_on.map(found => found is some(thread) and tie[plan.threading[thread]])
   })
+
+  prove every thread, shaft in threading {
+    a_thread_on[shaft] is some(first) and plan.threading[first] == plan.threading[thread]
+  }
+
+  proof same_pulls_weave_alike(fresh.design, plan, Plan { ..plan, shaft_count, threading, ties })
 
   Setup {
     design: fresh.design,

@@ -1,5 +1,5 @@
 // Compiles a design into a loom's setup, and weaves a setup back into cloth.
-part rethreading, proofs/setup
+part rethreading, proofs/rethreading, proofs/setup
 
 import ./grid { Grid }
 import ./groups { Groups }
@@ -82,6 +82,19 @@ pub type Setup {
   }.weaves(@design)
   claim if @rethreading is none { needs_shafts(@design, @shaft_count) }
   claim needs_pedals(@design, @pedal_floor) and @pedal_floor <= @ties.size
+  // From a bare loom, threads that are alike share a shaft, and no shaft is empty.
+  claim if @rethreading is some(done) {
+    done.before.size == @threading.size
+  } else {
+    moves.are_all_met(@threading, @shaft_count)
+      and groups_threads(@threading, @design)
+      and @shafts_in_use == @shaft_count
+  }
+  // A shaft without threads isn't counted, and is tied to no pedal.
+  claim @shafts_in_use == range_list(0, @shaft_count).count(shaft => @threading.has(shaft))
+  claim every tie in @ties {
+    every shaft, is_tied in tie { not is_tied or @threading.has(shaft) }
+  }
   // A row takes no pedal if nothing rises, one if one will do, and otherwise the lowest pair.
   claim every press in @order { press.is_simplest(@ties, @shaft_count) }
   // It's face down only if that saves moves or pedals.
@@ -196,6 +209,15 @@ fn pedal_face(
 
 spec fn rise_together(design: Grid, a: Int, b: Int) -> Bool {
   every row in 0..design.rows.size { design.rows[row][a] == design.rows[row][b] }
+}
+
+// Whether threads share a shaft exactly when they rise together.
+spec fn groups_threads(threading: [Size], design: Grid) -> Bool {
+  threading.size == design.thread_count and every a in 0..threading.size {
+    every b in 0..threading.size {
+      (threading[a] == threading[b]) == rise_together(design, a, b)
+    }
+  }
 }
 
 // `steps` limits the search for pedals on each face. The setup may need more pedals than the loom

@@ -54,11 +54,20 @@ fn moves_heading(face: Face) -> Text {
 }
 
 fn moves(face: Face, before: [Size], after: [Size]) -> Text {
+  proved require before.size == after.size
+  claim result.bytes.word_list()
+    == moves_heading(face).bytes.word_list() + move_words(before, after, before.size)
+
   var sheet = moves_heading(face)
   for thread, from in before {
+    invariant sheet.bytes.word_list()
+      == moves_heading(face).bytes.word_list() + move_words(before, after, thread)
+
     to = after[thread]
     if to != from {
-      sheet.add("  thread {thread + 1} goes from shaft {from + 1} to shaft {to + 1}\n")
+      line = "  thread {thread + 1} goes from shaft {from + 1} to shaft {to + 1}\n"
+      proof move_line(sheet, thread, from, to, line)
+      sheet.add(line)
     }
   }
 

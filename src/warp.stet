@@ -6,8 +6,15 @@ import ./text_file { Line, Mistake }
 // since a slip could ask for billions.
 data Run { line: Line, shafts: List<Size>, copies: Int }
 
+// Whether these are as many threads as the design has, all on shafts that the loom has.
+pub spec fn is_for(threads: [Size], loom_shafts: Int, thread_count: Int) -> Bool {
+  threads.size == thread_count and every shaft in threads { shaft < loom_shafts }
+}
+
 // Returns the shaft of each thread, counted from 0, starting from the seated weaver's right hand.
 pub fn parse(bytes: [u8], loom_shafts: Int, thread_count: Size) -> List<Size> fails Mistake {
+  claim if succeeds { is_for(result, loom_shafts, thread_count) }
+
   lines = text_file.lines_of(text_file.decode(bytes))
   match lines.filter(line => line.text == "THREADING") {
     [] => threads_of(lines.map(line => parse_run(line, loom_shafts)), thread_count)
@@ -21,6 +28,8 @@ pub fn parse(bytes: [u8], loom_shafts: Int, thread_count: Size) -> List<Size> fa
 
 // Reads the threading sheet of an earlier answer, which runs until the next heading.
 fn parse_sheet(heading: Line, below: [Line], loom_shafts: Int, thread_count: Size) -> List<Size> {
+  claim if succeeds { is_for(result, loom_shafts, thread_count) }
+
   instructions = below.first() else heading
   is_from_left = instructions.text.ends_with("start from your left hand.")
   if not (is_from_left or instructions.text.ends_with("start from your right hand.")) {
@@ -29,6 +38,10 @@ fn parse_sheet(heading: Line, below: [Line], loom_shafts: Int, thread_count: Siz
 
   var runs = List<Run>(), listed = 0
   for line in below[1..] {
+    invariant every run in runs {
+      run.copies >= 1 and every shaft in run.shafts { shaft < loom_shafts }
+    }
+
     if line.text.bytes.all(c => c is 'A'..='Z' | ' ') { break }
 
     words = unicode.words(line.text)
@@ -46,6 +59,10 @@ fn parse_sheet(heading: Line, below: [Line], loom_shafts: Int, thread_count: Siz
 }
 
 fn parse_run(line: Line, loom_shafts: Int) -> Run {
+  claim if succeeds {
+    result.copies >= 1 and every shaft in result.shafts { shaft < loom_shafts }
+  }
+
   words = unicode.words(line.text)
   if words.size < 3 or words[words.size - 2] != "x" {
     return Run { line, shafts: parse_shafts(line, words, loom_shafts), copies: 1 }
@@ -59,6 +76,10 @@ fn parse_run(line: Line, loom_shafts: Int) -> Run {
 }
 
 fn parse_shafts(line: Line, words: [Str], loom_shafts: Int) -> List<Size> {
+  claim if succeeds {
+    every shaft in result { shaft < loom_shafts }
+  }
+
   words.map(word => {
     shaft = counting_number(word) else fail line.mistake(
       "`{word}` isn't a shaft. Write numbers from 1, as in `1 2 3 4` or `1 2 3 4 x 12`"
@@ -77,9 +98,18 @@ fn counting_number(word: Str) -> Int? {
 }
 
 fn threads_of(runs: [Run], thread_count: Size) -> List<Size> {
+  proved require every run in runs { run.copies >= 1 }
+  claim if succeeds {
+    result.size == thread_count and every shaft in result {
+      any run in runs { run.shafts.has(shaft) }
+    }
+  }
+
   wanted = "the design has {thread_count.with_noun("thread")}"
   var total = 0
-  for run in runs {
+  for at, run in runs {
+    invariant total == runs[..at].sum(each => each.copies * each.shafts.size)
+
     total = Int.of(i128(run.copies) * run.shafts.size + total)
       else fail run.line.mistake("this makes too many threads to count, but {wanted}")
   }
@@ -89,8 +119,15 @@ fn threads_of(runs: [Run], thread_count: Size) -> List<Size> {
   }
 
   var threads = List<Size>()
-  for run in runs {
-    for _ in 0..run.copies { threads.extend(run.shafts) }
+  for at, run in runs {
+    invariant threads.size == runs[..at].sum(each => each.copies * each.shafts.size)
+
+    spec start = threads.size
+    for made in 0..run.copies {
+      invariant threads.size == start + made * run.shafts.size
+
+      threads.extend(run.shafts)
+    }
   }
 
   threads

@@ -3,6 +3,39 @@ part of sheets
 
 spec fn padded(n: Int, count: Int) -> List<u8> { number(n).pad_start(number(count).size, ' ') }
 
+proof fn move_line(above: [u8], thread: Int, from: Int, to: Int, line: [u8]) {
+  require line
+    == "  thread "
+      + number(thread + 1)
+      + " goes from shaft "
+      + number(from + 1)
+      + " to shaft "
+      + number(to + 1)
+      + "\n"
+  claim (above + line).word_list() == above.word_list() + move_entry(thread, from, to)
+
+  goes = above + "  " + "thread" + " " + number(thread + 1) + " " + "goes"
+  leaves = goes + " " + "from" + " " + "shaft" + " " + number(from + 1)
+  whole = leaves + " " + "to" + " " + "shaft" + " " + number(to + 1)
+  words.of_word(above, "  ", "thread")
+  words.of_word(above + "  " + "thread", " ", number(thread + 1))
+  words.of_word(above + "  " + "thread" + " " + number(thread + 1), " ", "goes")
+  shaft_phrase(goes, "from", from)
+  shaft_phrase(leaves, "to", to)
+  words.of_gap(whole, "\n")
+  prove above + line == whole + "\n"
+}
+
+proof fn shaft_phrase(text: [u8], word: [u8], shaft: Int) {
+  require words.is_word(word)
+  claim (text + " " + word + " " + "shaft" + " " + number(shaft + 1)).word_list()
+    == text.word_list() + [word, "shaft", number(shaft + 1)]
+
+  words.of_word(text, " ", word)
+  words.of_word(text + " " + word, " ", "shaft")
+  words.of_word(text + " " + word + " " + "shaft", " ", number(shaft + 1))
+}
+
 proof fn heddle_line(above: [u8], shaft: Int, shaft_count: Int, count: Int, line: [u8]) {
   require line
     == "  shaft "

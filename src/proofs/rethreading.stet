@@ -1,0 +1,45 @@
+// Lemmas that carry facts about a bare loom's setup over to another threading.
+part of setup
+
+// Whether this plan weaves the design as `compile` would, with one shaft for each kind of thread.
+spec fn Plan.is_tidy(self, design: Grid) -> Bool {
+  @weaves(design)
+    and groups_threads(@threading, design)
+    and moves.are_all_met(@threading, @shaft_count)
+    and (every tie in @ties { tie.size == @shaft_count })
+    and (every press in @order { press.is_simplest(@ties, @shaft_count) })
+    and pedals.are_met_in_order(@order, @ties.size)
+}
+
+proof fn plan_sorts_out_kinds(design: Grid, kinds: [Size], plan: Plan, loom_shafts: Int) {
+  require groups_threads(kinds, design), plan.weaves(design), plan.shaft_count <= loom_shafts
+  claim moves.is_sorted_out(kinds, plan.threading, loom_shafts)
+
+  prove every a in 0..kinds.size {
+    every b in 0..kinds.size {
+      if plan.threading[a] == plan.threading[b] { rise_together(design, a, b) }
+    }
+  }
+}
+
+// It doesn't matter which shafts the threads are on, so long as each pedal raises the same ones.
+proof fn same_pulls_weave_alike(design: Grid, plan: Plan, moved: Plan) {
+  require plan.is_tidy(design), moved.face == plan.face, moved.order == plan.order
+  require moved.ties.size == plan.ties.size, moved.threading.size == plan.threading.size
+  require every shaft in moved.threading { shaft < moved.shaft_count }
+  require every pedal in 0..plan.ties.size {
+    every thread, shaft in plan.threading {
+      pedals.is_tied(moved.ties, pedal, moved.threading[thread])
+        == pedals.is_tied(plan.ties, pedal, shaft)
+    }
+  }
+
+  claim moved.weaves(design)
+  claim every press in moved.order { press.is_simplest(moved.ties, moved.shaft_count) }
+
+  prove every press: Press {
+    every thread, shaft in plan.threading {
+      press.pulls_up(moved.ties, moved.threading[thread]) == press.pulls_up(plan.ties, shaft)
+    }
+  }
+}
