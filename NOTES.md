@@ -52,4 +52,5 @@ None.
   have to follow on, and the rest of the answer is ignored. A second `THREADING` line is a mistake,
   since either sheet could be the one on the loom.
 - A threading's own mistakes are reported before a count of threads that differs from the design's.
+- Threads that need an empty shaft may not get the lowest one.
 - The lines of the moves sheet aren't padded into columns.

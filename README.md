@@ -10,20 +10,21 @@ they weave.
     ./loom examples/diamonds.txt --shafts 4 --pedals 4    # fits, with two pedals at once
     ./loom examples/birds.txt --shafts 8 --pedals 8       # doesn't fit: it uses 13 and 9
 
-The exit code is 0 if the design fits, 1 if it doesn't, 2 for a mistake in the design or the
-command, and 3 if the sheets couldn't be written. If it doesn't fit, the sheets are for a larger loom.
-A run ends with 141 if its reader stops early, as `head` does, and with 102 if memory runs out.
+The exit code is 0 if the design fits, 1 if it doesn't, 2 for a mistake in the design, the
+threading or the command, and 3 if the sheets couldn't be written. If it doesn't fit, the sheets are
+for a larger loom. A run ends with 141 if its reader stops early, as `head` does, and with 102 if
+memory runs out.
 
 Each row takes one pedal if the loom has enough for that. Otherwise the program looks for the fewest
 pedals, with up to two pressed at once. That takes up to about two seconds for each face, and
 usually settles the matter up to about 12 pedals. `--effort 10` searches ten times as long.
 
-Face up comes first. If that uses more pedals than the loom has, a setup is worked out face down
-too, by the same rules and with the same threading, even if shafts are short. There a thread rises
-where the design has `.`. You get that setup if it uses fewer pedals than face up, whether or not it
-fits. The verdict then has a `face:` line, you thread from your left hand, and you turn the cloth
-over to see the picture. If the setup that's given has too many pedals, the report says whether
-fewer are impossible on both faces, or just weren't found.
+On a bare loom, face up comes first. If that uses more pedals than the loom has, a setup is worked
+out face down too, by the same rules and with the same threading, even if shafts are short. There a
+thread rises where the design has `.`. You get that setup if it uses fewer pedals than face up,
+whether or not it fits. The verdict then has a `face:` line, you thread from your left hand, and you
+turn the cloth over to see the picture. If the setup that's given has too many pedals, the report
+says whether fewer are impossible on both faces, or just weren't found.
 
 Pedals raise shafts, and two pedals raise the shafts of both. A loom whose pedals pull shafts down
 weaves face-up sheets face down, and face-down sheets face up. On such a loom, thread from the other
@@ -33,6 +34,51 @@ aren't provided for.
 Pedals are numbered as you meet them from row 1, whether or not the design fits, and every pedal on
 the ties sheet is pressed in some row. A pair has its smaller number first. A row takes one pedal if
 one will do, and otherwise the pair with the lowest first number, and then the lowest second.
+
+## Two designs on one warp
+
+`--threading FILE` says what's on the loom now, and the answer then moves as few threads as it can.
+Keep each answer, and give it to the next design:
+
+    ./loom examples/diamonds.txt --shafts 4 --pedals 4 > diamonds.sheets
+    ./loom examples/plain.txt --shafts 4 --pedals 4 --threading diamonds.sheets > plain.sheets
+
+From a bare loom, the plain cloth's sheet would change 21 of the 43 threads. Here only the pedals
+are tied again:
+
+    FITS THE LOOM
+      cloth:  43 threads by 8 rows
+      shafts: uses 4, and the loom has 4
+      pedals: uses 2, and the loom has 4
+      moves:  0 threads
+
+Save each answer under a new name, since `>` empties its file before the program can read it. If any
+threads do move, a MOVES sheet lists them, and the threading sheet shows the loom afterward:
+
+    MOVES
+    Move just these threads. Seated at the loom, count from your left hand.
+      thread 7 goes from shaft 1 to shaft 5
+
+In place of an answer, you can write out each thread's shaft, starting from your right hand as you
+sit at the loom. Put spaces or line breaks between them. A line that ends with `x 12` stands for 12
+copies of its numbers, and comments and blank lines are as in a design.
+
+    // 50 threads, from my right hand
+    1 2 3 4 x 12
+    1 2
+
+The threading has to have as many threads as the design, and no shaft above `--shafts`, which can
+be at most 64 with this option. A design that doesn't fit gets the same answer as without it.
+
+- Shafts keep the loom's numbers, and threads keep their places across the warp. Empty shafts may be
+  used. One that's left empty is tied to no pedal, isn't on the heddles sheet and isn't counted.
+- Threads that are alike may stay on different shafts. Those that move all go to one: the lowest
+  where some like them stay, if there is one.
+- Face up, the design's thread 1 is at your right hand, and face down it's at your left, so the two
+  may need different moves. If both have few enough pedals, you get the one with fewer moves, and
+  face up on a tie. The pedals for a face are chosen just as on a bare loom.
+- On a loom whose pedals pull shafts down, swap the hands throughout: write the threading from your
+  left hand, and count the moves from the other hand than the sheet says.
 
 ## Writing a design
 
@@ -73,10 +119,11 @@ crossings is taken for a mistyped count, unless you raise `--max-crossings`.
 
 ## What's proved, and what's only tested
 
-The proofs begin with the crossings that were read from the design file, and end with the words
-that are printed. They cover every run that finishes, and so not one that ends with 141 or 102.
+The proofs begin with the crossings that were read from the design file and any shafts that were
+read from the threading, and end with the words that are printed. They cover every run that
+finishes, and so not one that ends with 141 or 102.
 
-Proved of the setup:
+Proved of the setup for a bare loom:
 - It reproduces every crossing on the cloth's face, whether that's up or down, whichever search
   found its pedals, and wherever that stopped.
 - Two threads share a shaft exactly when they rise together in every row, and no shaft is empty.
@@ -90,18 +137,37 @@ Proved of the setup:
 - From row 1, its pedals are met in the order 1, 2, 3, with none skipped or left over, and a pair
   has its smaller number first.
 
+Proved with `--threading`:
+- A threading that's accepted has as many threads as the design, all on shafts that the loom has.
+- A design that doesn't fit a bare loom gets the bare loom's answer. One that does still fits.
+- The moves start from that threading, in reverse if it's face down. Once they're made, the setup
+  reproduces every crossing on the cloth's face.
+- Threads that move and are alike go to one shaft, the lowest where some like them stay, if any do.
+- A shaft without threads is tied to no pedal, and isn't counted.
+- Pedals are met in order, and each row takes the simplest press, as above. If the face is the same
+  as on a bare loom, so are the number of pedals and the pedal order.
+- The face only changes from up to down, and only if every face-up setup would move more threads.
+  If the loom has a pedal for each different row face down, no face-down setup moves fewer.
+
+Checked on every run with `--threading`:
+- No fewer moves would do for the face that's given, with any threading, ties and pedal order on the
+  loom's shafts. A library chooses which threads keep each shaft, and the program checks the choice
+  before it prints anything. It's proved that a choice which passes takes the fewest moves. That the
+  check always passes is only tested, and a run would panic if it didn't.
+
 Proved of what's printed:
 - The verdict is FITS THE LOOM exactly when the loom has enough shafts and enough pedals for the
   setup. It gives both counts, and how many are short. For a face-down setup it says so, with the
-  count for face up.
+  count of pedals or moves for face up. On a threaded loom it says how many threads move.
 - "No setup has fewer shafts", "No setup has fewer pedals" and "No setup has fewer than N pedals"
   are printed only when they're true. That's of every threading, every set of ties and every pedal
   order, on any number of shafts and with either face up, where each thread is on one shaft, pedals
   raise shafts and at most two are pressed at once.
-- Read word by word, the sheets give the setup's threading, heddles, ties and pedal order, and the
-  picture gives the design's rows.
-- Once a design has been read, the output is the verdict, the warnings and the sheets for it. The
-  exit code is 3 if writing them fails, and otherwise 0 if it fits and 1 if it doesn't.
+- Read word by word, the sheets give the setup's moves, threading, heddles, ties and pedal order,
+  and the picture gives the design's rows.
+- Once a design and any threading have been read, the output is the verdict, the warnings and the
+  sheets for it. The exit code is 3 if writing them fails, and otherwise 0 if it fits and 1 if it
+  doesn't.
 - The program writes no file, so a design is never changed.
 
 Proved of the steps:
@@ -118,11 +184,15 @@ Only tested:
 - That the count for face up is that of the face-up setup, and that face down is given whenever its
   search would find fewer. The choice is compared with searching each face in full, and the verdict
   with trying all ties on both faces, for every set of rows on four threads.
-- The sheets' spacing, line breaks and instructions, including the hand to start from, which is what
-  prevents a mirror image. A simulated weaver reads the sheets back, threads from that hand, weaves,
-  and turns the cloth over if they say so.
+- Reading a threading, including the hand that an earlier answer names.
+- With `--threading`, that face down gets the pedals that its own search would find, that it's given
+  whenever those are few enough and it moves fewer threads, and that the count of moves for face up
+  isn't too low. The choice is compared with searching each face in full.
+- The sheets' spacing, line breaks and instructions, including the hand to start or count from,
+  which is what prevents a mirror image. A simulated weaver reads the sheets back, threads from that
+  hand or moves just the threads that are listed, weaves, and turns the cloth over if they say so.
 - The verdict's other lines, and the messages on standard error.
 - The warnings' words. Which lines of crossings stay on one face is proved.
 - That a run finishes, in good time and without a panic. It's proved that no row is left without
-  pedals, but some indexes and sums are checked as the program runs. test/large.sh and
-  test/mixes.sh try the largest designs.
+  pedals, but some indexes and sums are checked as the program runs. test/large.sh,
+  test/mixes.sh and test/threading.sh try the largest designs.

@@ -435,12 +435,34 @@ test "any recipe is woven as a plain model of the language has it" (
 
 const diamonds: [u8] = embed "../examples/diamonds.txt"
 const birds: [u8] = embed "../examples/birds.txt"
+const plain: [u8] = embed "../examples/plain.txt"
 
 test "the examples fit the looms that README.md says they do" with scenarios {
   with_tool(() => {
     expect run_command("- --shafts 4 --pedals 4", input: diamonds).exit_code == 0
     expect run_command("- --shafts 8 --pedals 8", input: birds).exit_code == 1
     expect run_command("- --shafts 13 --pedals 9", input: birds).exit_code == 0
+  })
+}
+
+test "plain cloth is woven on the diamonds' warp with no moves, as README.md says" with scenarios {
+  with_tool(() => {
+    options = "- --shafts 4 --pedals 4"
+    first = run_command(options, input: diamonds).stdout
+    write_file("diamonds.sheets", first)
+    ran = run_command("{options} --threading diamonds.sheets", input: plain)
+    expect verdict(ran) == [
+      "FITS THE LOOM",
+      "  cloth:  43 threads by 8 rows",
+      "  shafts: uses 4, and the loom has 4",
+      "  pedals: uses 2, and the loom has 4",
+      "  moves:  0 threads",
+    ]
+
+    bare = weaver.read_sheets(run_command(options, input: plain).stdout)
+    expect weaver.read_sheets(ran.stdout).warp() == weaver.read_sheets(first).warp()
+    expect weaver.read_sheets(ran.stdout).follow() == bare.picture
+    expect read_file("diamonds.sheets") == first
   })
 }
 
