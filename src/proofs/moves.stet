@@ -107,6 +107,7 @@ proof fn certified_owners_are_best(
         + collected(bonuses, owners, count)
   }
 
+  // The rivals collect each bonus at least once, and the owners just once.
   prove every kind in 0..bonuses.size { rivals.count(owner => owner == kind) >= 1 }
 
   sum_le(
@@ -159,11 +160,6 @@ proof fn tally_counts_staying(
   claim staying(owners, tally) == kinds.size - strays(owners, kinds, shafts, kinds.size)
 
   threads_stay_or_stray(owners, kinds, shafts, kinds.size)
-  sum_same(
-    range_list(0, owners.size),
-    shaft => staying_on(shaft, owners, tally),
-    shaft => threads_on(shaft, owner_of(shaft, owners), kinds, shafts, kinds.size),
-  )
 }
 
 // The kind of the first thread on a shaft, or any kind if it's empty.

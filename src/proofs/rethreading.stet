@@ -14,12 +14,6 @@ spec fn Plan.is_tidy(self, design: Grid) -> Bool {
 proof fn plan_sorts_out_kinds(design: Grid, kinds: [Size], plan: Plan, loom_shafts: Int) {
   require groups_threads(kinds, design), plan.weaves(design), plan.shaft_count <= loom_shafts
   claim moves.is_sorted_out(kinds, plan.threading, loom_shafts)
-
-  prove every a in 0..kinds.size {
-    every b in 0..kinds.size {
-      if plan.threading[a] == plan.threading[b] { rise_together(design, a, b) }
-    }
-  }
 }
 
 // It doesn't matter which shafts the threads are on, so long as each pedal raises the same ones.
@@ -37,6 +31,7 @@ proof fn same_pulls_weave_alike(design: Grid, plan: Plan, moved: Plan) {
   claim moved.weaves(design)
   claim every press in moved.order { press.is_simplest(moved.ties, moved.shaft_count) }
 
+  // Every press raises the same threads as before, so none has become a simpler way to make a row.
   prove every press: Press {
     every thread, shaft in plan.threading {
       press.pulls_up(moved.ties, moved.threading[thread]) == press.pulls_up(plan.ties, shaft)

@@ -30,10 +30,6 @@ proof fn shaft_phrase(text: [u8], word: [u8], shaft: Int) {
   require words.is_word(word)
   claim (text + " " + word + " " + "shaft" + " " + number(shaft + 1)).word_list()
     == text.word_list() + [word, "shaft", number(shaft + 1)]
-
-  words.of_word(text, " ", word)
-  words.of_word(text + " " + word, " ", "shaft")
-  words.of_word(text + " " + word + " " + "shaft", " ", number(shaft + 1))
 }
 
 proof fn heddle_line(above: [u8], shaft: Int, shaft_count: Int, count: Int, line: [u8]) {
