@@ -146,14 +146,15 @@ Proved with `--threading`:
 - A shaft without threads is tied to no pedal, and isn't counted.
 - Pedals are met in order, and each row takes the simplest press, as above. If the face is the same
   as on a bare loom, so are the number of pedals and the pedal order.
-- The face only changes from up to down, and only if every face-up setup would move more threads.
-  If the loom has a pedal for each different row face down, no face-down setup moves fewer.
 
 Checked on every run with `--threading`:
 - No fewer moves would do for the face that's given, with any threading, ties and pedal order on the
   loom's shafts. A library chooses which threads keep each shaft, and the program checks the choice
   before it prints anything. It's proved that a choice which passes takes the fewest moves. That the
   check always passes is only tested, and a run would panic if it didn't.
+- By the same check, the face only changes from a bare loom's if that's up and every face-up setup
+  would move more threads. If the loom has a pedal for each different row face down, no face-down
+  setup moves fewer.
 
 Proved of what's printed:
 - The verdict is FITS THE LOOM exactly when the loom has enough shafts and enough pedals for the
