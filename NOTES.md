@@ -18,13 +18,20 @@ None.
 9. With `--threading`, if I move just the threads that are listed and follow the other sheets, every
    crossing comes out as I designed it, and not as a mirror image.
 10. No fewer moves would do, for the face that's given.
+11. With `--sinking`, I tie each pedal to just the shafts that its line lists, with nothing to work
+    out by hand. The rules above then hold on a loom where a shaft is down if any pedal that's
+    pressed is tied to it, and is otherwise up.
 
 ## Other rules that a weaver would notice
 - A design's top row is woven first. Face up, its left thread is at the seated weaver's right hand,
-  so the cloth grows upside down, and isn't a mirror image. Face down, it's at the left hand.
-- Each thread goes on exactly one shaft. Threads that never rise take a shaft too, which is tied to
-  no pedal. They aren't woven in, and the warning points the weaver to them.
-- A row in which nothing rises takes no pedal. Face down, that's a row of nothing but `#`.
+  so the cloth grows upside down, and isn't a mirror image. Face down, it's at the left hand. The
+  hands are the same with `--sinking`.
+- Each thread goes on exactly one shaft. Threads that no pedal pulls take a shaft too, which is tied
+  to no pedal. They aren't woven in, and the warning points the weaver to them.
+- A row in which no shaft is pulled takes no pedal. Face up that's a row of nothing but `.`, and face
+  down of nothing but `#`. With `--sinking` it's the other way round.
+- If no row takes a pedal, the ties sheet says "none, since no thread ever rises", or with
+  `--sinking`, "none, since no thread is ever lowered".
 - A search that was cut short gives DOES NOT FIT THE LOOM and exit code 1 like any other, since its
   verdict says that a fit wasn't ruled out.
 - A thread or a row that stays on one face gets a warning, and is still set up as designed.
