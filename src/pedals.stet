@@ -4,7 +4,7 @@
 // What the weaver's two feet do for one row.
 pub type Press = rest | one(Size) | two(Size, Size)
 
-// `ties[pedal][shaft]` is true if that pedal raises that shaft. `presses` has one for each lift.
+// `ties[pedal][shaft]` is true if that pedal pulls that shaft. `presses` has one for each lift.
 pub data Pedaling { ties: List<List<Bool>>, presses: List<Press> }
 
 pub spec fn Press.needs_only(self, pedal_count: Int) -> Bool {
@@ -49,8 +49,8 @@ pub spec fn is_tied(ties: [List<Bool>], pedal: Int, shaft: Int) -> Bool {
   0 <= pedal < ties.size and 0 <= shaft < ties[pedal].size and ties[pedal][shaft]
 }
 
-// How a loom behaves: a shaft rises if any pedal that's pressed is tied to it.
-pub spec fn Press.pulls_up(self, ties: [List<Bool>], shaft: Int) -> Bool {
+// How a loom behaves: a shaft is pulled if any pedal that's pressed is tied to it.
+pub spec fn Press.pulls(self, ties: [List<Bool>], shaft: Int) -> Bool {
   match self {
     :rest => false
     :one(pedal) => is_tied(ties, pedal, shaft)
@@ -58,9 +58,9 @@ pub spec fn Press.pulls_up(self, ties: [List<Bool>], shaft: Int) -> Bool {
   }
 }
 
-// Whether this press raises exactly the shafts of the lift.
+// Whether this press pulls exactly the shafts of the lift.
 pub spec fn Press.makes(self, ties: [List<Bool>], lift: [Bool]) -> Bool {
-  @needs_only(ties.size) and every shaft in 0..lift.size { @pulls_up(ties, shaft) == lift[shaft] }
+  @needs_only(ties.size) and every shaft in 0..lift.size { @pulls(ties, shaft) == lift[shaft] }
 }
 
 pub spec fn can_make(ties: [List<Bool>], lift: [Bool]) -> Bool {
@@ -87,11 +87,11 @@ pub spec fn Press.is_simpler_than(self, other: Press) -> Bool {
   }
 }
 
-// Whether every simpler press would raise other shafts than this one does.
+// Whether every simpler press would pull other shafts than this one does.
 pub spec fn Press.is_simplest(self, ties: [List<Bool>], shaft_count: Int) -> Bool {
   every other: Press {
     if other.needs_only(ties.size) and other.is_simpler_than(self) {
-      any shaft in 0..shaft_count { other.pulls_up(ties, shaft) != @pulls_up(ties, shaft) }
+      any shaft in 0..shaft_count { other.pulls(ties, shaft) != @pulls(ties, shaft) }
     }
   }
 }
@@ -110,8 +110,8 @@ pub spec fn Pedaling.is_one_footed(self, loom_pedals: Int) -> Bool {
   @ties.size <= loom_pedals and every press in @presses { press is not :two(_, _) }
 }
 
-pub fn Press.raises(self, ties: [List<Bool>], shaft: Size) -> Bool {
-  claim result == @pulls_up(ties, shaft)
+pub fn Press.is_pulling(self, ties: [List<Bool>], shaft: Size) -> Bool {
+  claim result == @pulls(ties, shaft)
 
   match self {
     :rest => false
@@ -120,7 +120,7 @@ pub fn Press.raises(self, ties: [List<Bool>], shaft: Size) -> Bool {
   }
 }
 
-// Gives each lift a pedal of its own, unless it raises nothing.
+// Gives each lift a pedal of its own, unless it pulls nothing.
 pub fn one_pedal_each(lifts: [List<Bool>]) -> Pedaling {
   claim result.presses.size == lifts.size and are_met_in_order(result.presses, result.ties.size)
   claim if lifts.all_distinct(lift => lift) { result.ties.all_distinct(tie => tie) }

@@ -152,7 +152,7 @@ fn Setup.plan(self) -> Plan {
   Plan { face: @face, shaft_count: @shaft_count, threading: @threading, ties: @ties, order: @order }
 }
 
-// Returns the setup in which each pedal raises the same threads as in the plan, on other shafts.
+// Returns the setup in which each pedal pulls the same threads as in the plan, on other shafts.
 fn carried_over(
   fresh: Setup,
   plan: Plan,

@@ -37,7 +37,7 @@ pub spec fn Plan.weaves(self, design: Grid) -> Bool {
     and (every press in @order { press.needs_only(@ties.size) })
     and every row in 0..design.rows.size {
       every thread in 0..design.thread_count {
-        @face.shows(@order[row].pulls_up(@ties, @threading[thread])) == design.rows[row][thread]
+        @face.shows(@order[row].pulls(@ties, @threading[thread])) == design.rows[row][thread]
       }
     }
 }
@@ -60,7 +60,7 @@ pub type Setup {
   pub readonly shaft_count: Size,          // the number of the last shaft that has threads
   pub readonly shafts_in_use: Size,        // how many have threads
   pub readonly threading: List<Size>,      // the shaft of each thread
-  pub readonly ties: List<List<Bool>>,     // for each pedal, whether it raises each shaft
+  pub readonly ties: List<List<Bool>>,     // for each pedal, whether it pulls each shaft
   pub readonly order: List<Press>,         // the pedals of each row
   pub readonly pedal_floor: Size,          // no setup for the same cloth has fewer, on either face
   pub readonly face_up_pedals: Size,       // how many the face-up setup used
@@ -108,7 +108,7 @@ pub type Setup {
 
 // Whether a thread is over a row on the cloth's face, for a weaver who follows this setup.
 fn Setup.is_over(self, row: Size, thread: Size) -> Bool {
-  @order[row].raises(@ties, @threading[thread]) == (@face is :up)
+  @order[row].is_pulling(@ties, @threading[thread]) == (@face is :up)
 }
 
 // Rebuilds the cloth's face from the setup alone.

@@ -16,7 +16,7 @@ proof fn plan_sorts_out_kinds(design: Grid, kinds: [Size], plan: Plan, loom_shaf
   claim moves.is_sorted_out(kinds, plan.threading, loom_shafts)
 }
 
-// It doesn't matter which shafts the threads are on, so long as each pedal raises the same ones.
+// It doesn't matter which shafts the threads are on, so long as each pedal pulls the same ones.
 proof fn same_pulls_weave_alike(design: Grid, plan: Plan, moved: Plan) {
   require plan.is_tidy(design), moved.face == plan.face, moved.order == plan.order
   require moved.ties.size == plan.ties.size, moved.threading.size == plan.threading.size
@@ -31,10 +31,10 @@ proof fn same_pulls_weave_alike(design: Grid, plan: Plan, moved: Plan) {
   claim moved.weaves(design)
   claim every press in moved.order { press.is_simplest(moved.ties, moved.shaft_count) }
 
-  // Every press raises the same threads as before, so none has become a simpler way to make a row.
+  // Every press pulls the same threads as before, so none has become a simpler way to make a row.
   prove every press: Press {
     every thread, shaft in plan.threading {
-      press.pulls_up(moved.ties, moved.threading[thread]) == press.pulls_up(plan.ties, shaft)
+      press.pulls(moved.ties, moved.threading[thread]) == press.pulls(plan.ties, shaft)
     }
   }
 }
