@@ -59,19 +59,22 @@ test "on a threaded loom, the verdict counts the moves and leaves out empty shaf
   ]
 }
 
-// The rows in which something rises, as a set of lifts of four shafts.
+// The rows in which something is pulled, as a set of lifts of four shafts.
 fn lift_set(rows: [u64]) -> Int { rows.filter(row => row != 0).sum(row => 1 << (Int(row) - 1)) }
 
-// Every set of rows on four threads, against trying all ties with each face up.
+// Every set of rows on four threads, against trying all ties with each face up. Either shed
+// pulls the #s on one face and the .s on the other, so the fewest is the same for both.
 test "a design is said to fit just the looms that can weave it, whichever face is up" {
   set_time_limit(120s)
+  shed = each(compiler.Shed.all)
   fewest_for = fewest_on_four_shafts()
   for set in 1..1 << 16 {
     rows = members(set >> 1) + if set & 1 == 1 { [u64(0)] } else { [] }
     design = Grid.new(rows.size, 4, (row, thread) => (rows[row] >> thread) & 1 == 1)
     fewest = min(fewest_for[lift_set(rows)], fewest_for[lift_set(rows.map(row => row ^ 0b1111))])
     for pedals in max(fewest - 1, 1)..=max(fewest, 1) {
-      verdict = Loom { shafts: 4, pedals }.summary(compiler.compile(design, pedals, 1_000_000))
+      found = compiler.compile(design, pedals, 1_000_000, shed)
+      verdict = Loom { shafts: 4, pedals }.summary(found)
       expect (verdict[0] == "FITS THE LOOM") == (pedals >= fewest)
       if pedals < fewest {
         expect verdict[3].starts_with("  pedals: uses {fewest},")

@@ -1,5 +1,8 @@
-// Pedal ties, and the pedals to press for each lift. A lift is the set of shafts that rise for one
-// row, with a Bool for each shaft. Shafts and pedals are counted from 0 here, and from 1 on sheets.
+// Pedal ties, and the pedals to press for each lift. A lift is the set of shafts that are pulled
+// for one row, with a Bool for each shaft. Shafts and pedals are counted from 0 here, and from 1 on
+// sheets.
+//
+// The searches speak of raising a lift. They work just the same for pedals that pull it down.
 
 // What the weaver's two feet do for one row.
 pub type Press = rest | one(Size) | two(Size, Size)

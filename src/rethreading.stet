@@ -40,7 +40,8 @@ pub fn rethread(
   proved require fresh.shaft_count <= loom_shafts and fresh.ties.size <= loom_pedals
   proved require warp.size == design.thread_count and every shaft in warp { shaft < loom_shafts }
   spec moved = moves.changes(as_numbered(warp, result.face), result.threading)
-  claim result.design == design
+  spec has_few_rows_down = has_few_rows(design.rows, pulled_mark(fresh.shed, :down), loom_pedals)
+  claim result.design == design and result.shed == fresh.shed
   claim result.shaft_count <= loom_shafts and result.ties.size <= loom_pedals
 
   // The moves start from what's on the loom, and no fewer would do for the face that's given.
@@ -58,12 +59,10 @@ pub fn rethread(
   }
 
   // If face down has a pedal for each different row, it's never passed over for more moves.
-  claim if has_few_rows(design.rows, :down, loom_pedals) {
-    needs_moves(design, :down, warp, loom_shafts, moved)
-  }
+  claim if has_few_rows_down { needs_moves(design, :down, warp, loom_shafts, moved) }
 
   // A loom with a pedal for each different row is still never asked for two at once.
-  claim if result.face != fresh.face and has_few_rows(design.rows, :down, loom_pedals) {
+  claim if result.face != fresh.face and has_few_rows_down {
     every press in result.order { press is not :two(_, _) }
   }
 
@@ -74,7 +73,7 @@ pub fn rethread(
     face_up_moves = moves.count(before, after)
     (turned, turned_after) = fresh.fewest_moves(:down, warp, loom_shafts)
     if moves.count(turned, turned_after) < face_up_moves
-        and face_down_plan(design, loom_pedals, steps) is some(plan) {
+        and face_down_plan(design, fresh.shed, loom_pedals, steps) is some(plan) {
       return carried_over(fresh, plan, turned_after, Rethreading { before: turned, face_up_moves })
     }
   }
@@ -110,12 +109,15 @@ fn Setup.fewest_moves(
 }
 
 // Returns none if the face-down setup has too many pedals.
-fn face_down_plan(design: Grid, loom_pedals: Int, steps: Int) -> Plan? {
+fn face_down_plan(design: Grid, shed: Shed, loom_pedals: Int, steps: Int) -> Plan? {
   claim if result is some(plan) {
-    plan.face is :down and plan.ties.size <= loom_pedals and plan.is_tidy(design)
+    plan.shed == shed
+      and plan.face is :down
+      and plan.ties.size <= loom_pedals
+      and plan.is_tidy(design)
   }
 
-  claim if has_few_rows(design.rows, :down, loom_pedals) {
+  claim if has_few_rows(design.rows, pulled_mark(shed, :down), loom_pedals) {
     result is some(plan) and every press in plan.order { press is not :two(_, _) }
   }
 
@@ -124,10 +126,11 @@ fn face_down_plan(design: Grid, loom_pedals: Int, steps: Int) -> Plan? {
   // The search can end once it has ruled out the loom's pedals. No setup has more than one a row.
   too_many = Size(min(loom_pedals, design.rows.size) + 1)
   Pedaling { ties, presses } =
-    take pedal_face(design, shafts, :down, loom_pedals, steps, too_many).pedaling
+    take pedal_face(design, shafts, shed, :down, loom_pedals, steps, too_many).pedaling
   if ties.size > loom_pedals { return none }
 
   Plan {
+    shed,
     face: :down,
     shaft_count: shafts.kinds.size,
     threading: shafts.kind_of,
@@ -149,7 +152,14 @@ fn in_design_order(warp: [Size], face: Face) -> List<Size> {
 fn Setup.plan(self) -> Plan {
   claim if @rethreading is none { result.is_tidy(@design) }
 
-  Plan { face: @face, shaft_count: @shaft_count, threading: @threading, ties: @ties, order: @order }
+  Plan {
+    shed: @shed,
+    face: @face,
+    shaft_count: @shaft_count,
+    threading: @threading,
+    ties: @ties,
+    order: @order,
+  }
 }
 
 // Returns the setup in which each pedal pulls the same threads as in the plan, on other shafts.
@@ -169,7 +179,8 @@ fn carried_over(
   }
 
   claim result.design == fresh.design and result.rethreading == rethreading
-  claim result.face == plan.face
+  claim result.shed == plan.shed
+    and result.face == plan.face
     and result.order == plan.order
     and result.ties.size == plan.ties.size
   claim result.threading == threading and threading.has(result.shaft_count - 1)
@@ -188,6 +199,7 @@ fn carried_over(
 
   Setup {
     design: fresh.design,
+    shed: plan.shed,
     face: plan.face,
     shaft_count,
     shafts_in_use: a_thread_on.count(found => found is not none),

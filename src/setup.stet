@@ -18,10 +18,29 @@ spec fn Face.shows(self, has_risen: Bool) -> Bool {
   }
 }
 
-// Any way at all of setting up a loom, for claims that compare ours with the others. It may weave
-// either face up, may have spare shafts and pedals, in any order, and may put threads that are
-// alike on different shafts.
+// Whether the loom's pedals pull their shafts up or down.
+pub type Shed = rising | sinking
+
+// Whether a shaft is up for a row, given whether a pedal pulls it.
+spec fn Shed.has_up(self, is_pulled: Bool) -> Bool {
+  match self {
+    :rising => is_pulled
+    :sinking => not is_pulled
+  }
+}
+
+// Whether a thread that's pulled is over the row on the cloth's face.
+fn pulled_mark(shed: Shed, face: Face) -> Bool {
+  claim result == face.shows(shed.has_up(true))
+
+  (shed is :rising) == (face is :up)
+}
+
+// Any way at all of setting up a loom, for claims that compare ours with the others. It may be for
+// either shed, may weave either face up, may have spare shafts and pedals, in any order, and may
+// put threads that are alike on different shafts.
 pub data Plan {
+  shed: Shed,
   face: Face,
   shaft_count: Size,
   threading: List<Size>,
@@ -37,7 +56,8 @@ pub spec fn Plan.weaves(self, design: Grid) -> Bool {
     and (every press in @order { press.needs_only(@ties.size) })
     and every row in 0..design.rows.size {
       every thread in 0..design.thread_count {
-        @face.shows(@order[row].pulls(@ties, @threading[thread])) == design.rows[row][thread]
+        @face.shows(@shed.has_up(@order[row].pulls(@ties, @threading[thread])))
+          == design.rows[row][thread]
       }
     }
 }
@@ -56,6 +76,7 @@ pub spec fn needs_pedals(design: Grid, count: Int) -> Bool {
 
 pub type Setup {
   pub readonly design: ProofOnly<Grid>,
+  pub readonly shed: Shed,
   pub readonly face: Face,
   pub readonly shaft_count: Size,          // the number of the last shaft that has threads
   pub readonly shafts_in_use: Size,        // how many have threads
@@ -74,6 +95,7 @@ pub type Setup {
   // It weaves its design, which can't be woven with fewer pedals than the floor. From a bare loom,
   // it can't be woven with fewer shafts either.
   claim Plan {
+    shed: @shed,
     face: @face,
     shaft_count: @shaft_count,
     threading: @threading,
@@ -95,7 +117,7 @@ pub type Setup {
   claim every tie in @ties {
     every shaft, is_tied in tie { not is_tied or @threading.has(shaft) }
   }
-  // A row takes no pedal if nothing rises, one if one will do, and otherwise the lowest pair.
+  // A row takes no pedal if nothing is pulled, one if one will do, and otherwise the lowest pair.
   claim every press in @order { press.is_simplest(@ties, @shaft_count) }
   // It's face down only if that saves moves or pedals.
   claim if @rethreading is some(done) and done.face_up_moves is some(count) {
@@ -108,7 +130,7 @@ pub type Setup {
 
 // Whether a thread is over a row on the cloth's face, for a weaver who follows this setup.
 fn Setup.is_over(self, row: Size, thread: Size) -> Bool {
-  @order[row].is_pulling(@ties, @threading[thread]) == (@face is :up)
+  @order[row].is_pulling(@ties, @threading[thread]) == pulled_mark(@shed, @face)
 }
 
 // Rebuilds the cloth's face from the setup alone.
@@ -122,17 +144,15 @@ pub fn Setup.weave(self) -> Grid {
   Grid.new(@order.size, @threading.size, (row, thread) => @is_over(row, thread))
 }
 
-spec fn lists_rising_rows(listed: [List<Bool>], rows: [List<Bool>], face: Face) -> Bool {
+spec fn lists_rows_with(listed: [List<Bool>], rows: [List<Bool>], mark: Bool) -> Bool {
   every row in rows {
-    if row.has(face.shows(true)) { listed.has(row) }
+    if row.has(mark) { listed.has(row) }
   }
 }
 
-// Whether there are at most `count` different rows, leaving out those in which nothing rises.
-spec fn has_few_rows(rows: [List<Bool>], face: Face, count: Int) -> Bool {
-  any listed: List<List<Bool>> {
-    listed.size <= count and lists_rising_rows(listed, rows, face)
-  }
+// Whether there are at most `count` different rows, leaving out those that lack this mark.
+spec fn has_few_rows(rows: [List<Bool>], mark: Bool, count: Int) -> Bool {
+  any listed: List<List<Bool>> { listed.size <= count and lists_rows_with(listed, rows, mark) }
 }
 
 // Returns the pedals and their ties for rows that have these lifts.
@@ -140,7 +160,7 @@ fn pedal_rows(row_lifts: Grid, loom_pedals: Int, steps: Int, to_beat: Size?) -> 
   claim result.pedaling.serves(row_lifts.rows, row_lifts.thread_count)
   claim pedals.take_at_least(row_lifts.rows, row_lifts.thread_count, result.floor)
   claim pedals.are_met_in_order(result.pedaling.presses, result.pedaling.ties.size)
-  claim if has_few_rows(row_lifts.rows, :up, loom_pedals) {
+  claim if has_few_rows(row_lifts.rows, true, loom_pedals) {
     result.pedaling.is_one_footed(loom_pedals)
   }
 
@@ -149,7 +169,7 @@ fn pedal_rows(row_lifts: Grid, loom_pedals: Int, steps: Int, to_beat: Size?) -> 
   presses = lifts.kind_of.map(lift => found.pedaling.presses[lift])
   proof {
     rows_meet_in_order(found.pedaling.presses, lifts.kind_of, presses, found.pedaling.ties.size)
-    if has_few_rows(row_lifts.rows, :up, loom_pedals) {
+    if has_few_rows(row_lifts.rows, true, loom_pedals) {
       few_rows_have_few_lifts(row_lifts.rows, lifts.kinds, loom_pedals)
     }
   }
@@ -161,6 +181,7 @@ fn pedal_rows(row_lifts: Grid, loom_pedals: Int, steps: Int, to_beat: Size?) -> 
 fn pedal_face(
   design: Grid,
   shafts: Groups,
+  shed: Shed,
   face: Face,
   loom_pedals: Int,
   steps: Int,
@@ -170,6 +191,7 @@ fn pedal_face(
   spec ties = result.pedaling.ties
   spec order = result.pedaling.presses
   claim Plan {
+    shed,
     face,
     shaft_count: shafts.kinds.size,
     threading: shafts.kind_of,
@@ -178,28 +200,30 @@ fn pedal_face(
   }.weaves(design)
 
   claim every plan: Plan {
-    if plan.face == face and plan.weaves(design) { plan.ties.size >= result.floor }
+    if pulled_mark(plan.shed, plan.face) == pulled_mark(shed, face) and plan.weaves(design) {
+      plan.ties.size >= result.floor
+    }
   }
 
   claim every tie in ties { tie.size == shafts.kinds.size }
   claim every press in order { press.is_simplest(ties, shafts.kinds.size) }
   claim pedals.are_met_in_order(order, ties.size)
-  claim if has_few_rows(design.rows, face, loom_pedals) {
+  claim if has_few_rows(design.rows, pulled_mark(shed, face), loom_pedals) {
     result.pedaling.is_one_footed(loom_pedals)
   }
 
-  row_lifts = Grid.new(
-    design.rows.size,
-    shafts.kinds.size,
-    (row, shaft) => shafts.kinds[shaft][row] == (face is :up),
-  )
-  proof if has_few_rows(design.rows, face, loom_pedals) {
-    shafts_add_no_rows(design, face, shafts.kind_of, row_lifts, loom_pedals)
+  mark = pulled_mark(shed, face)
+  row_lifts =
+    Grid.new(design.rows.size, shafts.kinds.size, (row, shaft) => shafts.kinds[shaft][row] == mark)
+  proof if has_few_rows(design.rows, mark, loom_pedals) {
+    shafts_add_no_rows(design, mark, shafts.kind_of, row_lifts, loom_pedals)
   }
 
   found = pedal_rows(row_lifts, loom_pedals, steps, to_beat)
   prove every plan: Plan {
-    if plan.face == face and plan.weaves(design) { plan.ties.size >= found.floor }
+    if pulled_mark(plan.shed, plan.face) == pulled_mark(shed, face) and plan.weaves(design) {
+      plan.ties.size >= found.floor
+    }
   } by {
     plan_makes_lifts(design, shafts.kind_of, row_lifts, plan, found.floor)
   }
@@ -222,8 +246,8 @@ spec fn groups_threads(threading: [Size], design: Grid) -> Bool {
 
 // `steps` limits the search for pedals on each face. The setup may need more pedals than the loom
 // has.
-pub fn compile(design: Grid, loom_pedals: Int, steps: Int) -> Setup {
-  claim result.design == design and result.rethreading is none
+pub fn compile(design: Grid, loom_pedals: Int, steps: Int, shed: Shed = :rising) -> Setup {
+  claim result.design == design and result.shed == shed and result.rethreading is none
 
   // The setup reproduces every crossing.
   claim result.order.size == design.rows.size and result.threading.size == design.thread_count
@@ -250,26 +274,28 @@ pub fn compile(design: Grid, loom_pedals: Int, steps: Int) -> Setup {
   }
 
   // A loom with a pedal for each different row is never asked for two at once.
-  claim if has_few_rows(design.rows, result.face, loom_pedals) {
+  claim if has_few_rows(design.rows, pulled_mark(shed, result.face), loom_pedals) {
     every press in result.order { press is not :two(_, _) }
   }
 
   // Face up comes first, but a loom with a pedal for each row on either face has enough.
   claim if result.face_up_pedals <= loom_pedals { result.face is :up }
-  claim if has_few_rows(design.rows, :up, loom_pedals) { result.face is :up }
+  claim if has_few_rows(design.rows, pulled_mark(shed, :up), loom_pedals) { result.face is :up }
   claim every turned: Face {
-    if has_few_rows(design.rows, turned, loom_pedals) { result.ties.size <= loom_pedals }
+    if has_few_rows(design.rows, pulled_mark(shed, turned), loom_pedals) {
+      result.ties.size <= loom_pedals
+    }
   }
 
   shafts = groups.group(design.transposed().rows)
   shaft_count = shafts.kinds.size
-  up = pedal_face(design, shafts, :up, loom_pedals, steps, to_beat: none)
+  up = pedal_face(design, shafts, shed, :up, loom_pedals, steps, to_beat: none)
   face_up_pedals = up.pedaling.ties.size
 
   // No number of pedals is ruled out until both faces have been tried.
   var face = Face.up, pedaling = take up.pedaling, floor: Size = 0
   if face_up_pedals > loom_pedals {
-    down = pedal_face(design, shafts, :down, loom_pedals, steps, to_beat: face_up_pedals)
+    down = pedal_face(design, shafts, shed, :down, loom_pedals, steps, to_beat: face_up_pedals)
     floor = min(up.floor, down.floor)
     if down.pedaling.ties.size < face_up_pedals {
       face = :down
@@ -285,6 +311,7 @@ pub fn compile(design: Grid, loom_pedals: Int, steps: Int) -> Setup {
 
   Setup {
     design: proof_only(design),
+    shed,
     face,
     shaft_count,
     shafts_in_use: shaft_count,

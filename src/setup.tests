@@ -19,10 +19,17 @@ test "a row where nothing rises takes no pedal" {
   expect compile(drawn("."), 8, steps).ties == []
 }
 
+test "with a sinking shed, pedals pull the threads that pass under, and a row of # takes none" {
+  setup = compile(drawn("#.. ##. ### ..."), 8, steps, :sinking)
+  expect setup.face == :up and setup.ties == drawn(".## ..# ###").rows
+  expect setup.order == [:one(0), :one(1), :rest, :one(2)]
+}
+
 test "every design of three threads and four rows is woven as drawn" {
+  shed = each(Shed.all)
   for bits in 0..4096 {
     design = Grid.new(4, 3, (row, thread) => (bits >> (row * 3 + thread)) & 1 == 1)
-    expect compile(design, 1, steps).weave().rows == design.rows
+    expect compile(design, 1, steps, shed).weave().rows == design.rows
   }
 }
 
@@ -58,16 +65,17 @@ test "face down is searched only for as long as it could beat face up" {
 
 // The model searches each face on its own, with all of the steps and nothing to beat.
 test "the face is chosen as if both had been searched in full" (seed: u32, is_reversed: Bool) {
+  shed = each(Shed.all)
   planted = planted_design(seed, 8, 6, 14)
   design = Grid.new(planted.rows.size, 8, (row, thread) => planted.rows[row][thread] != is_reversed)
   shafts = groups.group(design.transposed().rows)
   for allowed in [0, 1_000, 30_000] {
     for loom_pedals in [1, 6, 9] {
-      up = pedal_face(design, shafts, :up, loom_pedals, allowed, to_beat: none)
-      down = pedal_face(design, shafts, :down, loom_pedals, allowed, to_beat: none)
+      up = pedal_face(design, shafts, shed, :up, loom_pedals, allowed, to_beat: none)
+      down = pedal_face(design, shafts, shed, :down, loom_pedals, allowed, to_beat: none)
       is_down = up.pedaling.ties.size > max(loom_pedals, down.pedaling.ties.size)
 
-      setup = compile(design, loom_pedals, allowed)
+      setup = compile(design, loom_pedals, allowed, shed)
       expect (setup.face == :down) == is_down and setup.face_up_pedals == up.pedaling.ties.size
       expect Pedaling { ties: setup.ties, presses: setup.order }
         == if is_down { down.pedaling } else { up.pedaling }
@@ -76,8 +84,16 @@ test "the face is chosen as if both had been searched in full" (seed: u32, is_re
   }
 }
 
-fn on_warp(design: Grid, warp: [Size], loom_shafts: Size, loom_pedals: Int, allowed: Int) -> Setup {
-  rethread(compile(design, loom_pedals, allowed), design, warp, loom_shafts, loom_pedals, allowed)
+fn on_warp(
+  design: Grid,
+  warp: [Size],
+  loom_shafts: Size,
+  loom_pedals: Int,
+  allowed: Int,
+  shed: Shed = :rising,
+) -> Setup {
+  fresh = compile(design, loom_pedals, allowed, shed)
+  rethread(fresh, design, warp, loom_shafts, loom_pedals, allowed)
 }
 
 test "a warp that suits face down is woven that way only if the loom has the pedals" {
@@ -98,6 +114,7 @@ test "face down is searched only for as long as it could fit the loom" {
 
 // The model searches each face in full, and then counts its moves.
 test "of the faces that have few enough pedals, the one with fewer moves is given" (seed: u32) {
+  shed = each(Shed.all)
   var rng = random.new(seed)
   planted = planted_design(seed, 5, 4, 9)
   is_reversed = rng.below(2) == 0
@@ -112,13 +129,13 @@ test "of the faces that have few enough pedals, the one with fewer moves is give
 
   for allowed in [0, 1_000, 30_000] {
     for loom_pedals in [3, 4, 5, 6, Int.max_value()] {
-      up = pedal_face(design, shafts, :up, loom_pedals, allowed, to_beat: none).pedaling
-      down = pedal_face(design, shafts, :down, loom_pedals, allowed, to_beat: none).pedaling
+      up = pedal_face(design, shafts, shed, :up, loom_pedals, allowed, to_beat: none).pedaling
+      down = pedal_face(design, shafts, shed, :down, loom_pedals, allowed, to_beat: none).pedaling
       (up_fits, down_fits) = (up.ties.size <= loom_pedals, down.ties.size <= loom_pedals)
       if not (up_fits or down_fits) { continue }
 
       is_down = down_fits and (not up_fits or down_moves < up_moves)
-      setup = on_warp(design, warp, 6, loom_pedals, allowed)
+      setup = on_warp(design, warp, 6, loom_pedals, allowed, shed)
       done = setup.rethreading else panic("it was rethreaded")
       expect (setup.face == :down) == is_down
       expect done.face_up_moves == if is_down and up_fits { some(up_moves) } else { none }

@@ -18,7 +18,8 @@ proof fn plan_sorts_out_kinds(design: Grid, kinds: [Size], plan: Plan, loom_shaf
 
 // It doesn't matter which shafts the threads are on, so long as each pedal pulls the same ones.
 proof fn same_pulls_weave_alike(design: Grid, plan: Plan, moved: Plan) {
-  require plan.is_tidy(design), moved.face == plan.face, moved.order == plan.order
+  require plan.is_tidy(design)
+  require moved.shed == plan.shed, moved.face == plan.face, moved.order == plan.order
   require moved.ties.size == plan.ties.size, moved.threading.size == plan.threading.size
   require every shaft in moved.threading { shaft < moved.shaft_count }
   require every pedal in 0..plan.ties.size {

@@ -31,13 +31,13 @@ proof fn rows_meet_in_order(kinds: [Press], kind_of: [Size], rows: [Press], peda
 }
 
 proof fn few_rows_have_few_lifts(rows: [List<Bool>], kinds: [List<Bool>], count: Int) {
-  require has_few_rows(rows, :up, count), kinds.all_distinct(kind => kind)
+  require has_few_rows(rows, true, count), kinds.all_distinct(kind => kind)
   require every kind in kinds { rows.has(kind) }
   claim kinds.count(kind => kind.has(true)) <= count
 
   rising = kinds.filter(kind => kind.has(true))
   prove every listed: List<List<Bool>> {
-    if lists_rising_rows(listed, rows, :up) { rising.size <= listed.size }
+    if lists_rows_with(listed, rows, true) { rising.size <= listed.size }
   } by {
     pigeonhole(rising, kind => kind, listed)
   }
@@ -56,16 +56,16 @@ spec fn are_threads_of(shafts: Groups, design: Grid) -> Bool {
     }
 }
 
-// Whether `lifts` has what rises to weave the design on this face, with one column for each shaft,
-// and no shaft is empty.
-spec fn is_threaded(design: Grid, face: Face, threading: [Size], lifts: Grid) -> Bool {
+// Whether `lifts` has the threads that show this mark in the design, with one column for each
+// shaft, and no shaft is empty.
+spec fn is_threaded(design: Grid, mark: Bool, threading: [Size], lifts: Grid) -> Bool {
   threading.size == design.thread_count
     and lifts.rows.size == design.rows.size
     and (every shaft in threading { shaft < lifts.thread_count })
     and (every shaft in 0..lifts.thread_count { threading.has(shaft) })
     and every row in 0..design.rows.size {
       every thread in 0..design.thread_count {
-        face.shows(lifts.rows[row][threading[thread]]) == design.rows[row][thread]
+        lifts.rows[row][threading[thread]] == (design.rows[row][thread] == mark)
       }
     }
 }
@@ -78,37 +78,37 @@ spec fn first_thread(threading: [Size], shaft: Int) -> Int {
   threading.find_where(each => each == shaft) else 0
 }
 
-// Whether the first thread of each shaft rises for a row of crossings.
-spec fn on_shafts(row: [Bool], face: Face, threading: [Size], shaft_count: Size) -> List<Bool> {
-  range_list(0, shaft_count)
-    .map(shaft => row.get(first_thread(threading, shaft)) == face.shows(true))
+// Whether the first thread of each shaft has this mark in a row of crossings.
+spec fn on_shafts(row: [Bool], mark: Bool, threading: [Size], shaft_count: Size) -> List<Bool> {
+  range_list(0, shaft_count).map(shaft => row.get(first_thread(threading, shaft)) == mark)
 }
 
-proof fn shafts_add_no_rows(design: Grid, face: Face, threading: [Size], lifts: Grid, count: Int) {
-  require is_threaded(design, face, threading, lifts), has_few_rows(design.rows, face, count)
-  claim has_few_rows(lifts.rows, :up, count)
+proof fn shafts_add_no_rows(design: Grid, mark: Bool, threading: [Size], lifts: Grid, count: Int) {
+  require is_threaded(design, mark, threading, lifts), has_few_rows(design.rows, mark, count)
+  claim has_few_rows(lifts.rows, true, count)
 
   prove every row in 0..lifts.rows.size {
-    lifts.rows[row] == on_shafts(design.rows[row], face, threading, lifts.thread_count)
-      and if lifts.rows[row].has(true) { design.rows[row].has(face.shows(true)) }
+    lifts.rows[row] == on_shafts(design.rows[row], mark, threading, lifts.thread_count)
+      and if lifts.rows[row].has(true) { design.rows[row].has(mark) }
   }
 
   prove every listed: List<List<Bool>> {
-    if listed.size <= count and lists_rising_rows(listed, design.rows, face) {
-      has_few_rows(lifts.rows, :up, count)
+    if listed.size <= count and lists_rows_with(listed, design.rows, mark) {
+      has_few_rows(lifts.rows, true, count)
     }
   } by {
-    prove lists_rising_rows(
-      listed.map(row => on_shafts(row, face, threading, lifts.thread_count)),
+    prove lists_rows_with(
+      listed.map(row => on_shafts(row, mark, threading, lifts.thread_count)),
       lifts.rows,
-      :up,
+      true,
     )
   }
 }
 
 // A plan may thread the loom in any way, but its pedals still have to make our lifts.
 proof fn plan_makes_lifts(design: Grid, threading: [Size], lifts: Grid, plan: Plan, floor: Int) {
-  require is_threaded(design, plan.face, threading, lifts), plan.weaves(design)
+  require is_threaded(design, pulled_mark(plan.shed, plan.face), threading, lifts),
+    plan.weaves(design)
   require pedals.take_at_least(lifts.rows, lifts.thread_count, floor)
   claim plan.ties.size >= floor
 
