@@ -2,7 +2,7 @@
 part wording, proofs/sheets
 
 import ./pedals { Press }
-import ./setup { Face, Setup }
+import ./setup { Face, Setup, Shed }
 import ./words { number }
 
 // Weavers thread and check in small bundles.
@@ -17,7 +17,7 @@ pub fn write(setup: Setup) -> Text {
       + "HEDDLES\n".bytes.word_list()
       + heddle_words(setup.threading, setup.shaft_count)
       + ties_heading(setup).word_list()
-      + tie_words(setup.ties)
+      + tie_words(setup.shed, setup.ties)
       + order_heading(setup.order).word_list()
       + order_words(setup.order)
       + picture_heading(setup.face).bytes.word_list()
@@ -121,18 +121,29 @@ fn heddles(setup: Setup) -> Text {
   sheet
 }
 
+table verb(shed: Shed) -> Str {
+  :rising  => "raises"
+  :sinking => "lowers"
+}
+
+table no_ties(shed: Shed) -> Str {
+  :rising  => "  none, since no thread ever rises\n"
+  :sinking => "  none, since no thread is ever lowered\n"
+}
+
 fn ties(setup: Setup) -> Text {
-  claim result.bytes.word_list() == ties_heading(setup).word_list() + tie_words(setup.ties)
+  claim result.bytes.word_list()
+    == ties_heading(setup).word_list() + tie_words(setup.shed, setup.ties)
 
   var sheet = "PEDAL TIES\n"
-  if setup.ties.is_empty() { sheet.add("  none, since no thread ever rises\n") }
+  if setup.ties.is_empty() { sheet.add(no_ties(setup.shed)) }
   for pedal, tie in setup.ties {
     invariant sheet.bytes.word_list()
-      == ties_heading(setup).word_list() + tie_words(setup.ties[..pedal])
+      == ties_heading(setup).word_list() + tie_words(setup.shed, setup.ties[..pedal])
 
     noun = if tie.count(is_tied => is_tied) == 1 { "shaft" } else { "shafts" }
-    start = "  pedal {label(pedal, setup.ties.size)} raises {noun}"
-    proof tie_line_start(sheet, pedal, setup.ties.size, noun, start)
+    start = "  pedal {label(pedal, setup.ties.size)} {verb(setup.shed)} {noun}"
+    proof tie_line_start(sheet, pedal, setup.ties.size, tie_verb(setup.shed), noun, start)
     sheet.add(start)
     spec before = sheet.bytes.word_list()
     for shaft, is_tied in tie {

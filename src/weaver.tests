@@ -9,6 +9,7 @@ pub data Sheets {
   starts_at_left_hand: Bool = false,
   is_face_down: Bool = false,
   threading: List<Int> = [],
+  pedals_lower: Bool = false,
   ties: Map<Int, List<Int>> = Map(),
   order: List<List<Int>> = [],
   picture: List<Text> = [],
@@ -37,7 +38,12 @@ pub fn read_sheets(printed: Str) -> Sheets {
       expect words[1] == "{sheets.threading.size + 1}-{sheets.threading.size + words.size - 2}:"
       for word in words[2..] { sheets.threading.push(number(word)) }
     } else if words[0] == "pedal" {
+      expect words[2] is "raises" | "lowers"
+      expect sheets.ties.is_empty() or sheets.pedals_lower == (words[2] == "lowers")
+      sheets.pedals_lower = words[2] == "lowers"
       sheets.ties[number(words[1])] = words[4..].map(word => number(word))
+    } else if line == "  none, since no thread is ever lowered" {
+      sheets.pedals_lower = true
     } else if words[0] == "rows" {
       expect words[1] == "{sheets.order.size + 1}-{sheets.order.size + words.size - 2}:"
       for word in words[2..] {
@@ -82,8 +88,13 @@ pub fn Sheets.follow(self) -> List<Text> {
   from_right_hand = @warp()
   @order.map(pressed => {
     expect pressed.size <= 2
-    raised = @raised_by(pressed)
-    on_loom = from_right_hand.map(shaft => raised.has(shaft))
+    pulled = @pulled_by(pressed)
+    on_loom = from_right_hand.map(shaft => if @pedals_lower {
+      not pulled.has(shaft)
+    } else {
+      pulled.has(shaft)
+    })
+
     face = if @is_face_down { turned_over(on_loom) } else { on_loom }
     face.map(is_over => if is_over { "#" } else { "." }).join("")
   })
@@ -110,13 +121,19 @@ pub fn Sheets.check_pedal_order(self) {
   }
 
   var first_choice = Map<List<Int>, List<Int>>()
-  for choice in choices { _ = first_choice.get_or_insert(@raised_by(choice), choice) }
-  for pressed in @order { expect first_choice.get(@raised_by(pressed)) == pressed }
+  for choice in choices { _ = first_choice.get_or_insert(@pulled_by(choice), choice) }
+  for pressed in @order { expect first_choice.get(@pulled_by(pressed)) == pressed }
 }
 
-fn Sheets.raised_by(self, pressed: [Int]) -> List<Int> {
+fn Sheets.pulled_by(self, pressed: [Int]) -> List<Int> {
   shafts = pressed.flat_map(pedal => @ties.get(pedal) else panic("a pedal has no ties"))
   Set.of(shafts).keys().sorted()
+}
+
+test "two pedals lower the shafts of both, and any other shaft is up" {
+  ties: Map<Int, List<Int>> = Map.of_pairs([(1, [1]), (2, [2])])
+  woven = Sheets { threading: [1, 2, 3], pedals_lower: true, ties, order: [[1], [1, 2], []] }
+  expect woven.follow() == [".##", "..#", "###"]
 }
 
 test "threading from the wrong hand gives a mirror image, on either face" {

@@ -70,18 +70,26 @@ spec fn shaft_words(tie: [Bool]) -> List<List<u8>> {
   shaft_words(tie[..tie.size - 1]) + if is_tied { [number(tie.size)] } else { [] }
 }
 
-// Each pedal, and the shafts that it raises.
-spec fn tie_words(all: [List<Bool>]) -> List<List<u8>> {
+spec fn tie_verb(shed: Shed) -> List<u8> {
+  if shed is :sinking { "lowers" } else { "raises" }
+}
+
+// Each pedal, and the shafts that it raises or lowers.
+spec fn tie_words(shed: Shed, all: [List<Bool>]) -> List<List<u8>> {
   tie = all.last() else return []
   noun = if tie.count(is_tied => is_tied) == 1 { "shaft" } else { "shafts" }
-  tie_words(all[..all.size - 1]) + ["pedal", number(all.size), "raises", noun] + shaft_words(tie)
+  tie_words(shed, all[..all.size - 1])
+    + ["pedal", number(all.size), tie_verb(shed), noun]
+    + shaft_words(tie)
 }
 
 spec fn ties_heading(setup: Setup) -> List<u8> {
-  if setup.ties.is_empty() {
-    "PEDAL TIES\n  none, since no thread ever rises\n"
-  } else {
+  if not setup.ties.is_empty() {
     "PEDAL TIES\n"
+  } else if setup.shed is :sinking {
+    "PEDAL TIES\n  none, since no thread is ever lowered\n"
+  } else {
+    "PEDAL TIES\n  none, since no thread ever rises\n"
   }
 }
 

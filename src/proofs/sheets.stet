@@ -57,20 +57,27 @@ proof fn heddle_line(above: [u8], shaft: Int, shaft_count: Int, count: Int, line
   prove above + line == whole + "\n"
 }
 
-proof fn tie_line_start(above: [u8], pedal: Int, pedal_count: Int, noun: [u8], start: [u8]) {
-  require words.is_word(noun),
-    start == "  pedal " + padded(pedal + 1, pedal_count) + " raises " + noun
-  claim (above + start).word_list()
-    == above.word_list() + ["pedal", number(pedal + 1), "raises", noun]
+proof fn tie_line_start(
+  above: [u8],
+  pedal: Int,
+  pedal_count: Int,
+  verb: [u8],
+  noun: [u8],
+  start: [u8],
+) {
+  require words.is_word(verb),
+    words.is_word(noun),
+    start == "  pedal " + padded(pedal + 1, pedal_count) + " " + verb + " " + noun
+  claim (above + start).word_list() == above.word_list() + ["pedal", number(pedal + 1), verb, noun]
 
   named = above + "  " + "pedal"
   labeled = named + " " + padded(pedal + 1, pedal_count)
-  raises = labeled + " " + "raises"
+  pulls = labeled + " " + verb
   words.of_word(above, "  ", "pedal")
   words.of_padded_word(named, " ", number(pedal + 1), number(pedal_count).size)
-  words.of_word(labeled, " ", "raises")
-  words.of_word(raises, " ", noun)
-  prove above + start == raises + " " + noun
+  words.of_word(labeled, " ", verb)
+  words.of_word(pulls, " ", noun)
+  prove above + start == pulls + " " + noun
 }
 
 proof fn numbered_line_start(
