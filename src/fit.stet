@@ -1,10 +1,10 @@
 // Says whether a setup fits a loom, and what's short if it doesn't.
 import ./masks
 import ./moves
-import ./setup { Setup, needs_pedals, needs_shafts }
+import ./setup { Setup, Shed, needs_pedals, needs_shafts }
 
 pub type Count = Int where it >= 1, "has to be 1 or more"
-pub data Loom { shafts: Count, pedals: Count }
+pub data Loom { shafts: Count, pedals: Count, shed: Shed = :rising }
 
 pub fn Loom.fits(self, setup: Setup) -> Bool {
   claim result == (setup.shaft_count <= @shafts and setup.ties.size <= @pedals)

@@ -1,4 +1,4 @@
-// loom DESIGN --shafts N --pedals N [--threading FILE]
+// loom DESIGN --shafts N --pedals N [--sinking] [--threading FILE]
 //
 // Reads a design, compiles it, and prints the sheets for setting up a loom.
 import cli
@@ -22,6 +22,7 @@ data Options {
   design: cli.FileOrDash,            // the design file, or - for standard input
   shafts: fit.Count,                 // how many shafts the loom has
   pedals: fit.Count,                 // how many pedals the loom has
+  sinking: Bool,                     // the pedals pull shafts down, as on a counterbalance loom
   threading: cli.File?,              // what's on the loom now, to move the fewest threads
   effort: Effort = 1,                // search N times as long for fewer pedals
   max_crossings: Size = 25_000_000,  // refuse a step that makes more crossings
@@ -75,9 +76,10 @@ fn answer(name: Str, crossings: Grid, loom: fit.Loom, steps: Int, on_loom: List<
   claim result == 0 or result == 1 or result == 3
   claim (result == 3) == (io.with_stdout failed _)
   claim if result != 3 {
-    any setup.compile(_, pedals, allowed) returned found {
+    any setup.compile(_, pedals, allowed, _) returned found {
       verdict = loom.summary(found).join("\n") + "\n"
       found.design == crossings
+        and found.shed == loom.shed
         and pedals == loom.pedals
         and allowed == steps
         and (result == 0) == (found.shaft_count <= loom.shafts and found.ties.size <= loom.pedals)
@@ -92,6 +94,7 @@ fn answer(name: Str, crossings: Grid, loom: fit.Loom, steps: Int, on_loom: List<
     any setup.rethread(_, _, given, shafts, pedals, allowed) returned found {
       verdict = loom.summary(found).join("\n") + "\n"
       found.design == crossings
+        and found.shed == loom.shed
         and given == threads
         and shafts == loom.shafts
         and pedals == loom.pedals
@@ -102,7 +105,7 @@ fn answer(name: Str, crossings: Grid, loom: fit.Loom, steps: Int, on_loom: List<
     }
   }
 
-  fresh = setup.compile(crossings, loom.pedals, steps)
+  fresh = setup.compile(crossings, loom.pedals, steps, loom.shed)
   found = if on_loom is some(threads) and loom.fits(fresh) {
     setup.rethread(fresh, crossings, threads, Size(loom.shafts), loom.pedals, steps)
   } else {
@@ -132,6 +135,7 @@ fn main() -> u8 {
       and any cli.read<Options>(_, _, _, _, _) returned options {
         loom.shafts == options.shafts
           and loom.pedals == options.pedals
+          and (loom.shed is :sinking) == options.sinking
           and steps == options.effort * steps_per_effort
           and (on_loom is none) == (options.threading is none)
       }
@@ -168,6 +172,7 @@ fn main() -> u8 {
     }
   }
 
-  loom = fit.Loom { shafts: options.shafts, pedals: options.pedals }
+  shed: setup.Shed = if options.sinking { :sinking } else { :rising }
+  loom = fit.Loom { shafts: options.shafts, pedals: options.pedals, shed }
   answer(name, crossings, loom, options.effort * steps_per_effort, on_loom)
 }

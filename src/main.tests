@@ -105,9 +105,15 @@ test "two pedals are pressed at once only if the loom has too few for one each" 
 }
 
 // Checks the ties and the pedal order, as printed, and that a weaver gets the picture from them.
-fn expect_pedals(ran: CommandResult, ties: [Str], order: [Str], picture: Str) {
+fn expect_pedals(
+  ran: CommandResult,
+  ties: [Str],
+  order: [Str],
+  picture: Str,
+  verb: Str = "raises",
+) {
   printed_ties = ran.stdout.lines().filter(line => line.starts_with("  pedal "))
-  expect printed_ties.map(line => line.cut_text("raises ").1 else "") == ties
+  expect printed_ties.map(line => line.cut_text("{verb} ").1 else "") == ties
   expect ran.stdout.lines().filter(line => line.starts_with("  rows ")).map(line => line.trim())
     == order
 
@@ -371,18 +377,29 @@ test "effort is a number from 1 up, and doesn't change a settled answer" with sc
   })
 }
 
+fn shed_option(is_sinking: Bool) -> Str {
+  if is_sinking { " --sinking" } else { "" }
+}
+
 // Each thread copies one of six bits of its row, so that threads and rows are often alike.
 type Bit = Int where 0 <= it < 6
 type Threads = List<Bit> where it.size > 0
 type Rows = List<u8> where it.size > 0
 
-test "a weaver who follows the sheets gets the design" (threads: Threads, rows: Rows)
-    with scenarios {
+test "a weaver who follows the sheets gets the design" (
+  threads: Threads,
+  rows: Rows,
+  is_sinking: Bool,
+) with scenarios {
   picture: List<Text> =
     rows.map(row => threads.map(bit => if (row >> bit) & 1 == 1 { "#" } else { "." }).join(""))
   with_tool(() => {
-    ran = on_small_loom("-", input: "motif m\n{picture.join("\n")}\nweave m")
+    ran = on_small_loom(
+      "-{shed_option(is_sinking)}",
+      input: "motif m\n{picture.join("\n")}\nweave m",
+    )
     printed = weaver.read_sheets(ran.stdout)
+    expect printed.pedals_lower == is_sinking
     fits = printed.threading.all(shaft => shaft <= 4) and printed.ties.all((pedal, _) => pedal <= 6)
     expect ran.exit_code == if fits { 0 } else { 1 }
     expect ran.stdout.starts_with("FITS") == fits
@@ -749,7 +766,8 @@ test "a weaver gets design after design from one warp" (seed: u32) with scenario
       rows = List.filled_by(Size(1 + rng.below(8)), _ => rng.below(32))
       picture: List<Text> =
         rows.map(row => bits.map(bit => if (row >> bit) & 1 == 1 { "#" } else { "." }).join(""))
-      options = "--shafts 6 --pedals {3 + rng.below(4)}"
+      is_sinking = rng.below(2) == 0
+      options = "--shafts 6 --pedals {3 + rng.below(4)}{shed_option(is_sinking)}"
       bare = run_motif(picture.join(" "), options)
       ran = run_on_warp(picture.join(" "), threading, options)
       if bare.exit_code != 0 {
@@ -758,6 +776,7 @@ test "a weaver gets design after design from one warp" (seed: u32) with scenario
       }
 
       printed = weaver.read_sheets(ran.stdout)
+      expect printed.pedals_lower == is_sinking
       on_loom = printed.make_moves(on_loom)
       threading = ran.stdout
       expect ran.exit_code == 0 and on_loom == printed.warp() and on_loom.all(shaft => shaft <= 6)
@@ -772,4 +791,193 @@ test "a weaver gets design after design from one warp" (seed: u32) with scenario
       expect verdict(again).has("  moves:  0 threads") and not again.stdout.contains("MOVES")
     }
   )
+}
+
+test "with --sinking, the ties sheet lists the shafts that each pedal lowers" with scenarios {
+  expected = """
+    FITS THE LOOM
+      cloth:  8 threads by 4 rows
+      shafts: uses 4, and the loom has 4
+      pedals: uses 4, and the loom has 4
+
+    THREADING
+    The shaft for each thread. Seated at the loom, start from your right hand.
+      threads 1-8:  1  2  3  4  1  2  3  4
+
+    HEDDLES
+      shaft 1 carries 2 threads
+      shaft 2 carries 2 threads
+      shaft 3 carries 2 threads
+      shaft 4 carries 2 threads
+
+    PEDAL TIES
+      pedal 1 lowers shafts 3 4
+      pedal 2 lowers shafts 1 4
+      pedal 3 lowers shafts 1 2
+      pedal 4 lowers shafts 2 3
+
+    PEDAL ORDER
+    The pedals for each row.
+      rows 1-4:  1  2  3  4
+
+    CLOTH
+    Rebuilt from the sheets above. # is a thread over the row, and . is one under.
+    Thread 1 is at the left. Row 1 is woven first, so you'll see it grow upside down.
+      1  ##..##..
+      2  .##..##.
+      3  ..##..##
+      4  #..##..#
+
+    """
+  with_tool(() => {
+    expect run_motif("##.. .##. ..## #..#", "--shafts 4 --pedals 4 --sinking", ", repeat 2 across")
+      == CommandResult { stdout: expected }
+  })
+}
+
+test "a pedal may lower a single shaft" with scenarios {
+  with_tool(() => {
+    options = "--shafts 4 --pedals 6 --sinking"
+    ran = run_motif("###. .### #.## ##.#", options, ", mirror across sharing edge")
+    expect ran.exit_code == 0
+    expect verdict(ran)[2..]
+      == ["  shafts: uses 4, and the loom has 4", "  pedals: uses 4, and the loom has 6"]
+    expect_pedals(
+      ran,
+      ["shaft 4", "shaft 1", "shaft 2", "shaft 3"],
+      ["rows 1-4:  1  2  3  4"],
+      "###.### .#####. #.###.# ##.#.##",
+      "lowers",
+    )
+  })
+}
+
+test "with --sinking, a design that doesn't fit gets the same verdict" with scenarios {
+  with_tool(() => {
+    rows = "##... .##.. ..##. ...## #...#"
+    ran = run_motif(rows, "--shafts 4 --pedals 6 --sinking")
+    expect ran.exit_code == 1 and ran.stderr.contains("needs 5 shafts and 5 pedals")
+    expect verdict(ran)[2..] == [
+      "  shafts: uses 5, and the loom has 4 (1 too few)",
+      "  pedals: uses 5, and the loom has 6",
+      "No setup has fewer shafts, since each holds threads that rise in a different way.",
+      "The design is unchanged. The sheets below are for a larger loom.",
+    ]
+    expect_pedals(
+      ran,
+      ["shafts 3 4 5", "shafts 1 4 5", "shafts 1 2 5", "shafts 1 2 3", "shafts 2 3 4"],
+      ["rows 1-5:  1  2  3  4  5"],
+      rows,
+      "lowers",
+    )
+  })
+}
+
+test "a thread that's always under is lowered by every pedal, and one that's over by none"
+    with scenarios {
+  with_tool(() => {
+    rows = "##.#. #.#.. ##.#. #.#.."
+    ran = run_motif(rows, "--shafts 4 --pedals 4 --sinking")
+    expect ran.exit_code == 0
+    expect verdict(ran)[3..] == [
+      "  pedals: uses 2, and the loom has 4",
+      "Warning: threads 1, 5 stay on one face, and aren't woven in.",
+    ]
+    expect_pedals(ran, ["shafts 3 4", "shafts 2 4"], ["rows 1-4:  1  2  1  2"], rows, "lowers")
+  })
+}
+
+test "a shaft without threads is lowered by no pedal" with scenarios {
+  with_tool(() => {
+    options = "--shafts 6 --pedals 4 --sinking"
+    ran = run_on_warp("#. .#", "1 2 5 6 x 2\n", options, ", repeat 4 across")
+    expect ran.exit_code == 0
+    expect verdict(ran)[2..] == [
+      "  shafts: uses 4, and the loom has 6",
+      "  pedals: uses 2, and the loom has 4",
+      "  moves:  0 threads",
+    ]
+    expect_pedals(
+      ran,
+      ["shafts 2 6", "shafts 1 5"],
+      ["rows 1-2:  1  2"],
+      "#.#.#.#. .#.#.#.#",
+      "lowers",
+    )
+  })
+}
+
+test "with --sinking, moves are counted from the same hand" with scenarios {
+  with_tool(() => {
+    rows = "#..#..#. .#..#..# ..#..#.."
+    ran = run_on_warp(rows, "2 1 3 2 1 3 2 2\n", "--shafts 4 --pedals 4 --sinking")
+    expect ran.exit_code == 0 and verdict(ran)[4..] == ["  moves:  1 thread"]
+    expect ran.stdout.contains("your right hand.\n  thread 8 goes from shaft 2 to shaft 1\n\n")
+    expect ran.stdout.contains("your right hand.\n  threads 1-8:  2  1  3  2  1  3  2  1\n")
+    expect_pedals(
+      ran,
+      ["shafts 1 3", "shafts 2 3", "shafts 1 2"],
+      ["rows 1-3:  1  2  3"],
+      rows,
+      "lowers",
+    )
+  })
+}
+
+test "an answer from --sinking is a threading for either kind of loom" with scenarios {
+  with_tool(() => {
+    options = "--shafts 4 --pedals 4"
+    earlier =
+      run_motif("##.. .##. ..## #..#", "{options} --sinking", ", mirror across sharing edge")
+    for (option, verb, ties) in [
+      (" --sinking", "lowers", ["shafts 2 4", "shafts 1 3"]),
+      ("", "raises", ["shafts 1 3", "shafts 2 4"]),
+    ] {
+      ran = run_on_warp("#.#.#.# .#.#.#.", earlier.stdout, options + option)
+      expect ran.exit_code == 0 and verdict(ran)[4..] == ["  moves:  0 threads"]
+      expect ran.stdout.contains("your right hand.\n  threads 1-7:  1  2  3  4  3  2  1\n")
+      expect_pedals(ran, ties, ["rows 1-2:  1  2"], "#.#.#.# .#.#.#.", verb)
+    }
+  })
+}
+
+test "face down, a pedal lowers the threads that are over on the face" with scenarios {
+  with_tool(() => {
+    rows = "#.... .#.#. ..#.#"
+    ran = run_on_warp(rows, "3 2 3 2 1\n", "--shafts 3 --pedals 4 --sinking")
+    expect ran.exit_code == 0
+    expect verdict(ran)[4..]
+      == ["  face:   down, since face up moves 1 thread", "  moves:  0 threads"]
+    expect ran.stdout.contains("your left hand.\n  threads 1-5:  1  2  3  2  3\n")
+    expect_pedals(ran, ["shaft 1", "shaft 2", "shaft 3"], ["rows 1-3:  1  2  3"], rows, "lowers")
+  })
+}
+
+// Listing the other shafts beside each pedal would be wrong here, since a pair lowers both lists.
+test "pairs of pedals are found for the shafts that go down, on either face" with scenarios {
+  with_tool(() => {
+    for (rows, face_lines) in [
+      ("##.# #... .#.. ..#.", List<Str>()),
+      ("..#. .### #.## ##.#", ["  face:   down, since face up uses 4 pedals"]),
+    ] {
+      ran = run_motif(rows, "--shafts 4 --pedals 3 --sinking")
+      expect ran.exit_code == 0 and verdict(ran)[4..] == face_lines
+      expect_pedals(
+        ran,
+        ["shaft 3", "shafts 2 4", "shafts 1 4"],
+        ["rows 1-4:    1  1+2  1+3  2+3"],
+        rows,
+        "lowers",
+      )
+    }
+  })
+}
+
+test "--sinking is listed by --help, and takes no value" with scenarios {
+  with_tool(() => {
+    expect run_command("--help").stdout.contains("\n  --sinking  ")
+    expect on_small_loom("--sinking twill").stdout.contains("pedal 1 lowers shafts 3 4\n")
+    ran = on_small_loom("twill {each("--sinking yes", "--sinking=yes", "--sinking=true")}")
+    expect ran.exit_code == 2 and ran.stdout == ""
+  })
 }
