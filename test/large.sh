@@ -4,10 +4,10 @@ set -eu
 . "$(dirname "$0")/noise.sh"
 
 # Repeats a motif of four rows to 2,000 threads by 12,500 rows, which has to fit a loom with the
-# given pedals. Its picture is compared with one that awk draws.
+# given pedals and any other option. Its picture is compared with one that awk draws.
 repeated() {
   { echo 'motif a'; printf '%s\n' $1; echo 'weave a, repeat 500 across, repeat 3125 down'; } > design
-  "$PROGRAM" design --shafts 4 --pedals "$2" > out
+  "$PROGRAM" design --shafts 4 --pedals "$2" ${3:-} > out
   tail -n 12500 out | awk '{ print $2 }' > picture
   awk -v rows="$1" 'BEGIN {
     split(rows, motif)
@@ -19,6 +19,9 @@ repeated() {
 repeated '##.. .##. ..## #..#' 4
 repeated '##.# #... .#.. ..#.' 3
 grep -q '^  face:   down' out
+repeated '..#. .### #.## ##.#' 3 --sinking
+grep -q '^  face:   down' out
+grep -q '^  pedal 1 lowers shaft 3$' out
 
 noise 12 40
 

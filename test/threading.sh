@@ -15,9 +15,10 @@ design() {
   { echo 'motif a'; cat rows; echo 'weave a'; } > design
 }
 
-# Weaves the design on this threading, within so many seconds of processor time.
+# Weaves the design on this threading, within so many seconds of processor time, and with any other
+# option.
 weave() {
-  (ulimit -t "$2"; exec "$PROGRAM" design --shafts 64 --pedals 6 --threading "$1") > out
+  (ulimit -t "$2"; exec "$PROGRAM" design --shafts 64 --pedals 6 --threading "$1" ${3:-}) > out
   tail -n "$(wc -l < rows)" out | awk '{ print $2 }' | cmp - rows
 }
 
@@ -48,3 +49,6 @@ expect_moves 0
 design 5000
 weave slips 20
 expect_moves 100
+weave slips 20 --sinking
+expect_moves 100
+grep -q '^  pedal 6 lowers shafts ' out
