@@ -26,14 +26,28 @@ whether or not it fits. The verdict then has a `face:` line, you thread from you
 turn the cloth over to see the picture. If the setup that's given has too many pedals, the report
 says whether fewer are impossible on both faces, or just weren't found.
 
-Pedals raise shafts, and two pedals raise the shafts of both. A loom whose pedals pull shafts down
-weaves face-up sheets face down, and face-down sheets face up. On such a loom, thread from the other
-hand than the sheet says, or the face will be a mirror image of the design. Countermarch looms
-aren't provided for.
-
 Pedals are numbered as you meet them from row 1, whether or not the design fits, and every pedal on
 the ties sheet is pressed in some row. A pair has its smaller number first. A row takes one pedal if
 one will do, and otherwise the pair with the lowest first number, and then the lowest second.
+
+## Pedals that pull shafts down
+
+The sheets are for a loom whose pedals raise shafts, where two pedals raise the shafts of both. If
+yours pull shafts down, as on a counterbalance loom, add `--sinking`:
+
+    ./loom examples/diamonds.txt --shafts 4 --pedals 4 --sinking
+
+Tie each pedal to just the shafts on its line, and follow the other sheets as they're written.
+
+    PEDAL TIES
+      pedal 1 lowers shaft 2
+      pedal 2 lowers shaft 4
+      pedal 3 lowers shaft 1
+      pedal 4 lowers shaft 3
+
+Two pedals lower the shafts of both, and any shaft that isn't pulled down is up. So the pedal order,
+the number of pedals and the face can differ from those without `--sinking`, and the sheets of the
+two answers mustn't be mixed. Countermarch looms aren't provided for.
 
 ## Two designs on one warp
 
@@ -77,8 +91,8 @@ be at most 64 with this option. A design that doesn't fit gets the same answer a
 - Face up, the design's thread 1 is at your right hand, and face down it's at your left, so the two
   may need different moves. If both have few enough pedals, you get the one with fewer moves, and
   face up on a tie. The pedals for a face are chosen just as on a bare loom.
-- On a loom whose pedals pull shafts down, swap the hands throughout: write the threading from your
-  left hand, and count the moves from the other hand than the sheet says.
+- A threading is written the same way with `--sinking`, and an answer for either kind of loom can
+  be given to the other.
 
 ## Writing a design
 
@@ -121,7 +135,8 @@ crossings is taken for a mistyped count, unless you raise `--max-crossings`.
 
 The proofs begin with the crossings that were read from the design file and any shafts that were
 read from the threading, and end with the words that are printed. They cover every run that
-finishes, and so not one that ends with 141 or 102.
+finishes, and so not one that ends with 141 or 102. They hold with and without `--sinking`: a shaft
+is pulled if any pedal that's pressed is tied to it, down with that option and up without it.
 
 Proved of the setup for a bare loom:
 - It reproduces every crossing on the cloth's face, whether that's up or down, whichever search
@@ -129,10 +144,10 @@ Proved of the setup for a bare loom:
 - Two threads share a shaft exactly when they rise together in every row, and no shaft is empty.
   Shafts are numbered in the order that the threads first use them.
 - No row takes more than two pedals. The type of a row's pedals can't hold a third.
-- A row takes no pedal if nothing rises, one if one will do, and otherwise the lowest pair.
+- A row takes no pedal if nothing is pulled, one if one will do, and otherwise the lowest pair.
 - A loom with a pedal for each different row, on either face, has enough pedals. If that's so face
   up, the setup is face up. If it's so on the face that's given, there are no pairs. A row where
-  nothing rises isn't counted.
+  nothing is pulled isn't counted.
 - It's face down only if its count for face up is more than the loom has, and more than it uses.
 - From row 1, its pedals are met in the order 1, 2, 3, with none skipped or left over, and a pair
   has its smaller number first.
@@ -162,10 +177,11 @@ Proved of what's printed:
   count of pedals or moves for face up. On a threaded loom it says how many threads move.
 - "No setup has fewer shafts", "No setup has fewer pedals" and "No setup has fewer than N pedals"
   are printed only when they're true. That's of every threading, every set of ties and every pedal
-  order, on any number of shafts and with either face up, where each thread is on one shaft, pedals
-  raise shafts and at most two are pressed at once.
+  order, on any number of shafts and with either face up, where each thread is on one shaft, the
+  pedals all raise shafts or all lower them, and at most two are pressed at once.
 - Read word by word, the sheets give the setup's moves, threading, heddles, ties and pedal order,
-  and the picture gives the design's rows.
+  and the picture gives the design's rows. Each pedal's line says `lowers` with `--sinking`, and
+  `raises` without it.
 - Once a design and any threading have been read, the output is the verdict, the warnings and the
   sheets for it. The exit code is 3 if writing them fails, and otherwise 0 if it fits and 1 if it
   doesn't.
@@ -191,7 +207,8 @@ Only tested:
   isn't too low. The choice is compared with searching each face in full.
 - The sheets' spacing, line breaks and instructions, including the hand to start or count from,
   which is what prevents a mirror image. A simulated weaver reads the sheets back, threads from that
-  hand or moves just the threads that are listed, weaves, and turns the cloth over if they say so.
+  hand or moves just the threads that are listed, weaves on the kind of loom that the ties name, and
+  turns the cloth over if they say so.
 - The verdict's other lines, and the messages on standard error.
 - The warnings' words. Which lines of crossings stay on one face is proved.
 - That a run finishes, in good time and without a panic. It's proved that no row is left without

@@ -462,6 +462,15 @@ test "the examples fit the looms that README.md says they do" with scenarios {
   })
 }
 
+test "the diamonds' pedals lower the shafts that README.md shows" with scenarios {
+  with_tool(() => {
+    ran = run_command("- --shafts 4 --pedals 4 --sinking", input: diamonds)
+    printed = weaver.read_sheets(ran.stdout)
+    expect ran.exit_code == 0 and printed.pedals_lower and printed.follow() == printed.picture
+    expect printed.ties.values() == [[2], [4], [1], [3]]
+  })
+}
+
 test "plain cloth is woven on the diamonds' warp with no moves, as README.md says" with scenarios {
   with_tool(() => {
     options = "- --shafts 4 --pedals 4"
