@@ -133,22 +133,29 @@ crossings is taken for a mistyped count, unless you raise `--max-crossings`.
 
 ## What's proved, and what's only tested
 
-The proofs begin with the crossings that were read from the design file and any shafts that were
-read from the threading, and end with the words that are printed. They cover every run that
-finishes, and so not one that ends with 141 or 102. They hold with and without `--sinking`: a shaft
-is pulled if any pedal that's pressed is tied to it, down with that option and up without it.
+The proofs begin once the design and any threading have been read, and end with the words that are
+printed. They cover every run that finishes, and so not one that ends with 141 or 102. They hold
+with and without `--sinking`. Below, a shaft is "pulled" if any pedal that's pressed is tied to it:
+down with that option, and up without it.
+
+They don't cover two things that the cloth depends on:
+- The hand that the sheets tell you to start or count from, which is what prevents a mirror image.
+  That's only tested.
+- Whether the `--threading` file matches your loom. The program takes its word, even if it's an
+  answer that said DOES NOT FIT THE LOOM. So give it the last answer that you really threaded.
 
 Proved of the setup for a bare loom:
-- It reproduces every crossing on the cloth's face, whether that's up or down, whichever search
-  found its pedals, and wherever that stopped.
+- It reproduces every crossing on the cloth's face, whether that's up or down, and even if the
+  search for pedals was cut short.
 - Two threads share a shaft exactly when they rise together in every row, and no shaft is empty.
   Shafts are numbered in the order that the threads first use them.
-- No row takes more than two pedals. The type of a row's pedals can't hold a third.
-- A row takes no pedal if nothing is pulled, one if one will do, and otherwise the lowest pair.
-- A loom with a pedal for each different row, on either face, has enough pedals. If that's so face
-  up, the setup is face up. If it's so on the face that's given, there are no pairs. A row where
-  nothing is pulled isn't counted.
-- It's face down only if its count for face up is more than the loom has, and more than it uses.
+- No row takes more than two pedals. A row takes none if nothing is pulled, one if one will do, and
+  otherwise the lowest pair.
+- If the loom has a pedal for each different row on the face that's given, no row takes two. If it
+  has that many for face up, the setup is face up. If it has that many for either face, it's never
+  short of pedals. A row where nothing is pulled isn't counted.
+- It's face down only if the verdict's count of pedals for face up is more than the loom has, and
+  more than face down uses.
 - From row 1, its pedals are met in the order 1, 2, 3, with none skipped or left over, and a pair
   has its smaller number first.
 
@@ -159,26 +166,28 @@ Proved with `--threading`:
   reproduces every crossing on the cloth's face.
 - Threads that move and are alike go to one shaft, the lowest where some like them stay, if any do.
 - A shaft without threads is tied to no pedal, and isn't counted.
-- Pedals are met in order, and each row takes the simplest press, as above. If the face is the same
-  as on a bare loom, so are the number of pedals and the pedal order.
+- Pedals are met in order, and each row takes none, one or the lowest pair, as above. If the face is
+  the same as on a bare loom, so are the number of pedals and the pedal order.
 
 Checked on every run with `--threading`:
 - No fewer moves would do for the face that's given, with any threading, ties and pedal order on the
   loom's shafts. A library chooses which threads keep each shaft, and the program checks the choice
   before it prints anything. It's proved that a choice which passes takes the fewest moves. That the
   check always passes is only tested, and a run would panic if it didn't.
-- By the same check, the face only changes from a bare loom's if that's up and every face-up setup
-  would move more threads. If the loom has a pedal for each different row face down, no face-down
-  setup moves fewer.
+- By the same check, the face differs from a bare loom's only by turning from up to down, and only
+  if every face-up setup would move more threads. If the loom has a pedal for each different row
+  face down, no face-down setup moves fewer threads than the answer does.
 
 Proved of what's printed:
 - The verdict is FITS THE LOOM exactly when the loom has enough shafts and enough pedals for the
-  setup. It gives both counts, and how many are short. For a face-down setup it says so, with the
-  count of pedals or moves for face up. On a threaded loom it says how many threads move.
+  setup that was found. It gives both counts, and how many are short. For a face-down setup it says
+  so, with the count of pedals or moves for face up. On a threaded loom it says how many threads
+  move.
 - "No setup has fewer shafts", "No setup has fewer pedals" and "No setup has fewer than N pedals"
-  are printed only when they're true. That's of every threading, every set of ties and every pedal
-  order, on any number of shafts and with either face up, where each thread is on one shaft, the
-  pedals all raise shafts or all lower them, and at most two are pressed at once.
+  are printed only when they're true. Only these lines rule out other setups. They cover every
+  threading, set of ties and pedal order, on any number of shafts and with either face up. They
+  assume that each thread is on one shaft, that the pedals all raise shafts or all lower them, and
+  that at most two are pressed at once.
 - Read word by word, the sheets give the setup's moves, threading, heddles, ties and pedal order,
   and the picture gives the design's rows. Each pedal's line says `lowers` with `--sinking`, and
   `raises` without it.
@@ -188,16 +197,19 @@ Proved of what's printed:
 - The program writes no file, so a design is never changed.
 
 Proved of the steps:
-- Each repeat, mirror, flip, join or border that isn't refused puts every crossing in its place.
-- One is refused only if it would pass `--max-crossings`, if the edges that a repeat shares differ,
-  or if the sides that a join meets differ in length.
+- Each `repeat`, `mirror`, `flip`, `beside`, `above` or `border` that isn't refused puts every
+  crossing in its place.
+- A step that's written correctly is refused only if it would pass `--max-crossings`, if the edges
+  that a repeat shares differ, or if two shapes that it joins differ in length where they meet.
 
 Only tested:
-- Reading the options and the design file, and turning a recipe's words into steps, including how
-  far `sharing edge` overlaps. Generated recipes are compared with a plain model of the language.
+- Reading the options and the design file, and taking the steps that a line names, in order. That
+  includes how far `sharing edge` overlaps, and that `border NAME around` adds the sides and then
+  the ends. Generated designs are compared with a plain model of the language.
 - That the search finds few pedals, and rules out as many as it can. The proofs would allow a pedal
-  for each different row, with "wasn't ruled out". The exhaustive search is compared with trying all
-  ties on four shafts, and both searches are tried on designs made from a known number of pedals.
+  for each different row, with "wasn't ruled out", and from about 12 pedals up, a design that could
+  fit sometimes gets just that. The search is compared with trying all ties on four shafts, and is
+  tried on designs made from a known number of pedals.
 - That the count for face up is that of the face-up setup, and that face down is given whenever its
   search would find fewer. The choice is compared with searching each face in full, and the verdict
   with trying all ties on both faces, for every set of rows on four threads.
@@ -205,12 +217,12 @@ Only tested:
 - With `--threading`, that face down gets the pedals that its own search would find, that it's given
   whenever those are few enough and it moves fewer threads, and that the count of moves for face up
   isn't too low. The choice is compared with searching each face in full.
-- The sheets' spacing, line breaks and instructions, including the hand to start or count from,
-  which is what prevents a mirror image. A simulated weaver reads the sheets back, threads from that
-  hand or moves just the threads that are listed, weaves on the kind of loom that the ties name, and
-  turns the cloth over if they say so.
+- The sheets' spacing, line breaks and instructions. A simulated weaver reads the sheets back,
+  threads from the hand that they name or moves just the threads that are listed, weaves on the kind
+  of loom that the ties name, and turns the cloth over if they say so.
 - The verdict's other lines, and the messages on standard error.
-- The warnings' words. Which lines of crossings stay on one face is proved.
+- That a thread or a row that stays on one face gets a warning, with the right number. Only the
+  part that picks them out is proved.
 - That a run finishes, in good time and without a panic. It's proved that no row is left without
   pedals, but some indexes and sums are checked as the program runs. test/large.sh,
   test/mixes.sh and test/threading.sh try the largest designs.
