@@ -741,6 +741,18 @@ test "a threading that can't be used is refused, even if the design wouldn't fit
   })
 }
 
+test "an answer that didn't fit is refused, even for a loom that it would fit" with scenarios {
+  with_tool(() => {
+    rows = "##.. .##. ..## #..#"
+    unfit = run_motif(rows, "--shafts 4 --pedals 2").stdout
+    advice = "this answer didn't fit its loom. Give the last answer that you really threaded"
+    expect run_on_warp("##.. ..##", unfit, "--shafts 4 --pedals 2")
+      == refused("warp, line 1: {advice}")
+    expect run_on_warp(rows, "// the twill\n{unfit}", "--shafts 4 --pedals 4 --sinking")
+      == refused("warp, line 2: {advice}")
+  })
+}
+
 test "a threading is for up to 64 shafts, and the design's mistakes come first" with scenarios {
   with_tool(() => {
     expect run_on_warp("#. .#", "64 9", "--shafts 64 --pedals 2").stdout
