@@ -776,6 +776,13 @@ test "warnings follow the moves, and threads that never rise keep their shaft" w
   })
 }
 
+// Up to eight rows, on up to five kinds of thread.
+fn random_picture(edit rng: random.Rng, thread_count: Size) -> List<Text> {
+  bits = List.filled_by(thread_count, _ => rng.below(5))
+  rows = List.filled_by(Size(1 + rng.below(8)), _ => rng.below(32))
+  rows.map(row => bits.map(bit => if (row >> bit) & 1 == 1 { "#" } else { "." }).join(""))
+}
+
 // Each answer is the threading for the next design, and the weaver only ever makes the moves.
 test "a weaver gets design after design from one warp" (seed: u32) with scenarios {
   var rng = random.new(seed)
@@ -783,10 +790,7 @@ test "a weaver gets design after design from one warp" (seed: u32) with scenario
   var threading = on_loom.map(shaft => "{shaft}").join(" ")
   with_tool(
     () => for _ in 0..4 {
-      bits = on_loom.map(_ => rng.below(5))
-      rows = List.filled_by(Size(1 + rng.below(8)), _ => rng.below(32))
-      picture: List<Text> =
-        rows.map(row => bits.map(bit => if (row >> bit) & 1 == 1 { "#" } else { "." }).join(""))
+      picture = random_picture(edit rng, on_loom.size)
       is_sinking = rng.below(2) == 0
       options = "--shafts 6 --pedals {3 + rng.below(4)}{shed_option(is_sinking)}"
       bare = run_motif(picture.join(" "), options)
@@ -812,6 +816,29 @@ test "a weaver gets design after design from one warp" (seed: u32) with scenario
       expect verdict(again).has("  moves:  0 threads") and not again.stdout.contains("MOVES")
     }
   )
+}
+
+// The weaver tries designs with too few shafts or pedals as well, and threads only those that fit.
+test "the latest answer gets sheets only if it's what is on the loom" (seed: u32) with scenarios {
+  var rng = random.new(seed)
+  on_loom = List.filled_by(Size(1 + rng.below(24)), _ => 1 + rng.below(3))
+  with_tool(() => {
+    picture = random_picture(edit rng, on_loom.size).join(" ")
+    loom = "--shafts {3 + rng.below(3)} --pedals {1 + rng.below(5)}{shed_option(rng.below(2) == 0)}"
+    latest = run_on_warp(picture, on_loom.map(shaft => "{shaft}").join(" "), loom)
+
+    next = random_picture(edit rng, on_loom.size)
+    roomy = "--shafts 6 --pedals 8{shed_option(rng.below(2) == 0)}"
+    ran = run_on_warp(next.join(" "), latest.stdout, roomy)
+    if latest.exit_code == 0 {
+      threaded = weaver.read_sheets(latest.stdout).make_moves(on_loom)
+      printed = weaver.read_sheets(ran.stdout)
+      expect printed.make_moves(threaded) == printed.warp() and printed.follow() == next
+    } else {
+      expect ran.exit_code == 2 and ran.stdout == ""
+      expect ran.stderr.starts_with("loom: warp, line 1: ")
+    }
+  })
 }
 
 test "with --sinking, the ties sheet lists the shafts that each pedal lowers" with scenarios {
