@@ -21,6 +21,7 @@ None.
 11. With `--sinking`, I tie each pedal to just the shafts that its line lists, with nothing to work
     out by hand. The rules above then hold on a loom where a shaft is down if any pedal that's
     pressed is tied to it, and is otherwise up.
+12. I never get sheets from a threading file that has the line `DOES NOT FIT THE LOOM`.
 
 ## Other rules that a weaver would notice
 - A design's top row is woven first. Face up, its left thread is at the seated weaver's right hand,
@@ -58,6 +59,8 @@ None.
 - In an earlier answer, the threading sheet runs to the next heading in capitals. Its thread numbers
   have to follow on, and the rest of the answer is ignored. A second `THREADING` line is a mistake,
   since either sheet could be the one on the loom.
-- A threading's own mistakes are reported before a count of threads that differs from the design's.
+- The first line that puts an answer in doubt, such as `DOES NOT FIT THE LOOM` or a second
+  `THREADING`, is reported before any mistake within its sheet. A threading's own mistakes are
+  reported before a count of threads that differs from the design's.
 - Threads that need an empty shaft may not get the lowest one.
 - The lines of the moves sheet aren't padded into columns.

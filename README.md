@@ -52,7 +52,7 @@ two answers mustn't be mixed. Countermarch looms aren't provided for.
 ## Two designs on one warp
 
 `--threading FILE` says what's on the loom now, and the answer then moves as few threads as it can.
-Keep each answer, and give it to the next design:
+Keep each answer that you thread, and give the next design the last one that you really threaded:
 
     ./loom examples/diamonds.txt --shafts 4 --pedals 4 > diamonds.sheets
     ./loom examples/plain.txt --shafts 4 --pedals 4 --threading diamonds.sheets > plain.sheets
@@ -72,6 +72,8 @@ threads do move, a MOVES sheet lists them, and the threading sheet shows the loo
     MOVES
     Move just these threads. Seated at the loom, count from your left hand.
       thread 7 goes from shaft 1 to shaft 5
+
+An answer that says DOES NOT FIT THE LOOM is refused, whatever the options are now.
 
 In place of an answer, you can write out each thread's shaft, starting from your right hand as you
 sit at the loom. Put spaces or line breaks between them. A line that ends with `x 12` stands for 12
@@ -141,8 +143,8 @@ down with that option, and up without it.
 They don't cover two things that the cloth depends on:
 - The hand that the sheets tell you to start or count from, which is what prevents a mirror image.
   That's only tested.
-- Whether the `--threading` file matches your loom. The program takes its word, even if it's an
-  answer that said DOES NOT FIT THE LOOM. So give it the last answer that you really threaded.
+- Whether the `--threading` file matches your loom. The program can't tell that an answer which fits
+  was never threaded. So give it the last answer that you really threaded.
 
 Proved of the setup for a bare loom:
 - It reproduces every crossing on the cloth's face, whether that's up or down, and even if the
@@ -213,7 +215,8 @@ Only tested:
 - That the count for face up is that of the face-up setup, and that face down is given whenever its
   search would find fewer. The choice is compared with searching each face in full, and the verdict
   with trying all ties on both faces, for every set of rows on four threads.
-- Reading a threading, including the hand that an earlier answer names.
+- Reading a threading, including the hand that an earlier answer names, and refusing an answer that
+  didn't fit.
 - With `--threading`, that face down gets the pedals that its own search would find, that it's given
   whenever those are few enough and it moves fewer threads, and that the count of moves for face up
   isn't too low. The choice is compared with searching each face in full.

@@ -16,13 +16,29 @@ pub fn parse(bytes: [u8], loom_shafts: Int, thread_count: Size) -> List<Size> fa
   claim if succeeds { is_for(result, loom_shafts, thread_count) }
 
   lines = text_file.lines_of(text_file.decode(bytes))
-  match lines.filter(line => line.text == "THREADING") {
-    [] => threads_of(lines.map(line => parse_run(line, loom_shafts)), thread_count)
-    [heading] => {
-      below = lines.filter(line => line.number > heading.number)
-      parse_sheet(heading, below, loom_shafts, thread_count)
+  refuse_if_in_doubt(lines)
+  heading = lines.first_where(is_threading_heading)
+    else return threads_of(lines.map(line => parse_run(line, loom_shafts)), thread_count)
+  below = lines.filter(line => line.number > heading.number)
+  parse_sheet(heading, below, loom_shafts, thread_count)
+}
+
+fn is_threading_heading(line: Line) -> Bool { line.text == "THREADING" }
+
+// Fails at the first line which shows that an answer's sheet may not be what's on the loom.
+fn refuse_if_in_doubt(lines: [Line]) {
+  heading = lines.first_where(is_threading_heading)
+  for line in lines {
+    if line.text == "DOES NOT FIT THE LOOM" {
+      fail line.mistake(
+        "this answer didn't fit its loom. Give the last answer that you really threaded"
+      )
     }
-    [_, second, ..] => fail second.mistake("this is a second THREADING sheet. Keep just one")
+
+    first = heading else continue
+    if is_threading_heading(line) and line.number > first.number {
+      fail line.mistake("this is a second THREADING sheet. Keep just one")
+    }
   }
 }
 
