@@ -753,6 +753,39 @@ test "an answer that didn't fit is refused, even for a loom that it would fit" w
   })
 }
 
+test "numbers above or below an answer are refused, but comments and notes aren't" with scenarios {
+  with_tool(() => {
+    rows = "##..## .##..# ..##.. #..##."
+    options = "--shafts 4 --pedals 4"
+    earlier = run_motif(rows, options).stdout
+    advice = "this file has both a threading in numbers and a THREADING sheet. Keep just one"
+    expect run_on_warp(rows, "{earlier}1 2 x 3\n", options) == refused("warp, line 33: {advice}")
+    expect run_on_warp(rows, "// rethreaded\n1 2 1 2 1 2\n\n{earlier}", options)
+      == refused("warp, line 2: {advice}")
+
+    next = "##..#. .##..# ..##.# #..##."
+    noted = "Warp 2, threaded on 3 May\n// 1 2 x 3\n{earlier}12 napkins woven\n"
+    ran = run_on_warp(next, noted, options)
+    expect weaver.read_sheets(ran.stdout).moves == [weaver.Move { thread: 6, from: 2, to: 3 }]
+    expect ran == run_on_warp(next, earlier, options)
+  })
+}
+
+test "the diamonds' answer is refused once a rethreading is noted below it" with scenarios {
+  with_tool(() => {
+    options = "- --shafts 4 --pedals 4"
+    earlier = run_command(options, input: diamonds).stdout
+    write_file("warp", "{earlier}1 2 x 21\n1\n")
+    ran = run_command("{options} --threading warp", input: diamonds)
+    expect ran.exit_code == 2 and ran.stdout == ""
+    expect ran.stderr.starts_with("loom: warp, line {earlier.lines().size + 1}: ")
+
+    write_file("warp", "1 2 x 21\n1\n")
+    expect verdict(run_command("{options} --threading warp", input: diamonds))
+      .has("  moves:  19 threads")
+  })
+}
+
 test "a threading is for up to 64 shafts, and the design's mistakes come first" with scenarios {
   with_tool(() => {
     expect run_on_warp("#. .#", "64 9", "--shafts 64 --pedals 2").stdout
