@@ -1,3 +1,4 @@
+import random
 import ./grid { Grid }
 import ./setup
 import ./sheets
@@ -107,4 +108,39 @@ test "a sheet that names no hand is refused, and so are two answers in one file"
   expect read_warp("THREADING\nthreads 1-2: 1 2", 2) fails Mistake { line: 2, .. }
   expect read_warp("1 2\nTHREADING", 2) fails Mistake { line: 2, .. }
   expect read_warp(answer + answer, 2) fails Mistake { line: 11, .. }
+}
+
+// The sheets for a random design on up to 12 shafts, and their threading from the right hand. The
+// last row takes a pedal only face up, so one pedal fewer turns the cloth face down.
+fn printed_sheets(edit rng: random.Rng) -> (Text, List<Size>) {
+  threads = List.filled_by(Size(1 + rng.below(40)), _ => rng.below(12))
+  kinds = Set.of(threads).keys()
+  design = Grid.new(
+    kinds.size + 1,
+    threads.size,
+    (row, at) => row == kinds.size or kinds[row] == threads[at],
+  )
+  found = setup.compile(design, kinds.size + rng.below(2), 0)
+  warp = if found.face is :up { found.threading } else { found.threading.reversed() }
+  (sheets.write(found), warp)
+}
+
+// A line of a threading in numbers, as a weaver might write it. The loom may lack its shafts.
+fn line_of_numbers(edit rng: random.Rng) -> Text {
+  var words: List<Text> = List.filled_by(Size(1 + rng.below(4)), _ => "{rng.below(15)}")
+  if rng.below(2) == 0 { words.append(["x", "{rng.below(30)}"]) }
+  gap = [" ", "\t", " \u{a0}"][rng.below(3)]
+  gap.repeat(rng.below(2)) + words.join(gap) + ["", " // rethreaded"][rng.below(2)]
+}
+
+test "a line of numbers is refused wherever it's put in an answer" (seed: u32) {
+  var rng = random.new(seed)
+  (printed, threads) = printed_sheets(edit rng)
+  lines = printed.lines()
+  for at in 0..=lines.size {
+    source = (lines[..at] + [line_of_numbers(edit rng)] + lines[at..]).join("\n")
+    expect parse(source, 12, threads.size) fails Mistake { line, message }
+      and line == at + 1
+      and message.ends_with("Keep just one")
+  }
 }
