@@ -21,7 +21,8 @@ None.
 11. With `--sinking`, I tie each pedal to just the shafts that its line lists, with nothing to work
     out by hand. The rules above then hold on a loom where a shaft is down if any pedal that's
     pressed is tied to it, and is otherwise up.
-12. I never get sheets from a threading file that has the line `DOES NOT FIT THE LOOM`.
+12. I never get sheets from a threading file that has the line `DOES NOT FIT THE LOOM`, or
+    both a THREADING sheet and a line of nothing but numbers, with or without an `x` and a count.
 
 ## Other rules that a weaver would notice
 - A design's top row is woven first. Face up, its left thread is at the seated weaver's right hand,
@@ -57,8 +58,10 @@ None.
   If that search is cut short before it finds few enough pedals, face down counts as not fitting.
 - A threading's `x` is a small letter with a space on each side, and it repeats just its own line.
 - In an earlier answer, the threading sheet runs to the next heading in capitals. Its thread numbers
-  have to follow on, and the rest of the answer is ignored. A second `THREADING` line is a mistake,
+  have to follow on, and the other sheets are ignored. A second `THREADING` line is a mistake,
   since either sheet could be the one on the loom.
+- Beside an answer, any word of digits is a number, even if the loom has no such shaft. So `2027`
+  alone on a line is refused. Other lines, such as `2027-01-07`, `1,2` or `1 2 x21`, are notes.
 - The first line that puts an answer in doubt, such as `DOES NOT FIT THE LOOM` or a second
   `THREADING`, is reported before any mistake within its sheet. A threading's own mistakes are
   reported before a count of threads that differs from the design's.

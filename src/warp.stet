@@ -39,8 +39,29 @@ fn refuse_if_in_doubt(lines: [Line]) {
     if is_threading_heading(line) and line.number > first.number {
       fail line.mistake("this is a second THREADING sheet. Keep just one")
     }
+
+    if is_just_numbers(line) {
+      fail line.mistake(
+        "this file has both a threading in numbers and a THREADING sheet. Keep just one"
+      )
+    }
   }
 }
+
+// A number counts even if it can't be a shaft, since a threading with a slip still isn't a note.
+fn is_just_numbers(line: Line) -> Bool {
+  words = unicode.words(line.text)
+  numbers = if has_copies(words) {
+    words[..words.size - 2] + [words[words.size - 1]]
+  } else {
+    words
+  }
+
+  numbers.all(word => word.bytes.all(c => c.is_digit()))
+}
+
+// Whether a line of these words ends as `1 2 x 12` does.
+fn has_copies(words: [Str]) -> Bool { words.size >= 3 and words[words.size - 2] == "x" }
 
 // Reads the threading sheet of an earlier answer, which runs until the next heading.
 fn parse_sheet(heading: Line, below: [Line], loom_shafts: Int, thread_count: Size) -> List<Size> {
@@ -80,7 +101,7 @@ fn parse_run(line: Line, loom_shafts: Int) -> Run {
   }
 
   words = unicode.words(line.text)
-  if words.size < 3 or words[words.size - 2] != "x" {
+  if not has_copies(words) {
     return Run { line, shafts: parse_shafts(line, words, loom_shafts), copies: 1 }
   }
 

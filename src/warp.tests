@@ -106,7 +106,8 @@ test "a sheet that names no hand is refused, and so are two answers in one file"
   answer = earlier_answer("right", "threads 1-2: 1 2")
   expect read_warp(earlier_answer("other", "threads 1-2: 1 2"), 2) fails Mistake { line: 4, .. }
   expect read_warp("THREADING\nthreads 1-2: 1 2", 2) fails Mistake { line: 2, .. }
-  expect read_warp("1 2\nTHREADING", 2) fails Mistake { line: 2, .. }
+  expect read_warp("Warp 2\nTHREADING", 2) fails Mistake { line: 2, .. }
+  expect read_warp("1 2\nTHREADING", 2) fails Mistake { line: 1, .. }
   expect read_warp(answer + answer, 2) fails Mistake { line: 11, .. }
 }
 
@@ -142,5 +143,16 @@ test "a line of numbers is refused wherever it's put in an answer" (seed: u32) {
     expect parse(source, 12, threads.size) fails Mistake { line, message }
       and line == at + 1
       and message.ends_with("Keep just one")
+  }
+}
+
+test "beside an answer, a number needn't be a shaft, and a line with anything else is a note" {
+  answer = earlier_answer("right", "threads 1-2: 1 2")
+  for numbers in ["2027", "0 x 0", "99999999999999999999"] {
+    expect read_warp(answer + numbers, 2) fails Mistake { line: 9, .. }
+  }
+
+  for note in ["2027-01-07", "1,2", "1 2 x21", "40 x 60 cm", "40 x wide", "x 2", "x"] {
+    expect read_warp(answer + note, 2) == [1, 2]
   }
 }
