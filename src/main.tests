@@ -786,6 +786,35 @@ test "the diamonds' answer is refused once a rethreading is noted below it" with
   })
 }
 
+test "an answer that's cut short in its last shaft is refused" with scenarios {
+  with_tool(() => {
+    diagonal = List.filled_by(12, at => "{".".repeat(at)}#{".".repeat(11 - at)}").join(" ")
+    options = "--shafts 12 --pedals 12"
+    cut = run_motif(diagonal, options).stdout.cut_text("2\n\nHEDDLES").0
+    expect cut.ends_with("\n  threads 11-12:  11  1")
+    expect run_on_warp(diagonal, cut, options) == refused(
+      "warp, line 9: the file ends with no line break, so this sheet may have been cut short"
+    )
+    expect verdict(run_on_warp(diagonal, "{cut}2\n", options)).has("  moves:  0 threads")
+  })
+}
+
+test "a sheet alone is accepted with its line break, and numbers need none" with scenarios {
+  with_tool(() => {
+    options = "--shafts 4 --pedals 4"
+    instructions = "The shaft for each thread. Seated at the loom, start from your left hand."
+    sheet = "THREADING\n{instructions}\n  threads 1-6:  2  1  4  3  2  1\n"
+    from_sheet = run_on_warp("##..#. .##..# ..##.# #..##.", sheet, options)
+    expect from_sheet.stdout.contains("your right hand.\n  threads 1-6:  1  2  3  4  1  3\n")
+    expect weaver.read_sheets(from_sheet.stdout).moves
+      == [weaver.Move { thread: 6, from: 2, to: 3 }]
+
+    from_numbers = run_on_warp("##..## .##..# ..##.. #..##.", "4 3 2 1 4 3", options)
+    expect verdict(from_numbers)[4..] == ["  moves:  0 threads"]
+    expect from_numbers.stdout.contains("your right hand.\n  threads 1-6:  4  3  2  1  4  3\n")
+  })
+}
+
 test "a threading is for up to 64 shafts, and the design's mistakes come first" with scenarios {
   with_tool(() => {
     expect run_on_warp("#. .#", "64 9", "--shafts 64 --pedals 2").stdout
