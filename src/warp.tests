@@ -156,3 +156,21 @@ test "beside an answer, a number needn't be a shaft, and a line with anything el
     expect read_warp(answer + note, 2) == [1, 2]
   }
 }
+
+test "wherever an answer is cut short, it's refused or gives its own threading" (seed: u32) {
+  var rng = random.new(seed)
+  (printed, threads) = printed_sheets(edit rng)
+  end = ["\n", "\r\n", "\r", "\u{2028}"][rng.below(4)]
+  saved = printed.replace("\n", end)
+
+  // The sheet is whole once its last line has ended, and a CR is enough for that.
+  whole = saved.cut_text("{end}{end}HEDDLES").0.size + if end == "\r\n" { 1 } else { end.size }
+  for size in 0..=saved.size {
+    cut = saved.bytes[..size]
+    if size >= whole and cut.utf8() is not none {
+      expect parse(cut, 12, threads.size) == threads
+    } else {
+      expect parse(cut, 12, threads.size) fails Mistake { .. }
+    }
+  }
+}
