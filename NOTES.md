@@ -23,6 +23,7 @@ None.
     pressed is tied to it, and is otherwise up.
 12. I never get sheets from a threading file that has the line `DOES NOT FIT THE LOOM`, or
     both a THREADING sheet and a line of nothing but numbers, with or without an `x` and a count.
+    Nor do I from one that ends on a `threads` line of that sheet, with no line break after it.
 
 ## Other rules that a weaver would notice
 - A design's top row is woven first. Face up, its left thread is at the seated weaver's right hand,
@@ -61,7 +62,8 @@ None.
   have to follow on, and the other sheets are ignored. A second `THREADING` line is a mistake,
   since either sheet could be the one on the loom.
 - Beside an answer, any word of digits is a number, even if the loom has no such shaft. So `2027`
-  alone on a line is refused. Other lines, such as `2027-01-07`, `1,2` or `1 2 x21`, are notes.
+  alone on a line is refused, and so is a row of the picture that was cut off after its number.
+  Other lines, such as `2027-01-07`, `1,2` or `1 2 x21`, are notes.
 - The first line that puts an answer in doubt, such as `DOES NOT FIT THE LOOM` or a second
   `THREADING`, is reported before any mistake within its sheet. A threading's own mistakes are
   reported before a count of threads that differs from the design's.

@@ -75,7 +75,8 @@ threads do move, a MOVES sheet lists them, and the threading sheet shows the loo
 
 An answer that says DOES NOT FIT THE LOOM is refused, whatever the options are now. You can add
 comments and notes in words to an answer, but not a line of nothing but numbers, which could be
-another threading.
+another threading. The THREADING sheet alone will do, so long as a line break follows its last
+`threads` line. Without one it may have been cut short, and is refused.
 
 In place of an answer, you can write out each thread's shaft, starting from your right hand as you
 sit at the loom. Put spaces or line breaks between them. A line that ends with `x 12` stands for 12
@@ -218,7 +219,7 @@ Only tested:
   search would find fewer. The choice is compared with searching each face in full, and the verdict
   with trying all ties on both faces, for every set of rows on four threads.
 - Reading a threading, including the hand that an earlier answer names, and refusing an answer that
-  didn't fit or has numbers beside it.
+  didn't fit, has numbers beside it or was cut short.
 - With `--threading`, that face down gets the pedals that its own search would find, that it's given
   whenever those are few enough and it moves fewer threads, and that the count of moves for face up
   isn't too low. The choice is compared with searching each face in full.

@@ -4,8 +4,8 @@ import unicode
 // Something in the file that the weaver has to correct. Lines are counted from 1.
 pub data Mistake { line: Int?, message: Text }
 
-// A line of the file, without its comment or the spaces around it.
-pub data Line { number: Int, text: Str }
+// A line of the file, without its comment or the spaces around it. Only the last can lack a break.
+pub data Line { number: Int, text: Str, has_break: Bool }
 
 pub fn Line.mistake(self, message: Str) -> Mistake { Mistake { line: @number, message } }
 
@@ -23,9 +23,13 @@ fn split_lines(source: Str) -> List<Str> {
 
 pub fn lines_of(source: Str) -> List<Line> {
   var lines = List<Line>()
-  for index, line in split_lines(source) {
+  all = split_lines(source)
+  for index, line in all {
     text = unicode.trim(line.cut_text("//").0)
-    if not text.is_empty() { lines.push(Line { number: index + 1, text }) }
+
+    // Any other break at the end of the file is followed by an empty line.
+    has_break = index + 1 < all.size or source.ends_with("\n")
+    if not text.is_empty() { lines.push(Line { number: index + 1, text, has_break }) }
   }
 
   lines

@@ -81,6 +81,11 @@ fn parse_sheet(heading: Line, below: [Line], loom_shafts: Int, thread_count: Siz
 
     if line.text.bytes.all(c => c is 'A'..='Z' | ' ') { break }
 
+    // A last shaft that has lost a digit would still be read as a shaft.
+    if line.text.starts_with("threads") and not line.has_break {
+      fail line.mistake("the file ends with no line break, so this sheet may have been cut short")
+    }
+
     words = unicode.words(line.text)
     last = listed + words.size - 2
     if words.size < 3 or words[..2] != ["threads", "{listed + 1}-{last}:"] {

@@ -167,10 +167,20 @@ test "wherever an answer is cut short, it's refused or gives its own threading" 
   whole = saved.cut_text("{end}{end}HEDDLES").0.size + if end == "\r\n" { 1 } else { end.size }
   for size in 0..=saved.size {
     cut = saved.bytes[..size]
-    if size >= whole and cut.utf8() is not none {
-      expect parse(cut, 12, threads.size) == threads
-    } else {
+    if size < whole or cut.utf8() is none {
       expect parse(cut, 12, threads.size) fails Mistake { .. }
+    } else if saved[..size].split_text(end).last()?.trim().to_u64() is not none {
+      // A row of the picture has been cut down to its number, which could be a threading.
+      expect parse(cut, 12, threads.size) fails Mistake { message, .. }
+        and message.ends_with("Keep just one")
+    } else {
+      expect parse(cut, 12, threads.size) == threads
     }
   }
+}
+
+test "only a last line of threads needs a line break, even if a comment or a space follows it" {
+  sheet = earlier_answer("right", "threads 1-2: 1 2").cut_text("\n\nHEDDLES").0
+  expect read_warp(sheet + each(" ", " // done"), 2) fails Mistake { line: 5, .. }
+  expect read_warp(sheet + each("\n ", "\n// done", " // done\n"), 2) == [1, 2]
 }
