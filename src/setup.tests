@@ -146,3 +146,28 @@ test "of the faces that have few enough pedals, the one with fewer moves is give
     }
   }
 }
+
+// Any shafts in any order, one to a row, on so many kinds of thread. Some threads and rows come
+// twice, and one kind may be in no row.
+fn one_shaft_a_row(edit rng: random.Rng, kind_count: Size, mark: Bool) -> Grid {
+  kinds = List.filled_by(kind_count, kind => kind)
+  var threads = kinds + rng.sample(kinds, Size(rng.below(kind_count)))
+  var rows = kinds[min(rng.below(2), kind_count - 1)..] + [kind_count - 1]
+  rng.shuffle(edit threads)
+  rng.shuffle(edit rows)
+  Grid.new(rows.size, threads.size, (row, at) => (rows[row] == threads[at]) == mark)
+}
+
+// With so few steps, a fit can't be down to the luck of a search.
+test "one shaft up or down in each row fits a loom with a pair of pedals for each" (seed: u32) {
+  var rng = random.new(seed)
+  for shaft_count in 1..=64 {
+    design = one_shaft_a_row(edit rng, shaft_count, rng.below(2) == 0)
+    var fewest = 2
+    while fewest * (fewest - 1) / 2 < shaft_count { fewest += 1 }
+
+    loom_pedals = fewest + [0, rng.below(shaft_count)][rng.below(2)]
+    setup = compile(design, loom_pedals, [0, 5_000][rng.below(2)], Shed.all[rng.below(2)])
+    expect setup.shaft_count == shaft_count and setup.ties.size <= loom_pedals
+  }
+}
