@@ -24,6 +24,8 @@ None.
 12. I never get sheets from a threading file that has the line `DOES NOT FIT THE LOOM`, or
     both a THREADING sheet and a line of nothing but numbers, with or without an `x` and a count.
     Nor do I from one that ends on a `threads` line of that sheet, with no line break after it.
+13. If every row has just one shaft up, or every row just one down, a design of up to 64 shafts fits
+    a loom that has the shafts, and as many pairs of pedals as the design has shafts.
 
 ## Other rules that a weaver would notice
 - A design's top row is woven first. Face up, its left thread is at the seated weaver's right hand,
@@ -45,6 +47,8 @@ None.
 - The same design, threading and options always give the same sheets.
 - Pairs of pedals aren't searched for above 64 shafts, or above about 17,000 different rows unless
   `--effort` is raised. Each different row then gets its own pedal.
+- A satin's ties are tried on a face only if the search leaves it short of pedals. They're then
+  given if they take fewer pedals than the search's, even if that's still too many.
 - A name begins with a letter, and goes on with letters, digits, `-`, `_` or an apostrophe. Case
   doesn't matter, and `'`, `’`, `ʼ` and `ꞌ` are the same apostrophe, but accents matter. It's defined
   once, above its first use.

@@ -19,6 +19,10 @@ Each row takes one pedal if the loom has enough for that. Otherwise the program 
 pedals, with up to two pressed at once. That takes up to about two seconds for each face, and
 usually settles the matter up to about 12 pedals. `--effort 10` searches ten times as long.
 
+The search can miss a setup that would fit. But at any effort, a satin fits if the loom has the
+shafts, and as many pairs of pedals as the design has shafts. That's any design of up to 64 shafts
+in which every row has just one shaft up, or every row just one down. Seven pedals make 21 pairs.
+
 On a bare loom, face up comes first. If that uses more pedals than the loom has, a setup is worked
 out face down too, by the same rules and with the same threading, even if shafts are short. There a
 thread rises where the design has `.`. You get that setup if it uses fewer pedals than face up,
@@ -215,6 +219,7 @@ Only tested:
   for each different row, with "wasn't ruled out", and from about 12 pedals up, a design that could
   fit sometimes gets just that. The search is compared with trying all ties on four shafts, and is
   tried on designs made from a known number of pedals.
+- That satins fit. They're drawn on every number of shafts up to 64.
 - That the count for face up is that of the face-up setup, and that face down is given whenever its
   search would find fewer. The choice is compared with searching each face in full, and the verdict
   with trying all ties on both faces, for every set of rows on four threads.

@@ -25,11 +25,20 @@ test "a fit that wasn't ruled out on just one of the faces is still said to be p
 
 test "the floor for face up isn't quoted when face down may go below it" {
   // The search soon rules out 7 pedals face up. Face down 7 are enough, but it doesn't find them.
-  design = Grid.new(16, 16, (row, thread) => row == thread)
-  expect Loom { shafts: 16, pedals: 7 }.summary(compiler.compile(design, 7, 100_000))[3..6] == [
+  // The last thread, which rises in two rows, keeps this from being a satin.
+  design = Grid.new(16, 17, (row, thread) => row == thread or (thread == 16 and row is 0 | 5))
+  expect Loom { shafts: 17, pedals: 7 }.summary(compiler.compile(design, 7, 100_000))[3..6] == [
     "  pedals: uses 16, and the loom has 7 (9 too few)",
     "No setup has fewer than 6 pedals, but one with 7 wasn't ruled out.",
     "To search for longer, raise --effort.",
+  ]
+}
+
+test "a satin that doesn't fit is said to use the pedals that it would fit" {
+  design = Grid.new(16, 16, (row, thread) => row == thread)
+  expect Loom { shafts: 16, pedals: 5 }.summary(compiler.compile(design, 5, 100_000))[3..5] == [
+    "  pedals: uses 7, and the loom has 5 (2 too few)",
+    "  face:   down, since face up uses 16 pedals",
   ]
 }
 

@@ -1,7 +1,8 @@
 // Chooses the pedals for a design's lifts.
 //
 // The exhaustive search goes first, and usually settles the matter up to about 12 pedals. If it
-// doesn't finish, its floor is kept, and a quicker search finds the ties.
+// doesn't finish, its floor is kept, and a quicker search finds the ties. If those are too many for
+// the loom, the ties that weavers know for the design's structure are tried too.
 //
 // Finding the fewest pedals is a hard problem, so the work is limited. It's counted in steps and
 // not in seconds, so that a design gets the same sheets on every computer.
@@ -11,6 +12,7 @@ import ./exhaustive
 import ./improve
 import ./masks { Mask }
 import ./pedals { Pedaling, Press }
+import ./structures
 
 // `floor` is a number of pedals that no setup can go below.
 pub data Found { pedaling: Pedaling, floor: Size }
@@ -39,18 +41,42 @@ pub fn choose_pedals(
   proof counted_floor_is_true(simple.ties, shaft_count, counted)
 
   // One foot is easier to weave with than two, so pedals are only saved when they have to be.
-  is_needed = simple.ties.size > loom_pedals
-
-  // Even using the search's answer means comparing each lift with each pedal.
-  is_affordable = shaft_count <= masks.max_shafts and lifts.size <= steps / lifts.size
-  if not (is_needed and is_affordable) { return Found { pedaling: simple, floor: counted } }
+  if simple.ties.size <= loom_pedals or shaft_count > masks.max_shafts {
+    return Found { pedaling: simple, floor: counted }
+  }
 
   rising = simple.ties.map(tie => masks.of(tie))
-  (ties, floor) = fewest_ties(rising, counted, steps, to_beat)
-  proof searched_floor_is_true(simple.ties, rising, shaft_count, counted, floor)
 
-  needed = without_spares(ties.sorted(), lifts)
-  Found { pedaling: in_order_of_use(needed, lifts, shaft_count), floor }
+  // Even using the search's answer means comparing each lift with each pedal.
+  var best = if lifts.size <= steps / lifts.size {
+    (ties, floor) = fewest_ties(rising, counted, steps, to_beat)
+    proof searched_floor_is_true(simple.ties, rising, shaft_count, counted, floor)
+    Found { pedaling: pedaling_with(ties, lifts, shaft_count), floor }
+  } else {
+    Found { pedaling: simple, floor: counted }
+  }
+
+  count = best.pedaling.ties.size
+  is_settled = best.floor >= count or (to_beat is some(other) and best.floor >= other)
+  if count <= loom_pedals or is_settled { return best }
+
+  for ties in structures.ties_for(rising, shaft_count) {
+    pedaling = pedaling_with(ties, lifts, shaft_count)
+    if pedaling.ties.size < best.pedaling.ties.size { best.pedaling = pedaling }
+  }
+
+  best
+}
+
+// Returns the pedals for each lift, from those of these ties that are needed.
+fn pedaling_with(ties: [Mask], lifts: [List<Bool>], shaft_count: Size) -> Pedaling {
+  proved require shaft_count <= masks.max_shafts
+  proved require every lift in lifts { lift.size == shaft_count }
+  proved require suffice_for(ties, lifts)
+  claim result.serves(lifts, shaft_count)
+  claim pedals.are_met_in_order(result.presses, result.ties.size)
+
+  in_order_of_use(without_spares(ties.sorted(), lifts), lifts, shaft_count)
 }
 
 // n pedals, pressed alone or in pairs, make at most n(n + 1)/2 lifts.
