@@ -171,3 +171,30 @@ test "one shaft up or down in each row fits a loom with a pair of pedals for eac
     expect setup.shaft_count == shaft_count and setup.ties.size <= loom_pedals
   }
 }
+
+// Each thread is in one of two sets, and each set has a few ways to be pulled, which the rows pair
+// at random. Returns the design, and the pedals that it takes with a foot for each set.
+fn two_weaves(edit rng: random.Rng, thread_count: u8, mark: Bool) -> (Grid, Int) {
+  every_thread = (1 << thread_count) - 1
+  left = rng.below(every_thread + 1)
+  sets = [left, every_thread - left]
+  ways = sets.map(set => List.filled_by(Size(1 + rng.below(12)), _ => rng.below(1 << 16) & set))
+  rows = List.filled_by(Size(1 + rng.below(100)), _ => {
+    ways.sum(choices => choices[rng.below(choices.size)])
+  })
+
+  pedal_count = sets.sum(set => Set.of(rows.map(row => row & set)).count(way => way != 0))
+  design =
+    Grid.new(rows.size, thread_count, (row, thread) => ((rows[row] >> thread) & 1 == 1) == mark)
+  (design, pedal_count)
+}
+
+// With so few steps, a fit can't be down to the luck of a search.
+test "two sets of shafts fit a loom with a pedal for each way that each is pulled" (seed: u32) {
+  var rng = random.new(seed)
+  for thread_count in 1..=16 {
+    (design, pedal_count) = two_weaves(edit rng, u8(thread_count), rng.below(2) == 0)
+    setup = compile(design, pedal_count, [0, 10_000][rng.below(2)], Shed.all[rng.below(2)])
+    expect setup.ties.size <= pedal_count
+  }
+}
