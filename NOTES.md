@@ -26,6 +26,9 @@ None.
     Nor do I from one that ends on a `threads` line of that sheet, with no line break after it.
 13. If every row has just one shaft up, or every row just one down, a design of up to 64 shafts fits
     a loom that has the shafts, and as many pairs of pedals as the design has shafts.
+14. A design of up to 16 shafts fits a loom that has the shafts, if they can be split into two sets
+    so that, on either face, there's a pedal for each different way that each set is pulled. A set
+    that isn't pulled at all takes no pedal.
 
 ## Other rules that a weaver would notice
 - A design's top row is woven first. Face up, its left thread is at the seated weaver's right hand,
@@ -46,9 +49,10 @@ None.
 - Keywords and sheets are in English. Motifs can have names such as `pájaro` or `k'an`.
 - The same design, threading and options always give the same sheets.
 - Pairs of pedals aren't searched for above 64 shafts, or above about 17,000 different rows unless
-  `--effort` is raised. Each different row then gets its own pedal.
-- A satin's ties are tried on a face only if the search leaves it short of pedals. They're then
-  given if they take fewer pedals than the search's, even if that's still too many.
+  `--effort` is raised. Each different row then gets its own pedal, unless rule 14's split takes
+  fewer.
+- The ties of rules 13 and 14 are tried on a face only if it's still short of pedals after any
+  search. They're then given if they take fewer pedals, even if that's still too many.
 - A name begins with a letter, and goes on with letters, digits, `-`, `_` or an apostrophe. Case
   doesn't matter, and `'`, `’`, `ʼ` and `ꞌ` are the same apostrophe, but accents matter. It's defined
   once, above its first use.

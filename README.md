@@ -19,9 +19,13 @@ Each row takes one pedal if the loom has enough for that. Otherwise the program 
 pedals, with up to two pressed at once. That takes up to about two seconds for each face, and
 usually settles the matter up to about 12 pedals. `--effort 10` searches ten times as long.
 
-The search can miss a setup that would fit. But at any effort, a satin fits if the loom has the
-shafts, and as many pairs of pedals as the design has shafts. That's any design of up to 64 shafts
-in which every row has just one shaft up, or every row just one down. Seven pedals make 21 pairs.
+The search can miss a setup that would fit. But at any effort, these fit a loom that has the shafts:
+- A satin of up to 64 shafts, if the loom has as many pairs of pedals as the design has shafts. That
+  means any design in which every row has just one shaft up, or every row just one down. Seven
+  pedals make 21 pairs.
+- Two weaves with a foot for each, on up to 16 shafts. That means that the shafts can be split into
+  two sets so that, on one face or the other, there's a pedal for each different way that each set
+  is pulled.
 
 On a bare loom, face up comes first. If that uses more pedals than the loom has, a setup is worked
 out face down too, by the same rules and with the same threading, even if shafts are short. There a
@@ -219,7 +223,8 @@ Only tested:
   for each different row, with "wasn't ruled out", and from about 12 pedals up, a design that could
   fit sometimes gets just that. The search is compared with trying all ties on four shafts, and is
   tried on designs made from a known number of pedals.
-- That satins fit. They're drawn on every number of shafts up to 64.
+- That satins fit, and two weaves with a foot for each. Both are generated at every width, on either
+  face and with and without `--sinking`.
 - That the count for face up is that of the face-up setup, and that face down is given whenever its
   search would find fewer. The choice is compared with searching each face in full, and the verdict
   with trying all ties on both faces, for every set of rows on four threads.

@@ -15,10 +15,11 @@ test "a search that's cut short says what it did and didn't rule out" {
 
 test "a fit that wasn't ruled out on just one of the faces is still said to be possible" {
   // Seven lifts take four pedals by counting, but on one face a row takes none, and leaves six.
-  for (plain_row, face) in [("....", compiler.Face.up), ("####", compiler.Face.down)] {
-    unsearched = compiler.compile(drawn("##.. .##. ..## #..# #.#. .#.# {plain_row}"), 3, 0)
+  twill = "###... .###.. ..###. ...### #...## ##...#"
+  for (plain_row, face) in [("......", compiler.Face.up), ("######", compiler.Face.down)] {
+    unsearched = compiler.compile(drawn("{twill} {plain_row}"), 3, 0)
     expect unsearched.face == face and unsearched.ties.size == 6
-    expect Loom { shafts: 4, pedals: 3 }.summary(unsearched)
+    expect Loom { shafts: 6, pedals: 3 }.summary(unsearched)
       .has("No setup has fewer than 3 pedals, but one with 3 wasn't ruled out.")
   }
 }

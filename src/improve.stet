@@ -5,6 +5,7 @@
 // at each swap, which drives the search out of most dead ends. From the rest, it starts again.
 import random
 import ./masks { Mask, is_within }
+import ./structures
 
 // Making a list takes about as long as this many comparisons.
 const steps_per_list = 20
@@ -58,26 +59,8 @@ fn starting_ties(lifts: [Mask]) -> List<Mask> {
   for split in 1..masks.max_shafts {
     invariant masks.can_raise_all(best, lifts)
 
-    first_shafts = (u64(1) << split) - 1
-    var parts = Set<Mask>()
-    for at, lift in lifts {
-      invariant every done in lifts[..at] {
-        any left in parts {
-          any right in parts { left | right == done }
-        }
-      }
-
-      for part in [lift & first_shafts, lift & ~first_shafts] {
-        if part != 0 { parts.add(part) }
-      }
-
-      spec (low, high) = (lift & first_shafts, lift & ~first_shafts)
-      prove low | high == lift
-        and (low != 0 or high | high == lift)
-        and (high != 0 or low | low == lift)
-    }
-
-    if parts.size < best.size { best = parts.keys() }
+    ties = structures.split_ties(lifts, (u64(1) << split) - 1)
+    if ties.size < best.size { best = ties }
   }
 
   best
