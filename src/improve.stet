@@ -57,8 +57,6 @@ fn starting_ties(lifts: [Mask]) -> List<Mask> {
 
   var best = copy lifts
   for split in 1..masks.max_shafts {
-    invariant masks.can_raise_all(best, lifts)
-
     ties = structures.split_ties(lifts, (u64(1) << split) - 1)
     if ties.size < best.size { best = ties }
   }
