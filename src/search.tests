@@ -17,6 +17,17 @@ test "wherever the searches stop, the floor is true and each pedal is used" (see
   }
 }
 
+test "the search's pedals are kept if they fit, and otherwise only give way to fewer" (seed: u32) {
+  rows = planted_lifts(seed, 8, 12, 40)
+  lifts = rows.map(row => masks.to_list(row, 8))
+  (ties, _) = fewest_ties(rows, floor_by_counting(rows.size), 2_000, none)
+  searched = pedaling_with(ties, lifts, 8)
+  for loom_pedals in 1..rows.size {
+    found = choose_pedals(lifts, 8, loom_pedals, 2_000).pedaling
+    expect found == searched or max(found.ties.size, loom_pedals) < searched.ties.size
+  }
+}
+
 // The search is cut short here, and leaves 20 ties. With all of them on offer, each is in the
 // lowest pair for some row.
 test "a spare pedal isn't kept just to give a row a lower pair" {
