@@ -64,7 +64,8 @@ None.
   shape is already over `--max-crossings`.
 - The picture is never wrapped, however wide the cloth is.
 - With `--threading`, face down is searched only if face up is short of pedals or moves more threads.
-  If that search is cut short before it finds few enough pedals, face down counts as not fitting.
+  If that search is cut short before it finds few enough pedals, face down counts as not fitting,
+  unless rule 13 or 14 gives it few enough.
 - A threading's `x` is a small letter with a space on each side, and it repeats just its own line.
 - In an earlier answer, the threading sheet runs to the next heading in capitals. Its thread numbers
   have to follow on, and the other sheets are ignored. A second `THREADING` line is a mistake,

@@ -241,4 +241,4 @@ Only tested:
   part that picks them out is proved.
 - That a run finishes, in good time and without a panic. It's proved that no row is left without
   pedals, but some indexes and sums are checked as the program runs. test/large.sh,
-  test/mixes.sh and test/threading.sh try the largest designs.
+  test/mixes.sh, test/threading.sh and test/two_weaves.sh try the largest designs.

@@ -1,5 +1,8 @@
 # Reviews
 
+The owner has since answered all six questions below. 1, 3, 5 and 6 are mended, as NOTES.md's rules
+12 and 14 say, and 2 and 4 need no change.
+
 ## 2027-01-07, at 328fe9a: no bug found
 
 ### What was tried
