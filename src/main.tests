@@ -450,6 +450,165 @@ test "any recipe is woven as a plain model of the language has it" (
   })
 }
 
+test "a border goes around a mirrored motif" with scenarios {
+  expected = """
+    FITS THE LOOM
+      cloth:  9 threads by 7 rows
+      shafts: uses 4, and the loom has 8
+      pedals: uses 4, and the loom has 8
+
+    THREADING
+    The shaft for each thread. Seated at the loom, start from your right hand.
+      threads 1-9:  1  2  1  3  4  3  1  2  1
+
+    HEDDLES
+      shaft 1 carries 4 threads
+      shaft 2 carries 2 threads
+      shaft 3 carries 2 threads
+      shaft 4 carries 1 thread
+
+    PEDAL TIES
+      pedal 1 raises shafts 1 4
+      pedal 2 raises shafts 2 3
+      pedal 3 raises shafts 1 3
+      pedal 4 raises shafts 2 3 4
+
+    PEDAL ORDER
+    The pedals for each row.
+      rows 1-7:  1  2  3  4  1  2  1
+
+    CLOTH
+    Rebuilt from the sheets above. # is a thread over the row, and . is one under.
+    Thread 1 is at the left. Row 1 is woven first, so you'll see it grow upside down.
+      1  #.#.#.#.#
+      2  .#.#.#.#.
+      3  #.##.##.#
+      4  .#.###.#.
+      5  #.#.#.#.#
+      6  .#.#.#.#.
+      7  #.#.#.#.#
+
+    """
+  source = "motif peak\n##.\n.##\n#.#\nmotif plain\n#.\n.#\n"
+    + "weave peak, mirror across sharing edge, border plain around\n"
+  with_tool(() => {
+    expect run_command("- --shafts 8 --pedals 8", input: source)
+      == CommandResult { stdout: expected }
+  })
+}
+
+test "named shapes are flipped and joined, however their names and rows are typed" with scenarios {
+  source = """
+    // Steps, facing both ways
+    motif k'an
+      # # .
+
+      . # #
+      . . #
+    pair = K’AN, flip across, beside k'an
+    under = pair, flip down
+    weave pair, above under
+
+    """
+  expected = """
+    FITS THE LOOM
+      cloth:  6 threads by 6 rows
+      shafts: uses 3, and the loom has 4
+      pedals: uses 3, and the loom has 4
+
+    THREADING
+    The shaft for each thread. Seated at the loom, start from your right hand.
+      threads 1-6:  1  2  3  3  2  1
+
+    HEDDLES
+      shaft 1 carries 2 threads
+      shaft 2 carries 2 threads
+      shaft 3 carries 2 threads
+
+    PEDAL TIES
+      pedal 1 raises shafts 2 3
+      pedal 2 raises shafts 1 2
+      pedal 3 raises shaft 1
+
+    PEDAL ORDER
+    The pedals for each row.
+      rows 1-6:  1  2  3  3  2  1
+
+    CLOTH
+    Rebuilt from the sheets above. # is a thread over the row, and . is one under.
+    Thread 1 is at the left. Row 1 is woven first, so you'll see it grow upside down.
+      1  .####.
+      2  ##..##
+      3  #....#
+      4  #....#
+      5  ##..##
+      6  .####.
+
+    """
+  with_tool(() => {
+    expect run_command("- --shafts 4 --pedals 4", input: source)
+      == CommandResult { stdout: expected }
+  })
+}
+
+test "an edge that copies share counts once toward --max-crossings" with scenarios {
+  expected = """
+    FITS THE LOOM
+      cloth:  3 threads by 10 rows
+      shafts: uses 3, and the loom has 3
+      pedals: uses 3, and the loom has 3
+
+    THREADING
+    The shaft for each thread. Seated at the loom, start from your right hand.
+      threads 1-3:  1  2  3
+
+    HEDDLES
+      shaft 1 carries 1 thread
+      shaft 2 carries 1 thread
+      shaft 3 carries 1 thread
+
+    PEDAL TIES
+      pedal 1 raises shaft 1
+      pedal 2 raises shaft 2
+      pedal 3 raises shaft 3
+
+    PEDAL ORDER
+    The pedals for each row.
+      rows  1-10:  1  2  3  1  2  3  1  2  3  1
+
+    CLOTH
+    Rebuilt from the sheets above. # is a thread over the row, and . is one under.
+    Thread 1 is at the left. Row 1 is woven first, so you'll see it grow upside down.
+       1  #..
+       2  .#.
+       3  ..#
+       4  #..
+       5  .#.
+       6  ..#
+       7  #..
+       8  .#.
+       9  ..#
+      10  #..
+
+    """
+  with_tool(() => {
+    (rows, steps) = ("#.. .#. ..# #..", ", repeat 3 down sharing edge")
+    expect run_motif(rows, "--shafts 3 --pedals 3 --max-crossings 30", steps)
+      == CommandResult { stdout: expected }
+
+    over = run_motif(rows, "--shafts 3 --pedals 3 --max-crossings 29", steps)
+    expect over.exit_code == 2 and over.stdout == "" and over.stderr.contains("29 crossings")
+  })
+}
+
+test "copies whose edges differ are refused, on the line that repeats them" with scenarios {
+  with_tool(() => {
+    source = "motif a\n#.#\n##.\n\nweave a, repeat 2 across sharing edge\n"
+    ran = run_command("- --shafts 4 --pedals 4", input: source)
+    expect ran.exit_code == 2 and ran.stdout == "" and ran.stderr.starts_with("loom: -, line 5: ")
+  })
+}
+
 const diamonds: [u8] = embed "../examples/diamonds.txt"
 const birds: [u8] = embed "../examples/birds.txt"
 const plain: [u8] = embed "../examples/plain.txt"
@@ -1060,6 +1219,93 @@ test "face down, a pedal lowers the threads that are over on the face" with scen
       == ["  face:   down, since face up moves 1 thread", "  moves:  0 threads"]
     expect ran.stdout.contains("your left hand.\n  threads 1-5:  1  2  3  2  3\n")
     expect_pedals(ran, ["shaft 1", "shaft 2", "shaft 3"], ["rows 1-3:  1  2  3"], rows, "lowers")
+  })
+}
+
+test "with --sinking, face down may save moves and take a pair of pedals" with scenarios {
+  expected = """
+    FITS THE LOOM
+      cloth:  8 threads by 6 rows
+      shafts: uses 4, and the loom has 4
+      pedals: uses 4, and the loom has 4
+      face:   down, since face up moves 3 threads
+      moves:  1 thread
+
+    MOVES
+    Move just these threads. Seated at the loom, count from your left hand.
+      thread 4 goes from shaft 1 to shaft 4
+
+    THREADING
+    The shaft for each thread. Seated at the loom, start from your left hand.
+      threads 1-8:  1  2  3  4  4  4  3  4
+
+    HEDDLES
+      shaft 1 carries 1 thread
+      shaft 2 carries 1 thread
+      shaft 3 carries 2 threads
+      shaft 4 carries 4 threads
+
+    PEDAL TIES
+      pedal 1 lowers shafts 1 2
+      pedal 2 lowers shaft 1
+      pedal 3 lowers shaft 4
+      pedal 4 lowers shafts 2 3
+
+    PEDAL ORDER
+    The pedals for each row. Press two that are joined by + together.
+      rows 1-6:    1    2    3    4    4  1+3
+
+    CLOTH
+    Rebuilt from the sheets above. # is a thread over the row, and . is one under.
+    Thread 1 is at the left. This is the face, which is underneath as you weave.
+      1  ##......
+      2  #.......
+      3  ...###.#
+      4  .##...#.
+      5  .##...#.
+      6  ##.###.#
+
+    """
+  with_tool(() => {
+    rows = "##...... #....... ...###.# .##...#. .##...#. ##.###.#"
+    ran = run_on_warp(rows, "4 3 4 4 1 3 2 1\n", "--shafts 4 --pedals 4 --sinking")
+    expect ran == CommandResult { stdout: expected }
+  })
+}
+
+test "with --sinking, a design of nothing but # takes no pedal" with scenarios {
+  expected = """
+    FITS THE LOOM
+      cloth:  3 threads by 2 rows
+      shafts: uses 1, and the loom has 2
+      pedals: uses 0, and the loom has 2
+    Warning: threads 1-3 stay on one face, and aren't woven in.
+    Warning: rows 1-2 stay on one face, and aren't woven in.
+
+    THREADING
+    The shaft for each thread. Seated at the loom, start from your right hand.
+      threads 1-3:  1  1  1
+
+    HEDDLES
+      shaft 1 carries 3 threads
+
+    PEDAL TIES
+      none, since no thread is ever lowered
+
+    PEDAL ORDER
+    The pedals for each row. At a -, press none.
+      rows 1-2:  -  -
+
+    CLOTH
+    Rebuilt from the sheets above. # is a thread over the row, and . is one under.
+    Thread 1 is at the left. Row 1 is woven first, so you'll see it grow upside down.
+      1  ###
+      2  ###
+
+    """
+  with_tool(() => {
+    expect run_motif("### ###", "--shafts 2 --pedals 2 --sinking")
+      == CommandResult { stdout: expected }
   })
 }
 

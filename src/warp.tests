@@ -184,3 +184,15 @@ test "only a last line of threads needs a line break, even if a comment or a spa
   expect read_warp(sheet + each(" ", " // done"), 2) fails Mistake { line: 5, .. }
   expect read_warp(sheet + each("\n ", "\n// done", " // done\n"), 2) == [1, 2]
 }
+
+test "a doubt comes before the sheet's mistakes, but a cut comes after those above it" {
+  damaged = earlier_answer("right", "threads 1-2: 1 9\nthreads 3-4: 1 9")
+  doubt = each("DOES NOT FIT THE LOOM", "THREADING", "1 2")
+  expect read_warp(damaged + doubt, 4) fails Mistake { line: 10, .. }
+
+  cut = damaged.cut_text("\n\nHEDDLES").0
+  expect read_warp(cut, 4) fails Mistake { line: 5, .. }
+  expect read_warp(cut.replace("right", "other"), 4) fails Mistake { line: 4, .. }
+  expect read_warp(cut.replace("9\n", "2\n"), 4) fails Mistake { line: 6, message }
+    and message.ends_with("may have been cut short")
+}
