@@ -7,18 +7,18 @@ pub type Count = Int where it >= 1, "has to be 1 or more"
 pub data Loom { shafts: Count, pedals: Count, shed: Shed = :rising }
 
 pub fn Loom.fits(self, setup: Setup) -> Bool {
-  claim result == (setup.shaft_count <= @shafts and setup.ties.size <= @pedals)
+  claim result == (setup.plan.shaft_count <= @shafts and setup.plan.ties.size <= @pedals)
 
   // A weaver who's told that it fits never reaches for a shaft or a pedal that isn't there.
   claim if result {
-    every shaft in setup.threading { shaft < @shafts }
+    every shaft in setup.plan.threading { shaft < @shafts }
   }
 
   claim if result {
-    every press in setup.order { press.needs_only(@pedals) }
+    every press in setup.plan.order { press.needs_only(@pedals) }
   }
 
-  setup.shaft_count <= @shafts and setup.ties.size <= @pedals
+  setup.plan.shaft_count <= @shafts and setup.plan.ties.size <= @pedals
 }
 
 // The line that compares what a setup uses with what the loom has.
@@ -36,9 +36,9 @@ spec fn in_threads(count: Int) -> List<u8> {
 // Whether a line that rules out other setups is right about every way of weaving the design.
 spec fn is_true_of(line: [u8], setup: Setup) -> Bool {
   if line.starts_with("No setup has fewer shafts") {
-    needs_shafts(setup.design, setup.shaft_count)
+    needs_shafts(setup.design, setup.plan.shaft_count)
   } else if line.starts_with("No setup has fewer pedals") {
-    needs_pedals(setup.design, setup.ties.size)
+    needs_pedals(setup.design, setup.plan.ties.size)
   } else if line.starts_with("No setup") {
     line.starts_with("No setup has fewer than {setup.pedal_floor} pedals")
       and needs_pedals(setup.design, setup.pedal_floor)
@@ -50,48 +50,49 @@ spec fn is_true_of(line: [u8], setup: Setup) -> Bool {
 // The lines of the verdict that goes above the sheets.
 pub fn Loom.summary(self, setup: Setup) -> List<Text> {
   proved require setup.rethreading is none or @fits(setup)
-  spec has_enough = setup.shaft_count <= @shafts and setup.ties.size <= @pedals
-  spec face_end = if setup.face is :down { 5 } else { 4 }
+  spec has_enough = setup.plan.shaft_count <= @shafts and setup.plan.ties.size <= @pedals
+  spec face_end = if setup.plan.face is :down { 5 } else { 4 }
   spec table_size = if setup.rethreading is none { face_end } else { face_end + 1 }
   claim result.size >= table_size and (result.size == table_size) == has_enough
   claim result[0] == if has_enough { "FITS THE LOOM" } else { "DOES NOT FIT THE LOOM" }
   claim compares(result[2], "shafts", setup.shafts_in_use, @shafts)
-  claim compares(result[3], "pedals", setup.ties.size, @pedals)
+  claim compares(result[3], "pedals", setup.plan.ties.size, @pedals)
   claim if setup.rethreading?.face_up_moves is some(count) {
     result[4] == "  face:   down, since face up moves " + in_threads(count)
-  } else if setup.face is :down {
+  } else if setup.plan.face is :down {
     result[4]
       == "  face:   down, since face up uses " + signed_decimal(setup.face_up_pedals) + " pedals"
   }
 
   claim if setup.rethreading is some(done) {
-    result[face_end] == "  moves:  " + in_threads(moves.changes(done.before, setup.threading))
+    result[face_end] == "  moves:  " + in_threads(moves.changes(done.before, setup.plan.threading))
   }
 
   // A weaver never gives up a design on a sentence that's false.
   claim every line in result { is_true_of(line, setup) }
 
+  plan = setup.plan
   var lines: List<Text> = [
     if @fits(setup) { "FITS THE LOOM" } else { "DOES NOT FIT THE LOOM" },
-    "  cloth:  {setup.threading.size.with_noun("thread")} by {setup.order.size.with_noun("row")}",
+    "  cloth:  {plan.threading.size.with_noun("thread")} by {plan.order.size.with_noun("row")}",
     "  shafts: {comparison(setup.shafts_in_use, @shafts)}",
-    "  pedals: {comparison(setup.ties.size, @pedals)}",
+    "  pedals: {comparison(plan.ties.size, @pedals)}",
   ]
   if setup.rethreading?.face_up_moves is some(count) {
     lines.push("  face:   down, since face up moves {count.with_noun("thread")}")
-  } else if setup.face is :down {
+  } else if plan.face is :down {
     lines.push("  face:   down, since face up uses {setup.face_up_pedals} pedals")
   }
 
   if setup.rethreading is some(rethreading) {
-    lines.push("  moves:  {moves.count(rethreading.before, setup.threading).with_noun("thread")}")
+    lines.push("  moves:  {moves.count(rethreading.before, plan.threading).with_noun("thread")}")
   }
 
-  if setup.shaft_count > @shafts {
+  if plan.shaft_count > @shafts {
     lines.push("No setup has fewer shafts, since each holds threads that rise in a different way.")
   }
 
-  if setup.ties.size > @pedals { lines.append(@pedal_outlook(setup)) }
+  if plan.ties.size > @pedals { lines.append(@pedal_outlook(setup)) }
   if not @fits(setup) {
     lines.push("The design is unchanged. The sheets below are for a larger loom.")
   }
@@ -101,7 +102,7 @@ pub fn Loom.summary(self, setup: Setup) -> List<Text> {
 
 // Says whether a better setup could exist, since the search for pedals may have been cut short.
 fn Loom.pedal_outlook(self, setup: Setup) -> List<Text> {
-  proved require setup.rethreading is none and setup.ties.size > @pedals
+  proved require setup.rethreading is none and setup.plan.ties.size > @pedals
   claim every line in result { is_true_of(line, setup) }
 
   // A weaver whose loom may have enough pedals after all is told so.
@@ -111,14 +112,14 @@ fn Loom.pedal_outlook(self, setup: Setup) -> List<Text> {
     result.size == 1 and result[0].ends_with("even with two pressed at once.")
   }
 
-  if setup.pedal_floor == setup.ties.size {
+  if setup.pedal_floor == setup.plan.ties.size {
     return ["No setup has fewer pedals, even with two pressed at once."]
   }
 
   bound = "No setup has fewer than {setup.pedal_floor} pedals"
   if setup.pedal_floor > @pedals { return ["{bound}, even with two pressed at once."] }
 
-  advice = if setup.shaft_count > masks.max_shafts {
+  advice = if setup.plan.shaft_count > masks.max_shafts {
     "Pairs of pedals aren't searched for above {masks.max_shafts} shafts."
   } else {
     "To search for longer, raise --effort."

@@ -18,7 +18,7 @@ test "a fit that wasn't ruled out on just one of the faces is still said to be p
   twill = "###... .###.. ..###. ...### #...## ##...#"
   for (plain_row, face) in [("......", compiler.Face.up), ("######", compiler.Face.down)] {
     unsearched = compiler.compile(drawn("{twill} {plain_row}"), 3, 0)
-    expect unsearched.face == face and unsearched.ties.size == 6
+    expect unsearched.plan.face == face and unsearched.plan.ties.size == 6
     expect Loom { shafts: 6, pedals: 3 }.summary(unsearched)
       .has("No setup has fewer than 3 pedals, but one with 3 wasn't ruled out.")
   }

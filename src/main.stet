@@ -79,10 +79,11 @@ fn answer(name: Str, crossings: Grid, loom: fit.Loom, steps: Int, on_loom: List<
     any setup.compile(_, pedals, allowed, _) returned found {
       verdict = loom.summary(found).join("\n") + "\n"
       found.design == crossings
-        and found.shed == loom.shed
+        and found.plan.shed == loom.shed
         and pedals == loom.pedals
         and allowed == steps
-        and (result == 0) == (found.shaft_count <= loom.shafts and found.ties.size <= loom.pedals)
+        and (result == 0)
+          == (found.plan.shaft_count <= loom.shafts and found.plan.ties.size <= loom.pedals)
         and if on_loom is none or result == 1 {
           io.printed() == verdict + warnings.write(crossings) + "\n" + sheets.write(found)
         }
@@ -94,13 +95,13 @@ fn answer(name: Str, crossings: Grid, loom: fit.Loom, steps: Int, on_loom: List<
     any setup.rethread(_, _, given, shafts, pedals, allowed) returned found {
       verdict = loom.summary(found).join("\n") + "\n"
       found.design == crossings
-        and found.shed == loom.shed
+        and found.plan.shed == loom.shed
         and given == threads
         and shafts == loom.shafts
         and pedals == loom.pedals
         and allowed == steps
-        and found.shaft_count <= loom.shafts
-        and found.ties.size <= loom.pedals
+        and found.plan.shaft_count <= loom.shafts
+        and found.plan.ties.size <= loom.pedals
         and io.printed() == verdict + warnings.write(crossings) + "\n" + sheets.write(found)
     }
   }
@@ -121,7 +122,8 @@ fn answer(name: Str, crossings: Grid, loom: fit.Loom, steps: Int, on_loom: List<
   if loom.fits(found) { return 0 }
 
   // By now the summary has often scrolled out of sight.
-  needs = "{found.shaft_count.with_noun("shaft")} and {found.ties.size.with_noun("pedal")}"
+  needs =
+    "{found.plan.shaft_count.with_noun("shaft")} and {found.plan.ties.size.with_noun("pedal")}"
   report(does_not_fit, "{name} doesn't fit this loom: the setup found needs {needs}")
 }
 

@@ -37,48 +37,53 @@ pub fn rethread(
   steps: Int,
 ) -> Setup {
   proved require fresh.design == design and fresh.rethreading is none
-  proved require fresh.shaft_count <= loom_shafts and fresh.ties.size <= loom_pedals
+  proved require fresh.plan.shaft_count <= loom_shafts and fresh.plan.ties.size <= loom_pedals
   proved require warp.size == design.thread_count and every shaft in warp { shaft < loom_shafts }
-  spec moved = moves.changes(as_numbered(warp, result.face), result.threading)
-  spec has_few_rows_down = has_few_rows(design.rows, pulled_mark(fresh.shed, :down), loom_pedals)
-  claim result.design == design and result.shed == fresh.shed
-  claim result.shaft_count <= loom_shafts and result.ties.size <= loom_pedals
+  spec moved = moves.changes(as_numbered(warp, result.plan.face), result.plan.threading)
+  spec has_few_rows_down =
+    has_few_rows(design.rows, pulled_mark(fresh.plan.shed, :down), loom_pedals)
+  claim result.design == design and result.plan.shed == fresh.plan.shed
+  claim result.plan.shaft_count <= loom_shafts and result.plan.ties.size <= loom_pedals
 
   // The moves start from what's on the loom, and no fewer would do for the face that's given.
-  claim result.rethreading is some(done) and done.before == as_numbered(warp, result.face)
-  claim needs_moves(design, result.face, warp, loom_shafts, moved)
-  claim moves.go_together(fresh.threading, as_numbered(warp, result.face), result.threading)
+  claim result.rethreading is some(done) and done.before == as_numbered(warp, result.plan.face)
+  claim needs_moves(design, result.plan.face, warp, loom_shafts, moved)
+  claim moves.go_together(
+    fresh.plan.threading,
+    as_numbered(warp, result.plan.face),
+    result.plan.threading,
+  )
 
   // The face is only changed to save moves. Otherwise each row keeps its pedals.
   claim if result.rethreading?.face_up_moves is some(count) {
-    fresh.face is :up and moved < count and needs_moves(design, :up, warp, loom_shafts, count)
+    fresh.plan.face is :up and moved < count and needs_moves(design, :up, warp, loom_shafts, count)
   } else {
-    result.face == fresh.face
-      and result.order == fresh.order
-      and result.ties.size == fresh.ties.size
+    result.plan.face == fresh.plan.face
+      and result.plan.order == fresh.plan.order
+      and result.plan.ties.size == fresh.plan.ties.size
   }
 
   // If face down has a pedal for each different row, it's never passed over for more moves.
   claim if has_few_rows_down { needs_moves(design, :down, warp, loom_shafts, moved) }
 
   // A loom with a pedal for each different row is still never asked for two at once.
-  claim if result.face != fresh.face and has_few_rows_down {
-    every press in result.order { press is not :two(_, _) }
+  claim if result.plan.face != fresh.plan.face and has_few_rows_down {
+    every press in result.plan.order { press is not :two(_, _) }
   }
 
-  (before, after) = fresh.fewest_moves(fresh.face, warp, loom_shafts)
+  (before, after) = fresh.fewest_moves(fresh.plan.face, warp, loom_shafts)
 
   // If it's face down already, face up has too many pedals.
-  if fresh.face is :up {
+  if fresh.plan.face is :up {
     face_up_moves = moves.count(before, after)
     (turned, turned_after) = fresh.fewest_moves(:down, warp, loom_shafts)
     if moves.count(turned, turned_after) < face_up_moves
-        and face_down_plan(design, fresh.shed, loom_pedals, steps) is some(plan) {
+        and face_down_plan(design, fresh.plan.shed, loom_pedals, steps) is some(plan) {
       return carried_over(fresh, plan, turned_after, Rethreading { before: turned, face_up_moves })
     }
   }
 
-  carried_over(fresh, fresh.plan(), after, Rethreading { before, face_up_moves: none })
+  carried_over(fresh, fresh.plan, after, Rethreading { before, face_up_moves: none })
 }
 
 // Returns the shaft of each of the design's threads, before and after the moves for this face.
@@ -88,21 +93,21 @@ fn Setup.fewest_moves(
   warp: [Size],
   loom_shafts: Size,
 ) -> (List<Size>, List<Size>) {
-  proved require @rethreading is none and warp.size == @threading.size
+  proved require @rethreading is none and warp.size == @plan.threading.size
   proved require every shaft in warp { shaft < loom_shafts }
   claim result.0 == as_numbered(warp, face)
-  claim moves.is_sorted_out(@threading, result.1, loom_shafts)
-  claim moves.go_together(@threading, result.0, result.1)
+  claim moves.is_sorted_out(@plan.threading, result.1, loom_shafts)
+  claim moves.go_together(@plan.threading, result.0, result.1)
   claim needs_moves(@design, face, warp, loom_shafts, moves.changes(result.0, result.1))
 
   before = in_design_order(warp, face)
-  after = moves.fewest(@threading, @shaft_count, before, loom_shafts)
+  after = moves.fewest(@plan.threading, @plan.shaft_count, before, loom_shafts)
   prove every plan: Plan {
     if plan.shaft_count <= loom_shafts and plan.weaves(@design) {
-      moves.is_sorted_out(@threading, plan.threading, loom_shafts)
+      moves.is_sorted_out(@plan.threading, plan.threading, loom_shafts)
     }
   } by {
-    plan_sorts_out_kinds(@design, @threading, plan, loom_shafts)
+    plan_sorts_out_kinds(@design, @plan.threading, plan, loom_shafts)
   }
 
   (before, after)
@@ -149,19 +154,6 @@ fn in_design_order(warp: [Size], face: Face) -> List<Size> {
   }
 }
 
-fn Setup.plan(self) -> Plan {
-  claim if @rethreading is none { result.is_tidy(@design) }
-
-  Plan {
-    shed: @shed,
-    face: @face,
-    shaft_count: @shaft_count,
-    threading: @threading,
-    ties: @ties,
-    order: @order,
-  }
-}
-
 // Returns the setup in which each pedal pulls the same threads as in the plan, on other shafts.
 fn carried_over(
   fresh: Setup,
@@ -170,20 +162,20 @@ fn carried_over(
   take rethreading: Rethreading,
 ) -> Setup {
   proved require fresh.rethreading is none and plan.is_tidy(fresh.design)
-  proved require moves.is_sorted_out(fresh.threading, threading, moves.max_shafts)
+  proved require moves.is_sorted_out(fresh.plan.threading, threading, moves.max_shafts)
   proved require rethreading.before.size == threading.size
   proved require if rethreading.face_up_moves is some(count) {
     plan.face is :down and moves.changes(rethreading.before, threading) < count
   } else {
-    plan.face == fresh.face and plan.ties.size == fresh.ties.size
+    plan.face == fresh.plan.face and plan.ties.size == fresh.plan.ties.size
   }
 
   claim result.design == fresh.design and result.rethreading == rethreading
-  claim result.shed == plan.shed
-    and result.face == plan.face
-    and result.order == plan.order
-    and result.ties.size == plan.ties.size
-  claim result.threading == threading and threading.has(result.shaft_count - 1)
+  claim result.plan.shed == plan.shed
+    and result.plan.face == plan.face
+    and result.plan.order == plan.order
+    and result.plan.ties.size == plan.ties.size
+  claim result.plan.threading == threading and threading.has(result.plan.shaft_count - 1)
 
   shaft_count = 1 + (threading.max() else panic("a design has threads"))
   a_thread_on = List.filled_by(shaft_count, shaft => threading.find(shaft))
@@ -195,17 +187,13 @@ fn carried_over(
     a_thread_on[shaft] is some(first) and plan.threading[first] == plan.threading[thread]
   }
 
-  proof same_pulls_weave_alike(fresh.design, plan, Plan { ..plan, shaft_count, threading, ties })
+  moved = Plan { ..plan, shaft_count, threading, ties }
+  proof same_pulls_weave_alike(fresh.design, plan, moved)
 
   Setup {
     design: fresh.design,
-    shed: plan.shed,
-    face: plan.face,
-    shaft_count,
+    plan: moved,
     shafts_in_use: a_thread_on.count(found => found is not none),
-    threading,
-    ties,
-    order: plan.order,
     pedal_floor: fresh.pedal_floor,
     face_up_pedals: fresh.face_up_pedals,
     rethreading,

@@ -36,16 +36,16 @@ fn pulled_mark(shed: Shed, face: Face) -> Bool {
   (shed is :rising) == (face is :up)
 }
 
-// Any way at all of setting up a loom, for claims that compare ours with the others. It may be for
-// either shed, may weave either face up, may have spare shafts and pedals, in any order, and may
-// put threads that are alike on different shafts.
+// Any way at all of setting up a loom. A Setup holds ours, and claims compare that with the others.
+// So a plan may be for either shed, may weave either face up, may have spare shafts and pedals, in
+// any order, and may put threads that are alike on different shafts.
 pub data Plan {
   shed: Shed,
   face: Face,
   shaft_count: Size,
-  threading: List<Size>,
-  ties: List<List<Bool>>,
-  order: List<Press>,
+  threading: List<Size>,   // the shaft of each thread
+  ties: List<List<Bool>>,  // for each pedal, whether it pulls each shaft
+  order: List<Press>,      // the pedals of each row
 }
 
 // Whether a weaver who follows this plan gets every crossing of the design.
@@ -74,74 +74,65 @@ pub spec fn needs_pedals(design: Grid, count: Int) -> Bool {
   }
 }
 
+// The plan that was chosen for a design, and what the weaver is told about it.
 pub type Setup {
   pub readonly design: ProofOnly<Grid>,
-  pub readonly shed: Shed,
-  pub readonly face: Face,
-  pub readonly shaft_count: Size,          // the number of the last shaft that has threads
+  pub readonly plan: Plan,                 // its `shaft_count` is the last shaft that has threads
   pub readonly shafts_in_use: Size,        // how many have threads
-  pub readonly threading: List<Size>,      // the shaft of each thread
-  pub readonly ties: List<List<Bool>>,     // for each pedal, whether it pulls each shaft
-  pub readonly order: List<Press>,         // the pedals of each row
   pub readonly pedal_floor: Size,          // no setup for the same cloth has fewer, on either face
   pub readonly face_up_pedals: Size,       // how many the face-up setup used
   pub readonly rethreading: Rethreading?,  // none if it starts from a bare loom
 }
-  claim @threading.size > 0 and @order.size > 0
-  claim every shaft in @threading { shaft < @shaft_count }
-  claim every tie in @ties { tie.size == @shaft_count }
-  claim every press in @order { press.needs_only(@ties.size) }
-  claim pedals.are_met_in_order(@order, @ties.size)
+  claim @plan.threading.size > 0 and @plan.order.size > 0
+  claim every shaft in @plan.threading { shaft < @plan.shaft_count }
+  claim every tie in @plan.ties { tie.size == @plan.shaft_count }
+  claim every press in @plan.order { press.needs_only(@plan.ties.size) }
+  claim pedals.are_met_in_order(@plan.order, @plan.ties.size)
   // It weaves its design, which can't be woven with fewer pedals than the floor. From a bare loom,
   // it can't be woven with fewer shafts either.
-  claim Plan {
-    shed: @shed,
-    face: @face,
-    shaft_count: @shaft_count,
-    threading: @threading,
-    ties: @ties,
-    order: @order,
-  }.weaves(@design)
-  claim if @rethreading is none { needs_shafts(@design, @shaft_count) }
-  claim needs_pedals(@design, @pedal_floor) and @pedal_floor <= @ties.size
+  claim @plan.weaves(@design)
+  claim if @rethreading is none { needs_shafts(@design, @plan.shaft_count) }
+  claim needs_pedals(@design, @pedal_floor) and @pedal_floor <= @plan.ties.size
   // From a bare loom, threads that are alike share a shaft, and no shaft is empty.
   claim if @rethreading is some(done) {
-    done.before.size == @threading.size
+    done.before.size == @plan.threading.size
   } else {
-    moves.are_all_met(@threading, @shaft_count)
-      and groups_threads(@threading, @design)
-      and @shafts_in_use == @shaft_count
+    moves.are_all_met(@plan.threading, @plan.shaft_count)
+      and groups_threads(@plan.threading, @design)
+      and @shafts_in_use == @plan.shaft_count
   }
   // A shaft without threads isn't counted, and is tied to no pedal.
-  claim @shafts_in_use == range_list(0, @shaft_count).count(shaft => @threading.has(shaft))
-  claim every tie in @ties {
-    every shaft, is_tied in tie { not is_tied or @threading.has(shaft) }
+  claim @shafts_in_use
+    == range_list(0, @plan.shaft_count).count(shaft => @plan.threading.has(shaft))
+  claim every tie in @plan.ties {
+    every shaft, is_tied in tie { not is_tied or @plan.threading.has(shaft) }
   }
   // A row takes no pedal if nothing is pulled, one if one will do, and otherwise the lowest pair.
-  claim every press in @order { press.is_simplest(@ties, @shaft_count) }
+  claim every press in @plan.order { press.is_simplest(@plan.ties, @plan.shaft_count) }
   // It's face down only if that saves moves or pedals.
   claim if @rethreading is some(done) and done.face_up_moves is some(count) {
-    @face is :down and moves.changes(done.before, @threading) < count
-  } else if @face is :down {
-    @ties.size < @face_up_pedals
+    @plan.face is :down and moves.changes(done.before, @plan.threading) < count
+  } else if @plan.face is :down {
+    @plan.ties.size < @face_up_pedals
   } else {
-    @ties.size == @face_up_pedals
+    @plan.ties.size == @face_up_pedals
   }
 
 // Whether a thread is over a row on the cloth's face, for a weaver who follows this setup.
 fn Setup.is_over(self, row: Size, thread: Size) -> Bool {
-  @order[row].is_pulling(@ties, @threading[thread]) == pulled_mark(@shed, @face)
+  @plan.order[row].is_pulling(@plan.ties, @plan.threading[thread])
+    == pulled_mark(@plan.shed, @plan.face)
 }
 
 // Rebuilds the cloth's face from the setup alone.
 pub fn Setup.weave(self) -> Grid {
   claim result.rows == @design.rows
-  claim result.rows.size == @order.size and result.thread_count == @threading.size
-  claim every row in 0..@order.size {
-    every thread in 0..@threading.size { result.rows[row][thread] == @is_over(row, thread) }
+  claim result.rows.size == @plan.order.size and result.thread_count == @plan.threading.size
+  claim every row in 0..@plan.order.size {
+    every thread in 0..@plan.threading.size { result.rows[row][thread] == @is_over(row, thread) }
   }
 
-  Grid.new(@order.size, @threading.size, (row, thread) => @is_over(row, thread))
+  Grid.new(@plan.order.size, @plan.threading.size, (row, thread) => @is_over(row, thread))
 }
 
 spec fn lists_rows_with(listed: [List<Bool>], rows: [List<Bool>], mark: Bool) -> Bool {
@@ -247,10 +238,11 @@ spec fn groups_threads(threading: [Size], design: Grid) -> Bool {
 // `steps` limits the search for pedals on each face. The setup may need more pedals than the loom
 // has.
 pub fn compile(design: Grid, loom_pedals: Int, steps: Int, shed: Shed = :rising) -> Setup {
-  claim result.design == design and result.shed == shed and result.rethreading is none
+  claim result.design == design and result.plan.shed == shed and result.rethreading is none
 
   // The setup reproduces every crossing.
-  claim result.order.size == design.rows.size and result.threading.size == design.thread_count
+  claim result.plan.order.size == design.rows.size
+    and result.plan.threading.size == design.thread_count
   claim every row in 0..design.rows.size {
     every thread in 0..design.thread_count {
       result.is_over(row, thread) == design.rows[row][thread]
@@ -260,30 +252,33 @@ pub fn compile(design: Grid, loom_pedals: Int, steps: Int, shed: Shed = :rising)
   // Threads share a shaft exactly when they rise together, and no shaft is empty.
   claim every a in 0..design.thread_count {
     every b in 0..design.thread_count {
-      (result.threading[a] == result.threading[b]) == rise_together(design, a, b)
+      (result.plan.threading[a] == result.plan.threading[b]) == rise_together(design, a, b)
     }
   }
 
-  claim every shaft in 0..result.shaft_count { result.threading.has(shaft) }
+  claim every shaft in 0..result.plan.shaft_count { result.plan.threading.has(shaft) }
 
   // Shafts are numbered in the order that the threads first use them.
   claim every thread in 0..design.thread_count {
-    every shaft in 0..result.threading[thread] {
-      any earlier in 0..thread { result.threading[earlier] == shaft }
+    every shaft in 0..result.plan.threading[thread] {
+      any earlier in 0..thread { result.plan.threading[earlier] == shaft }
     }
   }
 
   // A loom with a pedal for each different row is never asked for two at once.
-  claim if has_few_rows(design.rows, pulled_mark(shed, result.face), loom_pedals) {
-    every press in result.order { press is not :two(_, _) }
+  claim if has_few_rows(design.rows, pulled_mark(shed, result.plan.face), loom_pedals) {
+    every press in result.plan.order { press is not :two(_, _) }
   }
 
   // Face up comes first, but a loom with a pedal for each row on either face has enough.
-  claim if result.face_up_pedals <= loom_pedals { result.face is :up }
-  claim if has_few_rows(design.rows, pulled_mark(shed, :up), loom_pedals) { result.face is :up }
+  claim if result.face_up_pedals <= loom_pedals { result.plan.face is :up }
+  claim if has_few_rows(design.rows, pulled_mark(shed, :up), loom_pedals) {
+    result.plan.face is :up
+  }
+
   claim every turned: Face {
     if has_few_rows(design.rows, pulled_mark(shed, turned), loom_pedals) {
-      result.ties.size <= loom_pedals
+      result.plan.ties.size <= loom_pedals
     }
   }
 
@@ -311,13 +306,15 @@ pub fn compile(design: Grid, loom_pedals: Int, steps: Int, shed: Shed = :rising)
 
   Setup {
     design: proof_only(design),
-    shed,
-    face,
-    shaft_count,
+    plan: Plan {
+      shed,
+      face,
+      shaft_count,
+      threading: shafts.kind_of,
+      ties: pedaling.ties,
+      order: pedaling.presses,
+    },
     shafts_in_use: shaft_count,
-    threading: shafts.kind_of,
-    ties: pedaling.ties,
-    order: pedaling.presses,
     pedal_floor: floor,
     face_up_pedals,
     rethreading: none,

@@ -5,24 +5,24 @@ const steps = 100_000
 
 test "plain weave takes two shafts and two pedals" {
   setup = compile(drawn("#.#. .#.# #.#."), 8, steps)
-  expect setup.threading == [0, 1, 0, 1]
-  expect setup.ties == drawn("#. .#").rows
-  expect setup.order == [:one(0), :one(1), :one(0)]
+  expect setup.plan.threading == [0, 1, 0, 1]
+  expect setup.plan.ties == drawn("#. .#").rows
+  expect setup.plan.order == [:one(0), :one(1), :one(0)]
 }
 
 test "threads that differ only in the last row get different shafts" {
-  expect compile(drawn("### ... #.#"), 8, steps).threading == [0, 1, 0]
+  expect compile(drawn("### ... #.#"), 8, steps).plan.threading == [0, 1, 0]
 }
 
 test "a row where nothing rises takes no pedal" {
-  expect compile(drawn("#. .."), 8, steps).order == [:one(0), :rest]
-  expect compile(drawn("."), 8, steps).ties == []
+  expect compile(drawn("#. .."), 8, steps).plan.order == [:one(0), :rest]
+  expect compile(drawn("."), 8, steps).plan.ties == []
 }
 
 test "with a sinking shed, pedals pull the threads that pass under, and a row of # takes none" {
   setup = compile(drawn("#.. ##. ### ..."), 8, steps, :sinking)
-  expect setup.face == :up and setup.ties == drawn(".## ..# ###").rows
-  expect setup.order == [:one(0), :one(1), :rest, :one(2)]
+  expect setup.plan.face == :up and setup.plan.ties == drawn(".## ..# ###").rows
+  expect setup.plan.order == [:one(0), :one(1), :rest, :one(2)]
 }
 
 test "every design of three threads and four rows is woven as drawn" {
@@ -46,7 +46,7 @@ test "pairs are searched for up to 64 shafts, and a wider design is still woven 
   for (thread_count, pedal_count) in [(64, 6), (65, 28)] {
     design = wide_design(Size(thread_count))
     setup = compile(design, 7, 10_000_000)
-    expect setup.shaft_count == thread_count and setup.ties.size == pedal_count
+    expect setup.plan.shaft_count == thread_count and setup.plan.ties.size == pedal_count
     expect setup.pedal_floor <= 7
     expect setup.weave().rows == design.rows
   }
@@ -60,7 +60,7 @@ fn planted_design(seed: u32, thread_count: u8, pedal_count: Size, row_count: Int
 // Face up this is settled at once. Finding its fewest pedals face down would outlast the test.
 test "face down is searched only for as long as it could beat face up" {
   setup = compile(planted_design(1, 40, 9, 80), 4, Int.max_value())
-  expect setup.face == :up and setup.ties.size == 9 and setup.pedal_floor == 9
+  expect setup.plan.face == :up and setup.plan.ties.size == 9 and setup.pedal_floor == 9
 }
 
 // The model searches each face on its own, with all of the steps and nothing to beat.
@@ -76,10 +76,12 @@ test "the face is chosen as if both had been searched in full" (seed: u32, is_re
       is_down = up.pedaling.ties.size > max(loom_pedals, down.pedaling.ties.size)
 
       setup = compile(design, loom_pedals, allowed, shed)
-      expect (setup.face == :down) == is_down and setup.face_up_pedals == up.pedaling.ties.size
-      expect Pedaling { ties: setup.ties, presses: setup.order }
+      expect (setup.plan.face == :down) == is_down and setup.face_up_pedals == up.pedaling.ties.size
+      expect Pedaling { ties: setup.plan.ties, presses: setup.plan.order }
         == if is_down { down.pedaling } else { up.pedaling }
-      if setup.ties.size > loom_pedals { expect setup.pedal_floor == min(up.floor, down.floor) }
+      if setup.plan.ties.size > loom_pedals {
+        expect setup.pedal_floor == min(up.floor, down.floor)
+      }
     }
   }
 }
@@ -100,16 +102,16 @@ test "a warp that suits face down is woven that way only if the loom has the ped
   // This takes three pedals face up, and four face down.
   design = drawn("...#. ..### ##.## ###.#")
   warp: List<Size> = [3, 2, 1, 0, 0]
-  expect on_warp(design, warp, 4, 3, steps).face == :up
-  expect on_warp(design, warp, 4, 4, steps).face == :down
+  expect on_warp(design, warp, 4, 3, steps).plan.face == :up
+  expect on_warp(design, warp, 4, 4, steps).plan.face == :down
 }
 
 // Face up this is settled at once. Finding its fewest pedals face down would outlast the test.
 test "face down is searched only for as long as it could fit the loom" {
   planted = planted_design(1, 40, 9, 80)
   design = Grid.new(planted.rows.size, 41, (row, thread) => planted.rows[row][thread % 39])
-  warp = compile(design, 9, Int.max_value()).threading.reversed()
-  expect on_warp(design, warp, 64, 9, Int.max_value()).face == :up
+  warp = compile(design, 9, Int.max_value()).plan.threading.reversed()
+  expect on_warp(design, warp, 64, 9, Int.max_value()).plan.face == :up
 }
 
 // The model searches each face in full, and then counts its moves.
@@ -137,12 +139,12 @@ test "of the faces that have few enough pedals, the one with fewer moves is give
       is_down = down_fits and (not up_fits or down_moves < up_moves)
       setup = on_warp(design, warp, 6, loom_pedals, allowed, shed)
       done = setup.rethreading else panic("it was rethreaded")
-      expect (setup.face == :down) == is_down
+      expect (setup.plan.face == :down) == is_down
       expect done.face_up_moves == if is_down and up_fits { some(up_moves) } else { none }
-      expect moves.count(done.before, setup.threading)
+      expect moves.count(done.before, setup.plan.threading)
         == if is_down { down_moves } else { up_moves }
-      expect setup.order == if is_down { down.presses } else { up.presses }
-      expect setup.ties.size == if is_down { down.ties.size } else { up.ties.size }
+      expect setup.plan.order == if is_down { down.presses } else { up.presses }
+      expect setup.plan.ties.size == if is_down { down.ties.size } else { up.ties.size }
     }
   }
 }
@@ -168,7 +170,7 @@ test "one shaft up or down in each row fits a loom with a pair of pedals for eac
 
     loom_pedals = fewest + [0, rng.below(shaft_count)][rng.below(2)]
     setup = compile(design, loom_pedals, [0, 5_000][rng.below(2)], Shed.all[rng.below(2)])
-    expect setup.shaft_count == shaft_count and setup.ties.size <= loom_pedals
+    expect setup.plan.shaft_count == shaft_count and setup.plan.ties.size <= loom_pedals
   }
 }
 
@@ -195,6 +197,6 @@ test "two sets of shafts fit a loom with a pedal for each way that each is pulle
   for thread_count in 1..=16 {
     (design, pedal_count) = two_weaves(edit rng, u8(thread_count), rng.below(2) == 0)
     setup = compile(design, pedal_count, [0, 10_000][rng.below(2)], Shed.all[rng.below(2)])
-    expect setup.ties.size <= pedal_count
+    expect setup.plan.ties.size <= pedal_count
   }
 }

@@ -2,7 +2,7 @@
 part wording, proofs/sheets
 
 import ./pedals { Press }
-import ./setup { Face, Setup, Shed }
+import ./setup { Face, Plan, Setup, Shed }
 import ./words { number }
 
 // Weavers thread and check in small bundles.
@@ -12,26 +12,26 @@ const entries_per_line = 10
 pub fn write(setup: Setup) -> Text {
   claim result.bytes.word_list()
     == moves_words(setup)
-      + threading_heading(setup.face).bytes.word_list()
-      + threading_words(setup.threading)
+      + threading_heading(setup.plan.face).bytes.word_list()
+      + threading_words(setup.plan.threading)
       + "HEDDLES\n".bytes.word_list()
-      + heddle_words(setup.threading, setup.shaft_count)
-      + ties_heading(setup).word_list()
-      + tie_words(setup.shed, setup.ties)
-      + order_heading(setup.order).word_list()
-      + order_words(setup.order)
-      + picture_heading(setup.face).bytes.word_list()
+      + heddle_words(setup.plan.threading, setup.plan.shaft_count)
+      + ties_heading(setup.plan).word_list()
+      + tie_words(setup.plan.shed, setup.plan.ties)
+      + order_heading(setup.plan.order).word_list()
+      + order_words(setup.plan.order)
+      + picture_heading(setup.plan.face).bytes.word_list()
       + picture_words(setup.design.rows)
 
   var all = ""
-  if setup.rethreading is some(rethreading) and rethreading.before != setup.threading {
-    all = moves(setup.face, rethreading.before, setup.threading) + "\n"
+  if setup.rethreading is some(rethreading) and rethreading.before != setup.plan.threading {
+    all = moves(setup.plan.face, rethreading.before, setup.plan.threading) + "\n"
   }
 
-  all.add(threading(setup))
-  add_below(edit all, heddles(setup))
-  add_below(edit all, ties(setup))
-  add_below(edit all, pedal_order(setup))
+  all.add(threading(setup.plan))
+  add_below(edit all, heddles(setup.plan))
+  add_below(edit all, ties(setup.plan))
+  add_below(edit all, pedal_order(setup.plan))
   add_below(edit all, picture(setup))
   all
 }
@@ -78,13 +78,13 @@ fn threading_heading(face: Face) -> Text {
   "THREADING\nThe shaft for each thread. Seated at the loom, start from your {hand(face)} hand.\n"
 }
 
-fn threading(setup: Setup) -> Text {
+fn threading(plan: Plan) -> Text {
   claim result.bytes.word_list()
-    == threading_heading(setup.face).bytes.word_list() + threading_words(setup.threading)
+    == threading_heading(plan.face).bytes.word_list() + threading_words(plan.threading)
 
-  spec shown = setup.threading.map(shaft => number(shaft + 1))
-  lines = numbered_lines("threads", setup.threading, proof_only(shown), shaft => shaft_text(shaft))
-  threading_heading(setup.face) + lines
+  spec shown = plan.threading.map(shaft => number(shaft + 1))
+  lines = numbered_lines("threads", plan.threading, proof_only(shown), shaft => shaft_text(shaft))
+  threading_heading(plan.face) + lines
 }
 
 fn shaft_text(shaft: Size) -> Text {
@@ -93,14 +93,15 @@ fn shaft_text(shaft: Size) -> Text {
   "{shaft + 1}"
 }
 
-fn heddles(setup: Setup) -> Text {
+fn heddles(plan: Plan) -> Text {
+  proved require every shaft in plan.threading { shaft < plan.shaft_count }
   claim result.bytes.word_list()
-    == "HEDDLES\n".bytes.word_list() + heddle_words(setup.threading, setup.shaft_count)
+    == "HEDDLES\n".bytes.word_list() + heddle_words(plan.threading, plan.shaft_count)
 
-  var counts = List.filled(setup.shaft_count, 0)
-  for thread, shaft in setup.threading {
+  var counts = List.filled(plan.shaft_count, 0)
+  for thread, shaft in plan.threading {
     invariant every at in 0..counts.size {
-      counts[at] == setup.threading[..thread].count(each => each == at)
+      counts[at] == plan.threading[..thread].count(each => each == at)
     }
 
     counts[shaft] += 1
@@ -109,7 +110,7 @@ fn heddles(setup: Setup) -> Text {
   var sheet = "HEDDLES\n"
   for shaft, count in counts {
     invariant sheet.bytes.word_list()
-      == "HEDDLES\n".bytes.word_list() + heddle_words(setup.threading, shaft)
+      == "HEDDLES\n".bytes.word_list() + heddle_words(plan.threading, shaft)
 
     if count == 0 { continue }
 
@@ -131,19 +132,18 @@ table no_ties(shed: Shed) -> Str {
   :sinking => "  none, since no thread is ever lowered\n"
 }
 
-fn ties(setup: Setup) -> Text {
-  claim result.bytes.word_list()
-    == ties_heading(setup).word_list() + tie_words(setup.shed, setup.ties)
+fn ties(plan: Plan) -> Text {
+  claim result.bytes.word_list() == ties_heading(plan).word_list() + tie_words(plan.shed, plan.ties)
 
   var sheet = "PEDAL TIES\n"
-  if setup.ties.is_empty() { sheet.add(no_ties(setup.shed)) }
-  for pedal, tie in setup.ties {
+  if plan.ties.is_empty() { sheet.add(no_ties(plan.shed)) }
+  for pedal, tie in plan.ties {
     invariant sheet.bytes.word_list()
-      == ties_heading(setup).word_list() + tie_words(setup.shed, setup.ties[..pedal])
+      == ties_heading(plan).word_list() + tie_words(plan.shed, plan.ties[..pedal])
 
     noun = if tie.count(is_tied => is_tied) == 1 { "shaft" } else { "shafts" }
-    start = "  pedal {label(pedal, setup.ties.size)} {verb(setup.shed)} {noun}"
-    proof tie_line_start(sheet, pedal, setup.ties.size, tie_verb(setup.shed), noun, start)
+    start = "  pedal {label(pedal, plan.ties.size)} {verb(plan.shed)} {noun}"
+    proof tie_line_start(sheet, pedal, plan.ties.size, tie_verb(plan.shed), noun, start)
     sheet.add(start)
     spec before = sheet.bytes.word_list()
     for shaft, is_tied in tie {
@@ -160,20 +160,19 @@ fn ties(setup: Setup) -> Text {
   sheet
 }
 
-fn pedal_order(setup: Setup) -> Text {
-  claim result.bytes.word_list()
-    == order_heading(setup.order).word_list() + order_words(setup.order)
+fn pedal_order(plan: Plan) -> Text {
+  claim result.bytes.word_list() == order_heading(plan.order).word_list() + order_words(plan.order)
 
   var sheet = "PEDAL ORDER\nThe pedals for each row."
-  if setup.order.any(press => press is :two(_, _)) {
+  if plan.order.any(press => press is :two(_, _)) {
     sheet.add(" Press two that are joined by + together.")
   }
 
-  if setup.order.has(:rest) { sheet.add(" At a -, press none.") }
-  spec shown = setup.order.map(press => press_word(press))
+  if plan.order.has(:rest) { sheet.add(" At a -, press none.") }
+  spec shown = plan.order.map(press => press_word(press))
   add_below(
     edit sheet,
-    numbered_lines("rows", setup.order, proof_only(shown), press => press_text(press)),
+    numbered_lines("rows", plan.order, proof_only(shown), press => press_text(press)),
   )
   sheet
 }
@@ -204,13 +203,13 @@ fn picture_heading(face: Face) -> Text {
 
 fn picture(setup: Setup) -> Text {
   claim result.bytes.word_list()
-    == picture_heading(setup.face).bytes.word_list() + picture_words(setup.design.rows)
+    == picture_heading(setup.plan.face).bytes.word_list() + picture_words(setup.design.rows)
 
-  var sheet = picture_heading(setup.face)
+  var sheet = picture_heading(setup.plan.face)
   cloth = setup.weave()
   for row, crossings in cloth.rows {
     invariant sheet.bytes.word_list()
-      == picture_heading(setup.face).bytes.word_list() + picture_words(cloth.rows[..row])
+      == picture_heading(setup.plan.face).bytes.word_list() + picture_words(cloth.rows[..row])
 
     spec above = sheet.bytes
     sheet.add("  {label(row, cloth.rows.size)}  ")

@@ -50,7 +50,7 @@ test "a weaver who moves just the listed threads gets the design" (seed: u32) {
   warp = threads.map(_ => 1 + rng.below(7))
   for pedals in [4, 5, 8] {
     fresh = setup.compile(design, pedals, 30_000, shed)
-    if fresh.ties.size > pedals { continue }
+    if fresh.plan.ties.size > pedals { continue }
 
     found = setup.rethread(fresh, design, warp.map(shaft => Size(shaft - 1)), 7, pedals, 30_000)
     printed = weaver.read_sheets(write(found))

@@ -78,9 +78,9 @@ test "printed sheets are read back, on either face and however their columns are
   for (pedals, face) in [(13, setup.Face.up), (12, setup.Face.down)] {
     design = Grid.new(13, 101, (row, thread) => row == 12 or row == thread % 12)
     found = setup.compile(design, pedals, 0)
-    expect found.face == face
+    expect found.plan.face == face
     expect parse(sheets.write(found), 12, 101)
-      == if face is :up { found.threading } else { found.threading.reversed() }
+      == if face is :up { found.plan.threading } else { found.plan.threading.reversed() }
   }
 }
 
@@ -122,7 +122,7 @@ fn printed_sheets(edit rng: random.Rng) -> (Text, List<Size>) {
     (row, at) => row == kinds.size or kinds[row] == threads[at],
   )
   found = setup.compile(design, kinds.size + rng.below(2), 0)
-  warp = if found.face is :up { found.threading } else { found.threading.reversed() }
+  warp = if found.plan.face is :up { found.plan.threading } else { found.plan.threading.reversed() }
   (sheets.write(found), warp)
 }
 

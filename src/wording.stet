@@ -39,9 +39,9 @@ spec fn move_words(before: [Size], after: [Size], count: Int) -> List<List<u8>> 
 // The moves sheet, which is left out if no thread moves.
 spec fn moves_words(setup: Setup) -> List<List<u8>> {
   rethreading = setup.rethreading else return []
-  if rethreading.before == setup.threading { return [] }
-  moves_heading(setup.face).bytes.word_list()
-    + move_words(rethreading.before, setup.threading, setup.threading.size)
+  if rethreading.before == setup.plan.threading { return [] }
+  moves_heading(setup.plan.face).bytes.word_list()
+    + move_words(rethreading.before, setup.plan.threading, setup.plan.threading.size)
 }
 
 spec fn threading_words(shafts: [Size]) -> List<List<u8>> {
@@ -83,10 +83,10 @@ spec fn tie_words(shed: Shed, all: [List<Bool>]) -> List<List<u8>> {
     + shaft_words(tie)
 }
 
-spec fn ties_heading(setup: Setup) -> List<u8> {
-  if not setup.ties.is_empty() {
+spec fn ties_heading(plan: Plan) -> List<u8> {
+  if not plan.ties.is_empty() {
     "PEDAL TIES\n"
-  } else if setup.shed is :sinking {
+  } else if plan.shed is :sinking {
     "PEDAL TIES\n  none, since no thread is ever lowered\n"
   } else {
     "PEDAL TIES\n  none, since no thread ever rises\n"
