@@ -1,7 +1,7 @@
 // Says whether a setup fits a loom, and what's short if it doesn't.
 import ./masks
 import ./moves
-import ./setup { Setup, Shed, needs_pedals, needs_shafts }
+import ./setup { FaceDownReason, Setup, Shed, needs_pedals, needs_shafts }
 
 pub type Count = Int where it >= 1, "has to be 1 or more"
 pub data Loom { shafts: Count, pedals: Count, shed: Shed = :rising }
@@ -49,23 +49,24 @@ spec fn is_true_of(line: [u8], setup: Setup) -> Bool {
 
 // The lines of the verdict that goes above the sheets.
 pub fn Loom.summary(self, setup: Setup) -> List<Text> {
-  proved require setup.rethreading is none or @fits(setup)
+  proved require setup.moves_from is none or @fits(setup)
   spec has_enough = setup.plan.shaft_count <= @shafts and setup.plan.ties.size <= @pedals
   spec face_end = if setup.plan.face is :down { 5 } else { 4 }
-  spec table_size = if setup.rethreading is none { face_end } else { face_end + 1 }
+  spec table_size = if setup.moves_from is none { face_end } else { face_end + 1 }
   claim result.size >= table_size and (result.size == table_size) == has_enough
   claim result[0] == if has_enough { "FITS THE LOOM" } else { "DOES NOT FIT THE LOOM" }
   claim compares(result[2], "shafts", setup.shafts_in_use, @shafts)
   claim compares(result[3], "pedals", setup.plan.ties.size, @pedals)
-  claim if setup.rethreading?.face_up_moves is some(count) {
-    result[4] == "  face:   down, since face up moves " + in_threads(count)
-  } else if setup.plan.face is :down {
-    result[4]
-      == "  face:   down, since face up uses " + signed_decimal(setup.face_up_pedals) + " pedals"
+  claim if setup.why_face_down is some(reason) {
+    match reason {
+      :fewer_pedals(count) =>
+        result[4] == "  face:   down, since face up uses " + signed_decimal(count) + " pedals"
+      :fewer_moves(count) => result[4] == "  face:   down, since face up moves " + in_threads(count)
+    }
   }
 
-  claim if setup.rethreading is some(done) {
-    result[face_end] == "  moves:  " + in_threads(moves.changes(done.before, setup.plan.threading))
+  claim if setup.moves_from is some(before) {
+    result[face_end] == "  moves:  " + in_threads(moves.changes(before, setup.plan.threading))
   }
 
   // A weaver never gives up a design on a sentence that's false.
@@ -78,15 +79,13 @@ pub fn Loom.summary(self, setup: Setup) -> List<Text> {
     "  shafts: {comparison(setup.shafts_in_use, @shafts)}",
     "  pedals: {comparison(plan.ties.size, @pedals)}",
   ]
-  if setup.rethreading?.face_up_moves is some(count) {
-    lines.push("  face:   down, since face up moves {count.with_noun("thread")}")
-  } else if plan.face is :down {
-    lines.push("  face:   down, since face up uses {setup.face_up_pedals} pedals")
+  if setup.why_face_down is some(reason) { lines.push(face_line(reason)) }
+  if setup.moves_from is some(before) {
+    lines.push("  moves:  {moves.count(before, plan.threading).with_noun("thread")}")
   }
 
-  if setup.rethreading is some(rethreading) {
-    lines.push("  moves:  {moves.count(rethreading.before, plan.threading).with_noun("thread")}")
-  }
+  // None of the lines so far rules out other setups.
+  prove every line in lines { not line.starts_with("No setup") }
 
   if plan.shaft_count > @shafts {
     lines.push("No setup has fewer shafts, since each holds threads that rise in a different way.")
@@ -100,9 +99,16 @@ pub fn Loom.summary(self, setup: Setup) -> List<Text> {
   lines
 }
 
+fn face_line(reason: FaceDownReason) -> Text {
+  match reason {
+    :fewer_pedals(count) => "  face:   down, since face up uses {count} pedals"
+    :fewer_moves(count) => "  face:   down, since face up moves {count.with_noun("thread")}"
+  }
+}
+
 // Says whether a better setup could exist, since the search for pedals may have been cut short.
 fn Loom.pedal_outlook(self, setup: Setup) -> List<Text> {
-  proved require setup.rethreading is none and setup.plan.ties.size > @pedals
+  proved require setup.moves_from is none and setup.plan.ties.size > @pedals
   claim every line in result { is_true_of(line, setup) }
 
   // A weaver whose loom may have enough pedals after all is told so.

@@ -4,12 +4,6 @@
 // all the shafts that hold its kinds, so spreading a kind over several never takes more pedals.
 part of setup
 
-// What changes on a loom that was already threaded.
-pub data Rethreading {
-  before: List<Size>,    // the shaft that each of the design's threads was on
-  face_up_moves: Size?,  // how many threads face up would move, if that's why it's face down
-}
-
 // Whether every way of weaving the design on this face, and on this loom's shafts, moves at least
 // `count` threads of the warp.
 spec fn needs_moves(design: Grid, face: Face, warp: [Size], loom_shafts: Int, count: Int) -> Bool {
@@ -36,7 +30,7 @@ pub fn rethread(
   loom_pedals: Int,
   steps: Int,
 ) -> Setup {
-  proved require fresh.design == design and fresh.rethreading is none
+  proved require fresh.design == design and fresh.moves_from is none
   proved require fresh.plan.shaft_count <= loom_shafts and fresh.plan.ties.size <= loom_pedals
   proved require warp.size == design.thread_count and every shaft in warp { shaft < loom_shafts }
   spec moved = moves.changes(as_numbered(warp, result.plan.face), result.plan.threading)
@@ -46,7 +40,7 @@ pub fn rethread(
   claim result.plan.shaft_count <= loom_shafts and result.plan.ties.size <= loom_pedals
 
   // The moves start from what's on the loom, and no fewer would do for the face that's given.
-  claim result.rethreading is some(done) and done.before == as_numbered(warp, result.plan.face)
+  claim result.moves_from is some(before) and before == as_numbered(warp, result.plan.face)
   claim needs_moves(design, result.plan.face, warp, loom_shafts, moved)
   claim moves.go_together(
     fresh.plan.threading,
@@ -55,10 +49,11 @@ pub fn rethread(
   )
 
   // The face is only changed to save moves. Otherwise each row keeps its pedals.
-  claim if result.rethreading?.face_up_moves is some(count) {
+  claim if result.why_face_down is :fewer_moves(count) {
     fresh.plan.face is :up and moved < count and needs_moves(design, :up, warp, loom_shafts, count)
   } else {
     result.plan.face == fresh.plan.face
+      and result.why_face_down == fresh.why_face_down
       and result.plan.order == fresh.plan.order
       and result.plan.ties.size == fresh.plan.ties.size
   }
@@ -79,11 +74,11 @@ pub fn rethread(
     (turned, turned_after) = fresh.fewest_moves(:down, warp, loom_shafts)
     if moves.count(turned, turned_after) < face_up_moves
         and face_down_plan(design, fresh.plan.shed, loom_pedals, steps) is some(plan) {
-      return carried_over(fresh, plan, turned_after, Rethreading { before: turned, face_up_moves })
+      return carried_over(fresh, plan, :fewer_moves(face_up_moves), turned, turned_after)
     }
   }
 
-  carried_over(fresh, fresh.plan, after, Rethreading { before, face_up_moves: none })
+  carried_over(fresh, fresh.plan, fresh.why_face_down, before, after)
 }
 
 // Returns the shaft of each of the design's threads, before and after the moves for this face.
@@ -93,7 +88,7 @@ fn Setup.fewest_moves(
   warp: [Size],
   loom_shafts: Size,
 ) -> (List<Size>, List<Size>) {
-  proved require @rethreading is none and warp.size == @plan.threading.size
+  proved require @moves_from is none and warp.size == @plan.threading.size
   proved require every shaft in warp { shaft < loom_shafts }
   claim result.0 == as_numbered(warp, face)
   claim moves.is_sorted_out(@plan.threading, result.1, loom_shafts)
@@ -158,19 +153,24 @@ fn in_design_order(warp: [Size], face: Face) -> List<Size> {
 fn carried_over(
   fresh: Setup,
   plan: Plan,
+  why_face_down: FaceDownReason?,
+  take before: List<Size>,
   threading: [Size],
-  take rethreading: Rethreading,
 ) -> Setup {
-  proved require fresh.rethreading is none and plan.is_tidy(fresh.design)
+  proved require fresh.moves_from is none and plan.is_tidy(fresh.design)
   proved require moves.is_sorted_out(fresh.plan.threading, threading, moves.max_shafts)
-  proved require rethreading.before.size == threading.size
-  proved require if rethreading.face_up_moves is some(count) {
-    plan.face is :down and moves.changes(rethreading.before, threading) < count
+  proved require before.size == threading.size
+  proved require if why_face_down is :fewer_moves(count) {
+    plan.face is :down and moves.changes(before, threading) < count
   } else {
-    plan.face == fresh.plan.face and plan.ties.size == fresh.plan.ties.size
+    why_face_down == fresh.why_face_down
+      and plan.face == fresh.plan.face
+      and plan.ties.size == fresh.plan.ties.size
   }
 
-  claim result.design == fresh.design and result.rethreading == rethreading
+  claim result.design == fresh.design
+    and result.why_face_down == why_face_down
+    and result.moves_from == before
   claim result.plan.shed == plan.shed
     and result.plan.face == plan.face
     and result.plan.order == plan.order
@@ -195,7 +195,7 @@ fn carried_over(
     plan: moved,
     shafts_in_use: a_thread_on.count(found => found is not none),
     pedal_floor: fresh.pedal_floor,
-    face_up_pedals: fresh.face_up_pedals,
-    rethreading,
+    why_face_down,
+    moves_from: before,
   }
 }

@@ -74,14 +74,18 @@ pub spec fn needs_pedals(design: Grid, count: Int) -> Bool {
   }
 }
 
+// Why a setup is woven face down. Each case holds how many face up would take.
+pub type FaceDownReason = fewer_pedals(Size) | fewer_moves(Size)
+
 // The plan that was chosen for a design, and what the weaver is told about it.
 pub type Setup {
   pub readonly design: ProofOnly<Grid>,
-  pub readonly plan: Plan,                 // its `shaft_count` is the last shaft that has threads
-  pub readonly shafts_in_use: Size,        // how many have threads
-  pub readonly pedal_floor: Size,          // no setup for the same cloth has fewer, on either face
-  pub readonly face_up_pedals: Size,       // how many the face-up setup used
-  pub readonly rethreading: Rethreading?,  // none if it starts from a bare loom
+  pub readonly plan: Plan,  // its `shaft_count` is the last shaft that has threads
+  pub readonly shafts_in_use: Size,  // how many have threads
+  pub readonly pedal_floor: Size,  // no setup for the same cloth has fewer, on either face
+  pub readonly why_face_down: FaceDownReason?,  // none if it's face up
+  // the shaft that each thread was on, or none on a bare loom
+  pub readonly moves_from: List<Size>?,
 }
   claim @plan.threading.size > 0 and @plan.order.size > 0
   claim every shaft in @plan.threading { shaft < @plan.shaft_count }
@@ -91,11 +95,11 @@ pub type Setup {
   // It weaves its design, which can't be woven with fewer pedals than the floor. From a bare loom,
   // it can't be woven with fewer shafts either.
   claim @plan.weaves(@design)
-  claim if @rethreading is none { needs_shafts(@design, @plan.shaft_count) }
+  claim if @moves_from is none { needs_shafts(@design, @plan.shaft_count) }
   claim needs_pedals(@design, @pedal_floor) and @pedal_floor <= @plan.ties.size
   // From a bare loom, threads that are alike share a shaft, and no shaft is empty.
-  claim if @rethreading is some(done) {
-    done.before.size == @plan.threading.size
+  claim if @moves_from is some(before) {
+    before.size == @plan.threading.size
   } else {
     moves.are_all_met(@plan.threading, @plan.shaft_count)
       and groups_threads(@plan.threading, @design)
@@ -110,12 +114,10 @@ pub type Setup {
   // A row takes no pedal if nothing is pulled, one if one will do, and otherwise the lowest pair.
   claim every press in @plan.order { press.is_simplest(@plan.ties, @plan.shaft_count) }
   // It's face down only if that saves moves or pedals.
-  claim if @rethreading is some(done) and done.face_up_moves is some(count) {
-    @plan.face is :down and moves.changes(done.before, @plan.threading) < count
-  } else if @plan.face is :down {
-    @plan.ties.size < @face_up_pedals
-  } else {
-    @plan.ties.size == @face_up_pedals
+  claim (@plan.face is :down) == (@why_face_down is not none)
+  claim if @why_face_down is :fewer_pedals(count) { @plan.ties.size < count }
+  claim if @why_face_down is :fewer_moves(count) {
+    @moves_from is some(before) and moves.changes(before, @plan.threading) < count
   }
 
 // Whether a thread is over a row on the cloth's face, for a weaver who follows this setup.
@@ -238,7 +240,7 @@ spec fn groups_threads(threading: [Size], design: Grid) -> Bool {
 // `steps` limits the search for pedals on each face. The setup may need more pedals than the loom
 // has.
 pub fn compile(design: Grid, loom_pedals: Int, steps: Int, shed: Shed = :rising) -> Setup {
-  claim result.design == design and result.plan.shed == shed and result.rethreading is none
+  claim result.design == design and result.plan.shed == shed and result.moves_from is none
 
   // The setup reproduces every crossing.
   claim result.plan.order.size == design.rows.size
@@ -271,7 +273,10 @@ pub fn compile(design: Grid, loom_pedals: Int, steps: Int, shed: Shed = :rising)
   }
 
   // Face up comes first, but a loom with a pedal for each row on either face has enough.
-  claim if result.face_up_pedals <= loom_pedals { result.plan.face is :up }
+  claim if result.why_face_down is some(reason) {
+    reason is :fewer_pedals(count) and count > loom_pedals
+  }
+
   claim if has_few_rows(design.rows, pulled_mark(shed, :up), loom_pedals) {
     result.plan.face is :up
   }
@@ -316,7 +321,7 @@ pub fn compile(design: Grid, loom_pedals: Int, steps: Int, shed: Shed = :rising)
     },
     shafts_in_use: shaft_count,
     pedal_floor: floor,
-    face_up_pedals,
-    rethreading: none,
+    why_face_down: if face is :down { :fewer_pedals(face_up_pedals) } else { none },
+    moves_from: none,
   }
 }

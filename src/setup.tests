@@ -76,7 +76,9 @@ test "the face is chosen as if both had been searched in full" (seed: u32, is_re
       is_down = up.pedaling.ties.size > max(loom_pedals, down.pedaling.ties.size)
 
       setup = compile(design, loom_pedals, allowed, shed)
-      expect (setup.plan.face == :down) == is_down and setup.face_up_pedals == up.pedaling.ties.size
+      expect (setup.plan.face == :down) == is_down
+      expect setup.why_face_down
+        == if is_down { some(FaceDownReason.fewer_pedals(up.pedaling.ties.size)) } else { none }
       expect Pedaling { ties: setup.plan.ties, presses: setup.plan.order }
         == if is_down { down.pedaling } else { up.pedaling }
       if setup.plan.ties.size > loom_pedals {
@@ -138,10 +140,16 @@ test "of the faces that have few enough pedals, the one with fewer moves is give
 
       is_down = down_fits and (not up_fits or down_moves < up_moves)
       setup = on_warp(design, warp, 6, loom_pedals, allowed, shed)
-      done = setup.rethreading else panic("it was rethreaded")
+      before = setup.moves_from else panic("it was rethreaded")
       expect (setup.plan.face == :down) == is_down
-      expect done.face_up_moves == if is_down and up_fits { some(up_moves) } else { none }
-      expect moves.count(done.before, setup.plan.threading)
+      reason: FaceDownReason = if up_fits {
+        :fewer_moves(up_moves)
+      } else {
+        :fewer_pedals(up.ties.size)
+      }
+
+      expect setup.why_face_down == if is_down { some(reason) } else { none }
+      expect moves.count(before, setup.plan.threading)
         == if is_down { down_moves } else { up_moves }
       expect setup.plan.order == if is_down { down.presses } else { up.presses }
       expect setup.plan.ties.size == if is_down { down.ties.size } else { up.ties.size }

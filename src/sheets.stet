@@ -24,8 +24,8 @@ pub fn write(setup: Setup) -> Text {
       + picture_words(setup.design.rows)
 
   var all = ""
-  if setup.rethreading is some(rethreading) and rethreading.before != setup.plan.threading {
-    all = moves(setup.plan.face, rethreading.before, setup.plan.threading) + "\n"
+  if setup.moves_from is some(before) and before != setup.plan.threading {
+    all = moves(setup.plan.face, before, setup.plan.threading) + "\n"
   }
 
   all.add(threading(setup.plan))

@@ -38,10 +38,10 @@ spec fn move_words(before: [Size], after: [Size], count: Int) -> List<List<u8>> 
 
 // The moves sheet, which is left out if no thread moves.
 spec fn moves_words(setup: Setup) -> List<List<u8>> {
-  rethreading = setup.rethreading else return []
-  if rethreading.before == setup.plan.threading { return [] }
+  before = setup.moves_from else return []
+  if before == setup.plan.threading { return [] }
   moves_heading(setup.plan.face).bytes.word_list()
-    + move_words(rethreading.before, setup.plan.threading, setup.plan.threading.size)
+    + move_words(before, setup.plan.threading, setup.plan.threading.size)
 }
 
 spec fn threading_words(shafts: [Size]) -> List<List<u8>> {
