@@ -73,7 +73,7 @@ pub fn rethread(
     face_up_moves = moves.count(before, after)
     (turned, turned_after) = fresh.fewest_moves(:down, warp, loom_shafts)
     if moves.count(turned, turned_after) < face_up_moves
-        and face_down_plan(design, fresh.plan.shed, loom_pedals, steps) is some(plan) {
+        and face_down_plan(design, fresh.plan, loom_pedals, steps) is some(plan) {
       return carried_over(fresh, plan, :fewer_moves(face_up_moves), turned, turned_after)
     }
   }
@@ -109,34 +109,24 @@ fn Setup.fewest_moves(
 }
 
 // Returns none if the face-down setup has too many pedals.
-fn face_down_plan(design: Grid, shed: Shed, loom_pedals: Int, steps: Int) -> Plan? {
+fn face_down_plan(design: Grid, face_up: Plan, loom_pedals: Int, steps: Int) -> Plan? {
+  proved require is_grouped(face_up.threading, face_up.shaft_count, design)
   claim if result is some(plan) {
-    plan.shed == shed
+    plan.shed == face_up.shed
       and plan.face is :down
       and plan.ties.size <= loom_pedals
       and plan.is_tidy(design)
   }
 
-  claim if has_few_rows(design.rows, pulled_mark(shed, :down), loom_pedals) {
+  claim if has_few_rows(design.rows, pulled_mark(face_up.shed, :down), loom_pedals) {
     result is some(plan) and every press in plan.order { press is not :two(_, _) }
   }
 
-  shafts = groups.group(design.transposed().rows)
-
   // The search can end once it has ruled out the loom's pedals. No setup has more than one a row.
   too_many = Size(min(loom_pedals, design.rows.size) + 1)
-  Pedaling { ties, presses } =
-    take pedal_face(design, shafts, shed, :down, loom_pedals, steps, too_many).pedaling
-  if ties.size > loom_pedals { return none }
-
-  Plan {
-    shed,
-    face: :down,
-    shaft_count: shafts.kinds.size,
-    threading: shafts.kind_of,
-    ties,
-    order: presses,
-  }
+  Plan { threading, shaft_count, shed, .. } = face_up
+  plan = plan_face(design, threading, shaft_count, shed, :down, loom_pedals, steps, too_many).plan
+  if plan.ties.size <= loom_pedals { plan } else { none }
 }
 
 // Face up, the design's thread 1 is at the right hand. Face down, it's at the left.

@@ -2,10 +2,10 @@
 part rethreading, proofs/rethreading, proofs/setup
 
 import ./grid { Grid }
-import ./groups { Groups }
+import ./groups
 import ./moves
-import ./pedals { Pedaling, Press }
-import ./search { Found }
+import ./pedals { Press }
+import ./search
 
 // Which way the cloth's face is turned on the loom.
 pub type Face = up | down
@@ -62,6 +62,15 @@ pub spec fn Plan.weaves(self, design: Grid) -> Bool {
     }
 }
 
+// Whether this plan weaves the design as `compile` would, with one shaft for each kind of thread.
+spec fn Plan.is_tidy(self, design: Grid) -> Bool {
+  @weaves(design)
+    and is_grouped(@threading, @shaft_count, design)
+    and (every tie in @ties { tie.size == @shaft_count })
+    and (every press in @order { press.is_simplest(@ties, @shaft_count) })
+    and pedals.are_met_in_order(@order, @ties.size)
+}
+
 pub spec fn needs_shafts(design: Grid, count: Int) -> Bool {
   every plan: Plan {
     if plan.weaves(design) { plan.shaft_count >= count }
@@ -101,9 +110,7 @@ pub type Setup {
   claim if @moves_from is some(before) {
     before.size == @plan.threading.size
   } else {
-    moves.are_all_met(@plan.threading, @plan.shaft_count)
-      and groups_threads(@plan.threading, @design)
-      and @shafts_in_use == @plan.shaft_count
+    is_grouped(@plan.threading, @plan.shaft_count, @design) and @shafts_in_use == @plan.shaft_count
   }
   // A shaft without threads isn't counted, and is tied to no pedal.
   claim @shafts_in_use
@@ -148,80 +155,75 @@ spec fn has_few_rows(rows: [List<Bool>], mark: Bool, count: Int) -> Bool {
   any listed: List<List<Bool>> { listed.size <= count and lists_rows_with(listed, rows, mark) }
 }
 
-// Returns the pedals and their ties for rows that have these lifts.
-fn pedal_rows(row_lifts: Grid, loom_pedals: Int, steps: Int, to_beat: Size?) -> Found {
-  claim result.pedaling.serves(row_lifts.rows, row_lifts.thread_count)
-  claim pedals.take_at_least(row_lifts.rows, row_lifts.thread_count, result.floor)
-  claim pedals.are_met_in_order(result.pedaling.presses, result.pedaling.ties.size)
-  claim if has_few_rows(row_lifts.rows, true, loom_pedals) {
-    result.pedaling.is_one_footed(loom_pedals)
+// Returns each row's lift: the shafts whose threads have this mark in it.
+fn lifts_of_rows(design: Grid, threading: [Size], shaft_count: Size, mark: Bool) -> Grid {
+  proved require is_grouped(threading, shaft_count, design)
+  claim result.thread_count == shaft_count and is_threaded(design, mark, threading, result)
+
+  var a_thread_on = List.filled(shaft_count, Size(0))
+  for thread, shaft in threading {
+    invariant every done in threading[..thread] { threading.get(a_thread_on[done]) == done }
+
+    a_thread_on[shaft] = thread
   }
 
-  lifts = groups.group(row_lifts.rows)
-  found = search.choose_pedals(lifts.kinds, row_lifts.thread_count, loom_pedals, steps, to_beat)
-  presses = lifts.kind_of.map(lift => found.pedaling.presses[lift])
-  proof {
-    rows_meet_in_order(found.pedaling.presses, lifts.kind_of, presses, found.pedaling.ties.size)
-    if has_few_rows(row_lifts.rows, true, loom_pedals) {
-      few_rows_have_few_lifts(row_lifts.rows, lifts.kinds, loom_pedals)
-    }
-  }
-
-  Found { pedaling: Pedaling { ties: found.pedaling.ties, presses }, floor: found.floor }
+  Grid.new(
+    design.rows.size,
+    shaft_count,
+    (row, shaft) => design.rows[row][a_thread_on[shaft]] == mark,
+  )
 }
 
-// Returns the pedals that weave the design on these shafts, with its face turned this way.
-fn pedal_face(
+// No plan for the same shed and face has fewer pedals than `floor`.
+data FacePlan { plan: Plan, floor: Size }
+
+// Finds the pedals that weave the design on this threading, with its face turned this way.
+fn plan_face(
   design: Grid,
-  shafts: Groups,
+  threading: [Size],
+  shaft_count: Size,
   shed: Shed,
   face: Face,
   loom_pedals: Int,
   steps: Int,
   to_beat: Size?,
-) -> Found {
-  proved require are_threads_of(shafts, design)
-  spec ties = result.pedaling.ties
-  spec order = result.pedaling.presses
-  claim Plan {
-    shed,
-    face,
-    shaft_count: shafts.kinds.size,
-    threading: shafts.kind_of,
-    ties,
-    order,
-  }.weaves(design)
-
-  claim every plan: Plan {
-    if pulled_mark(plan.shed, plan.face) == pulled_mark(shed, face) and plan.weaves(design) {
-      plan.ties.size >= result.floor
+) -> FacePlan {
+  proved require is_grouped(threading, shaft_count, design)
+  claim result.plan.shed == shed and result.plan.face == face
+  claim result.plan.threading == threading and result.plan.shaft_count == shaft_count
+  claim result.plan.is_tidy(design)
+  claim every other: Plan {
+    if pulled_mark(other.shed, other.face) == pulled_mark(shed, face) and other.weaves(design) {
+      other.ties.size >= result.floor
     }
   }
 
-  claim every tie in ties { tie.size == shafts.kinds.size }
-  claim every press in order { press.is_simplest(ties, shafts.kinds.size) }
-  claim pedals.are_met_in_order(order, ties.size)
   claim if has_few_rows(design.rows, pulled_mark(shed, face), loom_pedals) {
-    result.pedaling.is_one_footed(loom_pedals)
+    result.plan.ties.size <= loom_pedals
+      and every press in result.plan.order { press is not :two(_, _) }
   }
 
   mark = pulled_mark(shed, face)
-  row_lifts =
-    Grid.new(design.rows.size, shafts.kinds.size, (row, shaft) => shafts.kinds[shaft][row] == mark)
+  row_lifts = lifts_of_rows(design, threading, shaft_count, mark)
+  lifts = groups.group(row_lifts.rows)
   proof if has_few_rows(design.rows, mark, loom_pedals) {
-    shafts_add_no_rows(design, mark, shafts.kind_of, row_lifts, loom_pedals)
+    shafts_add_no_rows(design, mark, threading, row_lifts, loom_pedals)
+    few_rows_have_few_lifts(row_lifts.rows, lifts.kinds, loom_pedals)
   }
 
-  found = pedal_rows(row_lifts, loom_pedals, steps, to_beat)
-  prove every plan: Plan {
-    if pulled_mark(plan.shed, plan.face) == pulled_mark(shed, face) and plan.weaves(design) {
-      plan.ties.size >= found.floor
+  found = search.choose_pedals(lifts.kinds, shaft_count, loom_pedals, steps, to_beat)
+  order = lifts.kind_of.map(lift => found.pedaling.presses[lift])
+  proof rows_meet_in_order(found.pedaling.presses, lifts.kind_of, order, found.pedaling.ties.size)
+  prove every other: Plan {
+    if pulled_mark(other.shed, other.face) == mark and other.weaves(design) {
+      other.ties.size >= found.floor
     }
   } by {
-    plan_makes_lifts(design, shafts.kind_of, row_lifts, plan, found.floor)
+    plan_makes_lifts(design, threading, row_lifts, other, found.floor)
   }
 
-  found
+  plan = Plan { shed, face, shaft_count, threading, ties: found.pedaling.ties, order }
+  FacePlan { plan, floor: found.floor }
 }
 
 spec fn rise_together(design: Grid, a: Int, b: Int) -> Bool {
@@ -235,6 +237,11 @@ spec fn groups_threads(threading: [Size], design: Grid) -> Bool {
       (threading[a] == threading[b]) == rise_together(design, a, b)
     }
   }
+}
+
+// Whether there's one shaft for each kind of thread, and no other.
+spec fn is_grouped(threading: [Size], shaft_count: Int, design: Grid) -> Bool {
+  groups_threads(threading, design) and moves.are_all_met(threading, shaft_count)
 }
 
 // `steps` limits the search for pedals on each face. The setup may need more pedals than the loom
@@ -288,40 +295,42 @@ pub fn compile(design: Grid, loom_pedals: Int, steps: Int, shed: Shed = :rising)
   }
 
   shafts = groups.group(design.transposed().rows)
-  shaft_count = shafts.kinds.size
-  up = pedal_face(design, shafts, shed, :up, loom_pedals, steps, to_beat: none)
-  face_up_pedals = up.pedaling.ties.size
-
-  // No number of pedals is ruled out until both faces have been tried.
-  var face = Face.up, pedaling = take up.pedaling, floor: Size = 0
-  if face_up_pedals > loom_pedals {
-    down = pedal_face(design, shafts, shed, :down, loom_pedals, steps, to_beat: face_up_pedals)
-    floor = min(up.floor, down.floor)
-    if down.pedaling.ties.size < face_up_pedals {
-      face = :down
-      pedaling = down.pedaling
-    }
+  (threading, shaft_count) = (shafts.kind_of, shafts.kinds.size)
+  prove every other: Plan {
+    if other.weaves(design) { other.shaft_count >= shaft_count }
+  } by {
+    plan_keeps_threads_apart(design, threading, shaft_count, other)
   }
 
-  prove every plan: Plan {
-    if plan.weaves(design) { plan.shaft_count >= shaft_count }
-  } by {
-    plan_keeps_threads_apart(design, shafts.kind_of, shaft_count, plan)
+  up = plan_face(design, threading, shaft_count, shed, :up, loom_pedals, steps, to_beat: none)
+  face_up_pedals = up.plan.ties.size
+
+  // No number of pedals is ruled out until both faces have been tried.
+  var plan = take up.plan, why_face_down: FaceDownReason? = none, pedal_floor: Size = 0
+  if face_up_pedals > loom_pedals {
+    down = plan_face(
+      design,
+      threading,
+      shaft_count,
+      shed,
+      :down,
+      loom_pedals,
+      steps,
+      to_beat: face_up_pedals,
+    )
+    pedal_floor = min(up.floor, down.floor)
+    if down.plan.ties.size < face_up_pedals {
+      plan = down.plan
+      why_face_down = :fewer_pedals(face_up_pedals)
+    }
   }
 
   Setup {
     design: proof_only(design),
-    plan: Plan {
-      shed,
-      face,
-      shaft_count,
-      threading: shafts.kind_of,
-      ties: pedaling.ties,
-      order: pedaling.presses,
-    },
+    plan,
     shafts_in_use: shaft_count,
-    pedal_floor: floor,
-    why_face_down: if face is :down { :fewer_pedals(face_up_pedals) } else { none },
+    pedal_floor,
+    why_face_down,
     moves_from: none,
   }
 }

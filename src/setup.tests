@@ -63,24 +63,42 @@ test "face down is searched only for as long as it could beat face up" {
   expect setup.plan.face == :up and setup.plan.ties.size == 9 and setup.pedal_floor == 9
 }
 
-// The model searches each face on its own, with all of the steps and nothing to beat.
+// Searches one face on its own, with all of the steps and nothing to beat.
+fn search_in_full(
+  design: Grid,
+  shed: Shed,
+  face: Face,
+  loom_pedals: Int,
+  allowed: Int,
+) -> FacePlan {
+  shafts = groups.group(design.transposed().rows)
+  plan_face(
+    design,
+    shafts.kind_of,
+    shafts.kinds.size,
+    shed,
+    face,
+    loom_pedals,
+    allowed,
+    to_beat: none,
+  )
+}
+
 test "the face is chosen as if both had been searched in full" (seed: u32, is_reversed: Bool) {
   shed = each(Shed.all)
   planted = planted_design(seed, 8, 6, 14)
   design = Grid.new(planted.rows.size, 8, (row, thread) => planted.rows[row][thread] != is_reversed)
-  shafts = groups.group(design.transposed().rows)
   for allowed in [0, 1_000, 30_000] {
     for loom_pedals in [1, 6, 9] {
-      up = pedal_face(design, shafts, shed, :up, loom_pedals, allowed, to_beat: none)
-      down = pedal_face(design, shafts, shed, :down, loom_pedals, allowed, to_beat: none)
-      is_down = up.pedaling.ties.size > max(loom_pedals, down.pedaling.ties.size)
+      up = search_in_full(design, shed, :up, loom_pedals, allowed)
+      down = search_in_full(design, shed, :down, loom_pedals, allowed)
+      is_down = up.plan.ties.size > max(loom_pedals, down.plan.ties.size)
 
       setup = compile(design, loom_pedals, allowed, shed)
       expect (setup.plan.face == :down) == is_down
       expect setup.why_face_down
-        == if is_down { some(FaceDownReason.fewer_pedals(up.pedaling.ties.size)) } else { none }
-      expect Pedaling { ties: setup.plan.ties, presses: setup.plan.order }
-        == if is_down { down.pedaling } else { up.pedaling }
+        == if is_down { some(FaceDownReason.fewer_pedals(up.plan.ties.size)) } else { none }
+      expect setup.plan == if is_down { down.plan } else { up.plan }
       if setup.plan.ties.size > loom_pedals {
         expect setup.pedal_floor == min(up.floor, down.floor)
       }
@@ -133,8 +151,8 @@ test "of the faces that have few enough pedals, the one with fewer moves is give
 
   for allowed in [0, 1_000, 30_000] {
     for loom_pedals in [3, 4, 5, 6, Int.max_value()] {
-      up = pedal_face(design, shafts, shed, :up, loom_pedals, allowed, to_beat: none).pedaling
-      down = pedal_face(design, shafts, shed, :down, loom_pedals, allowed, to_beat: none).pedaling
+      up = search_in_full(design, shed, :up, loom_pedals, allowed).plan
+      down = search_in_full(design, shed, :down, loom_pedals, allowed).plan
       (up_fits, down_fits) = (up.ties.size <= loom_pedals, down.ties.size <= loom_pedals)
       if not (up_fits or down_fits) { continue }
 
@@ -151,7 +169,7 @@ test "of the faces that have few enough pedals, the one with fewer moves is give
       expect setup.why_face_down == if is_down { some(reason) } else { none }
       expect moves.count(before, setup.plan.threading)
         == if is_down { down_moves } else { up_moves }
-      expect setup.plan.order == if is_down { down.presses } else { up.presses }
+      expect setup.plan.order == if is_down { down.order } else { up.order }
       expect setup.plan.ties.size == if is_down { down.ties.size } else { up.ties.size }
     }
   }

@@ -1,16 +1,6 @@
 // Lemmas that carry facts about a bare loom's setup over to another threading.
 part of setup
 
-// Whether this plan weaves the design as `compile` would, with one shaft for each kind of thread.
-spec fn Plan.is_tidy(self, design: Grid) -> Bool {
-  @weaves(design)
-    and groups_threads(@threading, design)
-    and moves.are_all_met(@threading, @shaft_count)
-    and (every tie in @ties { tie.size == @shaft_count })
-    and (every press in @order { press.is_simplest(@ties, @shaft_count) })
-    and pedals.are_met_in_order(@order, @ties.size)
-}
-
 proof fn plan_sorts_out_kinds(design: Grid, kinds: [Size], plan: Plan, loom_shafts: Int) {
   require groups_threads(kinds, design), plan.weaves(design), plan.shaft_count <= loom_shafts
   claim moves.is_sorted_out(kinds, plan.threading, loom_shafts)

@@ -43,19 +43,6 @@ proof fn few_rows_have_few_lifts(rows: [List<Bool>], kinds: [List<Bool>], count:
   }
 }
 
-// Whether each of the design's threads has the path of its shaft, and no shaft is empty.
-spec fn are_threads_of(shafts: Groups, design: Grid) -> Bool {
-  shafts.kind_of.size == design.thread_count
-    and (every path in shafts.kinds { path.size == design.rows.size })
-    and (every shaft in shafts.kind_of { shaft < shafts.kinds.size })
-    and (every shaft in 0..shafts.kinds.size { shafts.kind_of.has(shaft) })
-    and every row in 0..design.rows.size {
-      every thread in 0..design.thread_count {
-        shafts.kinds[shafts.kind_of[thread]][row] == design.rows[row][thread]
-      }
-    }
-}
-
 // Whether `lifts` has the threads that show this mark in the design, with one column for each
 // shaft, and no shaft is empty.
 spec fn is_threaded(design: Grid, mark: Bool, threading: [Size], lifts: Grid) -> Bool {
