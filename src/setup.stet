@@ -86,15 +86,15 @@ pub spec fn needs_pedals(design: Grid, count: Int) -> Bool {
 // Why a setup is woven face down. Each case holds how many face up would take.
 pub type FaceDownReason = fewer_pedals(Size) | fewer_moves(Size)
 
-// The plan that was chosen for a design, and what the weaver is told about it.
+// The plan that was chosen for a design, and what the weaver is told about it. The plan's shafts go
+// up to the last that has threads.
 pub type Setup {
   pub readonly design: ProofOnly<Grid>,
-  pub readonly plan: Plan,  // its `shaft_count` is the last shaft that has threads
-  pub readonly shafts_in_use: Size,  // how many have threads
-  pub readonly pedal_floor: Size,  // no setup for the same cloth has fewer, on either face
+  pub readonly plan: Plan,
+  pub readonly shafts_in_use: Size,             // how many have threads
+  pub readonly pedal_floor: Size,               // no setup has fewer, on either face
   pub readonly why_face_down: FaceDownReason?,  // none if it's face up
-  // the shaft that each thread was on, or none on a bare loom
-  pub readonly moves_from: List<Size>?,
+  pub readonly moves_from: List<Size>?,         // each thread's old shaft, or none on a bare loom
 }
   claim @plan.threading.size > 0 and @plan.order.size > 0
   claim every shaft in @plan.threading { shaft < @plan.shaft_count }
@@ -245,27 +245,9 @@ spec fn is_grouped(threading: [Size], shaft_count: Int, design: Grid) -> Bool {
 }
 
 // `steps` limits the search for pedals on each face. The setup may need more pedals than the loom
-// has.
+// has. Setup's own claims say that it weaves the design, and which threads share a shaft.
 pub fn compile(design: Grid, loom_pedals: Int, steps: Int, shed: Shed = :rising) -> Setup {
   claim result.design == design and result.plan.shed == shed and result.moves_from is none
-
-  // The setup reproduces every crossing.
-  claim result.plan.order.size == design.rows.size
-    and result.plan.threading.size == design.thread_count
-  claim every row in 0..design.rows.size {
-    every thread in 0..design.thread_count {
-      result.is_over(row, thread) == design.rows[row][thread]
-    }
-  }
-
-  // Threads share a shaft exactly when they rise together, and no shaft is empty.
-  claim every a in 0..design.thread_count {
-    every b in 0..design.thread_count {
-      (result.plan.threading[a] == result.plan.threading[b]) == rise_together(design, a, b)
-    }
-  }
-
-  claim every shaft in 0..result.plan.shaft_count { result.plan.threading.has(shaft) }
 
   // Shafts are numbered in the order that the threads first use them.
   claim every thread in 0..design.thread_count {
