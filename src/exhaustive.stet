@@ -1,7 +1,7 @@
 // Settles whether some number of pedals is enough, by trying every way to share them out.
 //
 // The search chooses a pair of pedals for each lift, and never guesses at ties. A pedal may be tied
-// only to shafts that rise in all of its lifts, and tying it to all of those can do no harm. So the
+// only to shafts that are in all of its lifts, and tying it to all of those can do no harm. So the
 // pairs decide the ties. Ties only shrink as pairs are added, so a choice that spoils an earlier
 // lift can't be put right later.
 part proofs/enough, proofs/too_few
@@ -17,7 +17,7 @@ type Search {
   lifts: [Mask],
   chosen: List<Pair?>,   // for each lift
   is_taken: List<Bool>,  // for each pair, since two lifts can't have the same one
-  allowed: List<Mask>,   // for each pedal, the shafts that rise in all of its lifts
+  allowed: List<Mask>,   // for each pedal, the shafts that are in all of its lifts
   needed: List<Mask>,    // for each pedal, the shafts that a partner leaves to it
 }
 
@@ -26,13 +26,11 @@ pub fn try_pedals(lifts: [Mask], pedal_count: Size, edit steps: Int) -> Outcome 
   proved require lifts.all_distinct(lift => lift)
   claim if result is :too_few {
     every ties: List<Mask> {
-      if ties.size == pedal_count { not masks.can_raise_all(ties, lifts) }
+      if ties.size == pedal_count { not masks.can_make_all(ties, lifts) }
     }
   }
 
-  claim if result is :enough(ties) {
-    ties.size <= pedal_count and masks.can_raise_all(ties, lifts)
-  }
+  claim if result is :enough(ties) { ties.size <= pedal_count and masks.can_make_all(ties, lifts) }
 
   var search = Search {
     lifts,
@@ -53,7 +51,7 @@ fn Search.finish(edit self, used: Size, edit steps: Int) -> Outcome {
   }
 
   claim if result is :enough(ties) {
-    ties.size <= old @allowed.size and masks.can_raise_all(ties, old @lifts)
+    ties.size <= old @allowed.size and masks.can_make_all(ties, old @lifts)
   }
 
   claim if result is :too_few {
@@ -92,7 +90,7 @@ fn Search.finish(edit self, used: Size, edit steps: Int) -> Outcome {
     proof choice_keeps_consistency(start, self, lift, pair, used)
     proof choice_keeps_fairness(start, self, lift, pair, used)
     prove every ties: List<Mask> {
-      if agree(ties, start.lifts, start.chosen, start.allowed) and pair.raises(ties, @lifts[lift]) {
+      if agree(ties, start.lifts, start.chosen, start.allowed) and pair.makes(ties, @lifts[lift]) {
         agree(ties, @lifts, @chosen, @allowed)
       }
     } by {
@@ -134,7 +132,7 @@ inline fn add_needs(edit needed: List<Mask>, allowed: [Mask], pair: Pair, lift: 
   proved require pair.left <= pair.right < allowed.size and needed.size == allowed.size
   claim have_all(needed, old needed) and covers(needed, allowed, pair, lift)
   claim every ties: List<Mask> {
-    if have_all(allowed, ties) and pair.raises(ties, lift) and have_all(ties, old needed) {
+    if have_all(allowed, ties) and pair.makes(ties, lift) and have_all(ties, old needed) {
       have_all(ties, needed)
     }
   }
@@ -184,7 +182,7 @@ fn Search.hardest_lift(self, used: Size, edit steps: Int) -> (Size, List<Pair>)?
   (lift, pairs)
 }
 
-// Counts the pairs that can raise this lift without spoiling the lifts that have their pairs. It
+// Counts the pairs that can make this lift without spoiling the lifts that have their pairs. It
 // puts them in `pairs` only if it's to keep them, since that's slower. Unused pedals are all alike,
 // so they're only tried in order.
 inline fn Search.count_pairs(

@@ -1,4 +1,4 @@
-import ./helpers { fewest_on_four_shafts, members, planted_lifts, raises_all }
+import ./helpers { fewest_on_four_shafts, members, planted_lifts, makes_all }
 
 fn settle(lifts: [Mask], pedal_count: Size) -> Outcome {
   var steps = Int.max_value()
@@ -11,14 +11,14 @@ test "on four shafts, every set of lifts is settled as trying all ties settles i
     lifts = members(set)
     expect settle(lifts, Size(fewest)) is :enough(ties)
       and ties.size == fewest
-      and raises_all(ties, lifts)
+      and makes_all(ties, lifts)
     if fewest > 0 { expect settle(lifts, Size(fewest - 1)) == :too_few }
   }
 }
 
 test "lifts that were made from six pedals are never said to need more" (seed: u32) {
   lifts = planted_lifts(seed, 10, 6, 12)
-  expect settle(lifts, 6) is :enough(found) and found.size <= 6 and raises_all(found, lifts)
+  expect settle(lifts, 6) is :enough(found) and found.size <= 6 and makes_all(found, lifts)
 }
 
 test "a search that's cut short doesn't say that there are too few pedals" {

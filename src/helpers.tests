@@ -8,8 +8,8 @@ pub fn drawn(picture: Str) -> Grid {
   Grid.new(rows.size, rows[0].size, (row, thread) => rows[row][thread] == '#')
 }
 
-// Whether each lift is raised by one of these pedals, or by two.
-pub fn raises_all(ties: [u64], lifts: [u64]) -> Bool {
+// Whether each lift is made by one of these pedals, or by two.
+pub fn makes_all(ties: [u64], lifts: [u64]) -> Bool {
   lifts.all(lift => ties.any(a => ties.any(b => a | b == lift)))
 }
 
@@ -39,15 +39,15 @@ pub fn fewest_on_four_shafts() -> List<Int> {
   var fewest = List.filled(1 << 15, 15)
   for set in 0..fewest.size {
     ties = members(set)
-    var raised = 0
+    var made = 0
     for a in ties {
-      for b in ties { raised |= 1 << (Int(a | b) - 1) }
+      for b in ties { made |= 1 << (Int(a | b) - 1) }
     }
 
-    fewest[raised] = min(fewest[raised], ties.size)
+    fewest[made] = min(fewest[made], ties.size)
   }
 
-  // Ties that raise some lifts also raise any part of them.
+  // Ties that make some lifts also make any part of them.
   for set in reverse 0..fewest.size {
     for bit in 0..15 { fewest[set] = min(fewest[set], fewest[set | (1 << bit)]) }
   }

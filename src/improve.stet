@@ -1,7 +1,7 @@
 // Looks for few pedals where there are too many possibilities to try them all.
 //
 // It starts from ties that work and takes a pedal away. Then it keeps swapping the least useful
-// pedal for a new one, until all the lifts can be raised again. A lift that's left out gains weight
+// pedal for a new one, until all the lifts can be made again. A lift that's left out gains weight
 // at each swap, which drives the search out of most dead ends. From the rest, it starts again.
 import random
 import ./masks { Mask, is_within }
@@ -25,18 +25,18 @@ fn Span.is_possible(self) -> Bool { is_within(@low, @high) }
 
 type OutOfSteps {}
 
-// Returns ties that raise all the lifts. It stops when it's down to `floor` pedals, or has used up
+// Returns ties that make all the lifts. It stops when it's down to `floor` pedals, or has used up
 // its steps.
 pub fn few_ties(lifts: [Mask], floor: Size, steps: Int) -> List<Mask> {
   require floor >= 1
   proved require not lifts.has(0)
-  claim masks.can_raise_all(result, lifts) and result.size <= lifts.size
+  claim masks.can_make_all(result, lifts) and result.size <= lifts.size
 
   start = starting_ties(lifts)
   var best = start
   var walk = Walk { lifts, weights: [], ties: [], rng: random.new(1), steps_left: steps }
   while best.size > floor {
-    invariant walk.lifts == lifts and masks.can_raise_all(best, lifts)
+    invariant walk.lifts == lifts and masks.can_make_all(best, lifts)
 
     walk.ties = start
     walk.weights = List.filled(lifts.size, 1)
@@ -53,7 +53,7 @@ pub fn few_ties(lifts: [Mask], floor: Size, steps: Int) -> List<Mask> {
 // Either each lift has its pedal, or one foot works the first shafts and the other foot the rest.
 fn starting_ties(lifts: [Mask]) -> List<Mask> {
   proved require not lifts.has(0)
-  claim masks.can_raise_all(result, lifts) and result.size <= lifts.size
+  claim masks.can_make_all(result, lifts) and result.size <= lifts.size
 
   var best = copy lifts
   for split in 1..masks.max_shafts {
@@ -64,10 +64,10 @@ fn starting_ties(lifts: [Mask]) -> List<Mask> {
   best
 }
 
-// Returns true if it finds ties that raise all the lifts with one pedal less.
+// Returns true if it finds ties that make all the lifts with one pedal less.
 fn Walk.drop_a_pedal(edit self) -> Bool {
   claim @lifts == old @lifts
-  claim if succeeds and result { masks.can_raise_all(@ties, @lifts) }
+  claim if succeeds and result { masks.can_make_all(@ties, @lifts) }
 
   for _ in 0..swaps_before_restart {
     @remove_pedal()
@@ -87,7 +87,7 @@ fn Walk.spend(edit self, steps: Int) {
   @steps_left -= steps
 }
 
-// The pedals that raise no shaft outside this lift.
+// The pedals that pull no shaft outside this lift.
 fn Walk.pedals_within(edit self, lift: Mask) -> List<Size> {
   var within = List<Size>()
   for pedal, tie in @ties {
@@ -98,9 +98,9 @@ fn Walk.pedals_within(edit self, lift: Mask) -> List<Size> {
   within
 }
 
-// Returns the pedals that a lift can't do without, or none if it can't be raised at all.
+// Returns the pedals that a lift can't do without, or none if it can't be made at all.
 fn Walk.vital_pedals(edit self, lift: Mask) -> List<Size>? {
-  claim if succeeds and result is not none { masks.can_raise(@ties, lift) }
+  claim if succeeds and result is not none { masks.can_make(@ties, lift) }
 
   within = @pedals_within(lift)
   var vital: List<Size>? = none
@@ -119,7 +119,7 @@ fn Walk.vital_pedals(edit self, lift: Mask) -> List<Size>? {
 }
 
 fn Walk.missing_lifts(edit self) -> List<Size> {
-  claim if succeeds and result.is_empty() { masks.can_raise_all(@ties, @lifts) }
+  claim if succeeds and result.is_empty() { masks.can_make_all(@ties, @lifts) }
 
   var missing = List<Size>()
   for at, lift in @lifts {
@@ -141,14 +141,14 @@ fn Walk.remove_pedal(edit self) {
   _ = @ties.remove(pedal)
 }
 
-// The new ties that would raise this lift, either alone or with a pedal that's there.
+// The new ties that would make this lift, either alone or with a pedal that's there.
 fn Walk.spans_for(edit self, lift: Mask) -> List<Span> {
   within = @pedals_within(lift)
   within.map(partner => Span { low: lift & ~@ties[partner], high: lift })
     + [Span { low: lift, high: lift }]
 }
 
-// Adds a pedal that raises one of the missing lifts, chosen at random, and as many others as it
+// Adds a pedal that makes one of the missing lifts, chosen at random, and as many others as it
 // can.
 fn Walk.add_pedal(edit self, missing: [Size]) {
   var shuffled = copy missing

@@ -37,18 +37,18 @@ pub fn to_list(mask: Mask, shaft_count: Size) -> List<Bool> {
 
 pub fn is_within(part: Mask, whole: Mask) -> Bool { part & ~whole == 0 }
 
-// Whether one of these pedals, or two, raise exactly this lift.
-pub spec fn can_raise(ties: [Mask], lift: Mask) -> Bool {
+// Whether one of these pedals, or two, make exactly this lift.
+pub spec fn can_make(ties: [Mask], lift: Mask) -> Bool {
   any left in ties {
     any right in ties { left | right == lift }
   }
 }
 
-pub spec fn can_raise_all(ties: [Mask], lifts: [Mask]) -> Bool {
-  every lift in lifts { can_raise(ties, lift) }
+pub spec fn can_make_all(ties: [Mask], lifts: [Mask]) -> Bool {
+  every lift in lifts { can_make(ties, lift) }
 }
 
-// Whether this press raises the lift, and no fewer pedals or lower pair would.
+// Whether this press makes the lift, and no fewer pedals or lower pair would.
 pub spec fn is_first_choice(press: Press, ties: [Mask], lift: Mask) -> Bool {
   match press {
     :rest => lift == 0
@@ -64,11 +64,11 @@ pub spec fn is_first_choice(press: Press, ties: [Mask], lift: Mask) -> Bool {
   }
 }
 
-// Returns the fewest pedals that raise exactly this lift, or none if two aren't enough. Of
+// Returns the fewest pedals that make exactly this lift, or none if two aren't enough. Of
 // several pairs, it takes the one with the lowest first pedal, and then the lowest second.
 pub fn press_for(ties: [Mask], lift: Mask) -> Press? {
   claim if result is some(press) { is_first_choice(press, ties, lift) }
-  claim (result is none) == (lift != 0 and not can_raise(ties, lift))
+  claim (result is none) == (lift != 0 and not can_make(ties, lift))
 
   if lift == 0 { return :rest }
   if ties.find(lift) is some(pedal) { return :one(pedal) }

@@ -2,7 +2,8 @@
 // for one row, with a Bool for each shaft. Shafts and pedals are counted from 0 here, and from 1 on
 // sheets.
 //
-// The searches speak of raising a lift. They work just the same for pedals that pull it down.
+// A pedal "pulls" the shafts that it's tied to, up or down as the loom has it. A press "makes" a
+// lift if it pulls just those shafts.
 
 // What the weaver's two feet do for one row.
 pub type Press = rest | one(Size) | two(Size, Size)

@@ -45,12 +45,12 @@ pub fn choose_pedals(
     return Found { pedaling: simple, floor: counted }
   }
 
-  rising = simple.ties.map(tie => masks.of(tie))
+  as_masks = simple.ties.map(tie => masks.of(tie))
 
   // Even using the search's answer means comparing each lift with each pedal.
   var best = if lifts.size <= steps / lifts.size {
-    (ties, floor) = fewest_ties(rising, counted, steps, to_beat)
-    proof searched_floor_is_true(simple.ties, rising, shaft_count, counted, floor)
+    (ties, floor) = fewest_ties(as_masks, counted, steps, to_beat)
+    proof searched_floor_is_true(simple.ties, as_masks, shaft_count, counted, floor)
     Found { pedaling: pedaling_with(ties, lifts, shaft_count), floor }
   } else {
     Found { pedaling: simple, floor: counted }
@@ -60,7 +60,7 @@ pub fn choose_pedals(
   is_settled = best.floor >= count or (to_beat is some(other) and best.floor >= other)
   if count <= loom_pedals or is_settled { return best }
 
-  for ties in structures.ties_for(rising, shaft_count) {
+  for ties in structures.ties_for(as_masks, shaft_count) {
     pedaling = pedaling_with(ties, lifts, shaft_count)
     if pedaling.ties.size < best.pedaling.ties.size { best.pedaling = pedaling }
   }
@@ -92,9 +92,9 @@ fn floor_by_counting(lift_count: Size) -> Size {
 // Returns the best ties that it finds, and a floor that's at least `known_floor`.
 fn fewest_ties(lifts: [Mask], known_floor: Size, steps: Int, to_beat: Size?) -> (List<Mask>, Size) {
   proved require not lifts.has(0) and lifts.all_distinct(lift => lift)
-  claim masks.can_raise_all(result.0, lifts)
+  claim masks.can_make_all(result.0, lifts)
   claim every ties: List<Mask> {
-    if known_floor <= ties.size < result.1 { not masks.can_raise_all(ties, lifts) }
+    if known_floor <= ties.size < result.1 { not masks.can_make_all(ties, lifts) }
   }
 
   // A lift of few shafts says the most about its pedals, so it's tried first.
@@ -103,7 +103,7 @@ fn fewest_ties(lifts: [Mask], known_floor: Size, steps: Int, to_beat: Size?) -> 
   while floor < lifts.size {
     // The floor is true wherever the search stops.
     invariant every ties: List<Mask> {
-      if known_floor <= ties.size < floor { not masks.can_raise_all(ties, lifts) }
+      if known_floor <= ties.size < floor { not masks.can_make_all(ties, lifts) }
     }
 
     if to_beat is some(count) and floor >= count { break }
@@ -118,10 +118,10 @@ fn fewest_ties(lifts: [Mask], known_floor: Size, steps: Int, to_beat: Size?) -> 
   (copy lifts, floor)
 }
 
-// Whether these ties can raise each of the lifts in which something rises.
+// Whether these ties can make each of the lifts in which something is pulled.
 spec fn suffice_for(ties: [Mask], lifts: [List<Bool>]) -> Bool {
   every lift in lifts {
-    lift.size <= masks.max_shafts and (masks.of(lift) == 0 or masks.can_raise(ties, masks.of(lift)))
+    lift.size <= masks.max_shafts and (masks.of(lift) == 0 or masks.can_make(ties, masks.of(lift)))
   }
 }
 
@@ -221,7 +221,7 @@ fn in_order_of_use(ties: [Mask], lifts: [List<Bool>], shaft_count: Size) -> Peda
 
 fn press_for(ties: [Mask], lift: [Bool]) -> Press {
   proved require lift.size <= masks.max_shafts
-  proved require masks.of(lift) == 0 or masks.can_raise(ties, masks.of(lift))
+  proved require masks.of(lift) == 0 or masks.can_make(ties, masks.of(lift))
   claim never panics
 
   masks.press_for(ties, masks.of(lift)) else panic("the search left a lift without pedals")

@@ -7,7 +7,7 @@ const max_split_shafts = 16
 // Returns some ties for each structure that the lifts have.
 pub fn ties_for(lifts: [Mask], shaft_count: Size) -> List<List<Mask>> {
   proved require not lifts.has(0)
-  claim every ties in result { masks.can_raise_all(ties, lifts) }
+  claim every ties in result { masks.can_make_all(ties, lifts) }
 
   var found = List<List<Mask>>()
   if satin_ties(lifts, shaft_count) is some(ties) { found.push(ties) }
@@ -19,9 +19,9 @@ pub fn ties_for(lifts: [Mask], shaft_count: Size) -> List<List<Mask>> {
 }
 
 // In a satin, each lift leaves out one shaft. Give each lift its own pair of pedals, and tie each
-// pedal to the shafts that rise in all of its lifts. A pair then lacks just its own lift's shaft.
+// pedal to the shafts that are in all of its lifts. A pair then lacks just its own lift's shaft.
 fn satin_ties(lifts: [Mask], shaft_count: Size) -> List<Mask>? {
-  claim if result is some(ties) { masks.can_raise_all(ties, lifts) }
+  claim if result is some(ties) { masks.can_make_all(ties, lifts) }
 
   if lifts.size > shaft_count { return none }
 
@@ -40,11 +40,11 @@ fn satin_ties(lifts: [Mask], shaft_count: Size) -> List<Mask>? {
   if lifts.all(lift => ties.any(a => ties.any(b => a | b == lift))) { ties } else { none }
 }
 
-// One foot works these shafts and the other foot the rest, with a pedal for each way that they
-// rise.
+// One foot works these shafts and the other foot the rest, with a pedal for each way that
+// they're pulled.
 pub fn split_ties(lifts: [Mask], shafts: Mask) -> List<Mask> {
   proved require not lifts.has(0)
-  claim masks.can_raise_all(result, lifts)
+  claim masks.can_make_all(result, lifts)
 
   var parts = Set<Mask>()
   for at, lift in lifts {
@@ -80,7 +80,7 @@ fn best_split(lifts: [Mask], shaft_count: Size) -> Mask {
 
 // Both lists are indexed by a mask.
 type Tally {
-  ways: List<Int>,           // for a set of shafts, in how many different ways any of them rise
+  ways: List<Int>,           // for a set of shafts, in how many ways any of them are pulled
   last_seen_in: List<Mask>,  // for one of those ways, the last set that it was counted for
 }
 

@@ -1,10 +1,10 @@
-// Why the ties that the exhaustive search finds raise every lift.
+// Why the ties that the exhaustive search finds make every lift.
 part of exhaustive
 
 spec fn place(pair: Pair, pedal_count: Int) -> Int { pair.left * pedal_count + pair.right }
 
 // What's true whenever the search goes on to another lift. Above all, pedals that are tied to all
-// that they're allowed raise each lift that has its pair.
+// that they're allowed make each lift that has its pair.
 spec fn Search.is_consistent(self, used: Int) -> Bool {
   pedal_count = @allowed.size
   @chosen.size == @lifts.size
@@ -41,7 +41,7 @@ spec fn Search.offers(self, pair: Pair, lift: Mask, used: Int) -> Bool {
     and @is_taken.get(place(pair, @allowed.size)) == false
 }
 
-// Whether giving this pair to a lift raises it, and spoils no lift that has its pair.
+// Whether giving this pair to a lift makes it, and spoils no lift that has its pair.
 spec fn Search.has_room_for(self, pair: Pair, lift: Mask) -> Bool {
   pair.left <= pair.right < @allowed.size
     and @is_taken.get(place(pair, @allowed.size)) == false

@@ -1,8 +1,8 @@
 // Lemmas that carry facts between masks and the lists of shafts that they stand for.
 part of masks
 
-// The shafts that a press raises.
-pub spec fn raised_by(press: Press, ties: [Mask]) -> Mask {
+// The shafts that a press pulls.
+pub spec fn pulled_by(press: Press, ties: [Mask]) -> Mask {
   require press.needs_only(ties.size)
 
   match press {
@@ -17,7 +17,7 @@ pub spec fn stand_for(ties: [Mask], lists: [List<Bool>]) -> Bool {
   lists.size <= ties.size and every at in 0..lists.size { stands_for(ties[at], lists[at]) }
 }
 
-pub proof fn makes_what_masks_raise(
+pub proof fn makes_what_masks_pull(
   press: Press,
   ties: [Mask],
   lists: [List<Bool>],
@@ -26,7 +26,7 @@ pub proof fn makes_what_masks_raise(
 ) {
   require press.needs_only(lists.size), stand_for(ties, lists), stands_for(lift, shafts)
   require every list in lists { list.size == shafts.size }
-  claim press.makes(lists, shafts) == (raised_by(press, ties) == lift)
+  claim press.makes(lists, shafts) == (pulled_by(press, ties) == lift)
 }
 
 proof fn first_choice_is_simplest(
@@ -46,7 +46,7 @@ proof fn first_choice_is_simplest(
       not other.makes(lists, shafts)
     }
   } by {
-    makes_what_masks_raise(other, ties, lists, lift, shafts)
+    makes_what_masks_pull(other, ties, lists, lift, shafts)
   }
 }
 

@@ -1,7 +1,7 @@
 // Why no ties can go below the floor.
 part of search
 
-spec fn raised_together(ties: [List<Bool>], left: Int, right: Int, shaft_count: Int) -> List<Bool> {
+spec fn pulled_together(ties: [List<Bool>], left: Int, right: Int, shaft_count: Int) -> List<Bool> {
   range_list(0, max(shaft_count, 0))
     .map(shaft => pedals.is_tied(ties, left, shaft) or pedals.is_tied(ties, right, shaft))
 }
@@ -11,21 +11,21 @@ spec fn lifts_of(ties: [List<Bool>], count: Int, shaft_count: Int) -> List<List<
   decreases count
   claim if count >= 0 { 2 * result.size == count * (count + 1) }
   claim every right in 0..count {
-    every left in 0..=right { result.has(raised_together(ties, left, right, shaft_count)) }
+    every left in 0..=right { result.has(pulled_together(ties, left, right, shaft_count)) }
   }
 
   if count <= 0 { return [] }
   lifts_of(ties, count - 1, shaft_count)
-    + range_list(0, count).map(left => raised_together(ties, left, count - 1, shaft_count))
+    + range_list(0, count).map(left => pulled_together(ties, left, count - 1, shaft_count))
 }
 
 proof fn made_lift_is_listed(ties: [List<Bool>], press: Press, lift: [Bool]) {
   require press.makes(ties, lift), lift.has(true)
   claim lifts_of(ties, ties.size, lift.size).has(lift)
 
-  if press is :one(pedal) { prove lift == raised_together(ties, pedal, pedal, lift.size) }
+  if press is :one(pedal) { prove lift == pulled_together(ties, pedal, pedal, lift.size) }
   if press is :two(a, b) {
-    prove lift == raised_together(ties, min(a, b), max(a, b), lift.size)
+    prove lift == pulled_together(ties, min(a, b), max(a, b), lift.size)
   }
 }
 
@@ -74,7 +74,7 @@ proof fn searched_floor_is_true(
   require every lift in lifts { lift.size == shaft_count and lift.has(true) }
   require pedals.take_at_least(lifts, shaft_count, known_floor)
   require every ties: List<Mask> {
-    if known_floor <= ties.size < floor { not masks.can_raise_all(ties, as_masks) }
+    if known_floor <= ties.size < floor { not masks.can_make_all(ties, as_masks) }
   }
 
   claim pedals.take_at_least(lifts, shaft_count, floor)
@@ -83,11 +83,11 @@ proof fn searched_floor_is_true(
     if pedals.can_make_all(lists, lifts, shaft_count) { lists.size >= floor }
   } by {
     ties = lists.map(list => masks.of(list))
-    prove every at in 0..lifts.size { masks.can_raise(ties, as_masks[at]) } by {
+    prove every at in 0..lifts.size { masks.can_make(ties, as_masks[at]) } by {
       prove every press: Press {
-        if press.makes(lists, lifts[at]) { masks.can_raise(ties, as_masks[at]) }
+        if press.makes(lists, lifts[at]) { masks.can_make(ties, as_masks[at]) }
       } by {
-        masks.makes_what_masks_raise(press, ties, lists, as_masks[at], lifts[at])
+        masks.makes_what_masks_pull(press, ties, lists, as_masks[at], lifts[at])
       }
     }
   }

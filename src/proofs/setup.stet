@@ -35,11 +35,11 @@ proof fn few_rows_have_few_lifts(rows: [List<Bool>], kinds: [List<Bool>], count:
   require every kind in kinds { rows.has(kind) }
   claim kinds.count(kind => kind.has(true)) <= count
 
-  rising = kinds.filter(kind => kind.has(true))
+  pulling = kinds.filter(kind => kind.has(true))
   prove every listed: List<List<Bool>> {
-    if lists_rows_with(listed, rows, true) { rising.size <= listed.size }
+    if lists_rows_with(listed, rows, true) { pulling.size <= listed.size }
   } by {
-    pigeonhole(rising, kind => kind, listed)
+    pigeonhole(pulling, kind => kind, listed)
   }
 }
 

@@ -1,21 +1,21 @@
 // Why no ties exist when the exhaustive search says that there are too few pedals.
 //
-// Suppose that some ties agree with the pairs chosen so far. They raise the next lift with some
+// Suppose that some ties agree with the pairs chosen so far. They make the next lift with some
 // pair, and swapping unused pedals turns that into a pair that the search tries. So the search
 // can't run out of pairs while such ties exist.
 part of exhaustive
 
-// Whether these ties raise every lift, and do it with the pairs that have been chosen.
+// Whether these ties make every lift, and do it with the pairs that have been chosen.
 spec fn agree(ties: [Mask], lifts: [Mask], chosen: [Pair?], allowed: [Mask]) -> Bool {
   have_all(allowed, ties)
     and chosen.size == lifts.size
-    and masks.can_raise_all(ties, lifts)
+    and masks.can_make_all(ties, lifts)
     and every at in 0..lifts.size {
-      if chosen[at] is some(pair) { pair.raises(ties, lifts[at]) }
+      if chosen[at] is some(pair) { pair.makes(ties, lifts[at]) }
     }
 }
 
-spec fn Pair.raises(self, ties: [Mask], lift: Mask) -> Bool {
+spec fn Pair.makes(self, ties: [Mask], lift: Mask) -> Bool {
   @left <= @right < ties.size and ties[@left] | ties[@right] == lift
 }
 
@@ -51,7 +51,7 @@ proof fn choice_keeps_fairness(before: Search, after: Search, lift: Int, pair: P
 }
 
 proof fn choice_keeps_ties(before: Search, after: Search, lift: Int, pair: Pair, ties: [Mask]) {
-  require is_choice(before, after, lift, pair), pair.raises(ties, before.lifts[lift])
+  require is_choice(before, after, lift, pair), pair.makes(ties, before.lifts[lift])
   require agree(ties, before.lifts, before.chosen, before.allowed)
   claim agree(ties, after.lifts, after.chosen, after.allowed)
 
@@ -74,7 +74,7 @@ proof fn unused_pedals_can_swap(search: Search, used: Int, ties: [Mask], a: Int,
 // Whether the search can be finished with this pair for this lift.
 spec fn leads_on(pair: Pair, lift: Mask, lifts: [Mask], chosen: [Pair?], allowed: [Mask]) -> Bool {
   any ties: List<Mask> {
-    agree(ties, lifts, chosen, allowed) and pair.raises(ties, lift)
+    agree(ties, lifts, chosen, allowed) and pair.makes(ties, lift)
   }
 }
 
@@ -95,7 +95,7 @@ spec fn Search.is_ready_for(self, lift: Int, used: Int) -> Bool {
 
 proof fn early_pair_is_offered(search: Search, used: Int, lift: Int, ties: List<Mask>, pair: Pair) {
   require search.is_ready_for(lift, used), agree(ties, search.lifts, search.chosen, search.allowed)
-  require pair.raises(ties, search.lifts[lift]),
+  require pair.makes(ties, search.lifts[lift]),
     pair.left <= used,
     pair.right <= max(used, pair.left + 1)
   claim search.offers_a_way_on(search.lifts[lift], used)
@@ -114,7 +114,7 @@ proof fn any_pair_has_an_early_twin(
   pair: Pair,
 ) {
   require search.is_ready_for(lift, used), agree(ties, search.lifts, search.chosen, search.allowed)
-  require pair.raises(ties, search.lifts[lift])
+  require pair.makes(ties, search.lifts[lift])
   claim search.offers_a_way_on(search.lifts[lift], used)
 
   if pair.right <= used {
