@@ -125,8 +125,8 @@ fn Loom.pedal_outlook(self, setup: Setup) -> List<Text> {
   bound = "No setup has fewer than {setup.pedal_floor} pedals"
   if setup.pedal_floor > @pedals { return ["{bound}, even with two pressed at once."] }
 
-  advice = if setup.plan.shaft_count > masks.max_shafts {
-    "Pairs of pedals aren't searched for above {masks.max_shafts} shafts."
+  advice = if setup.plan.shaft_count > masks.capacity {
+    "Pairs of pedals aren't searched for above {masks.capacity} shafts."
   } else {
     "To search for longer, raise --effort."
   }

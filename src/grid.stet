@@ -1,15 +1,16 @@
 // A rectangle of crossings: a motif, a whole design, or the cloth that a setup weaves.
 
-// `rows[row][thread]` is true where the lengthwise thread passes over that row.
+// `rows[row][thread]` is true where the lengthwise thread passes over that row, as seen on the
+// cloth's face.
 pub type Grid { pub readonly thread_count: Size, pub readonly rows: List<List<Bool>> }
   claim @thread_count > 0 and @rows.size > 0
   claim every row in @rows { row.size == @thread_count }
 
-pub fn Grid.new(row_count: Size, thread_count: Size, rises: fn(Size, Size) -> Bool) -> Grid {
+pub fn Grid.new(row_count: Size, thread_count: Size, is_over: fn(Size, Size) -> Bool) -> Grid {
   require row_count > 0, thread_count > 0
 
   rows =
-    List.filled_by(row_count, row => List.filled_by(thread_count, thread => rises(row, thread)))
+    List.filled_by(row_count, row => List.filled_by(thread_count, thread => is_over(row, thread)))
   Grid { thread_count, rows }
 }
 

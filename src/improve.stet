@@ -56,7 +56,7 @@ fn starting_ties(lifts: [Mask]) -> List<Mask> {
   claim masks.can_make_all(result, lifts) and result.size <= lifts.size
 
   var best = copy lifts
-  for split in 1..masks.max_shafts {
+  for split in 1..masks.capacity {
     ties = structures.split_ties(lifts, (u64(1) << split) - 1)
     if ties.size < best.size { best = ties }
   }

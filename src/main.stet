@@ -56,8 +56,8 @@ type Refusal { message: Text }
 fn read_warp(file: cli.File, loom_shafts: Int, thread_count: Size) -> List<Size> fails Refusal {
   claim if succeeds { warp.is_for(result, loom_shafts, thread_count) }
 
-  if loom_shafts > moves.max_shafts {
-    fail Refusal { message: "with --threading, --shafts can't be above {moves.max_shafts}" }
+  if loom_shafts > moves.max_loom_shafts {
+    fail Refusal { message: "with --threading, --shafts can't be above {moves.max_loom_shafts}" }
   }
 
   bytes = io.reader(file.path()).read_all() catch e { fail Refusal { message: "{e}" } }

@@ -5,17 +5,18 @@ import ./pedals { Press }
 
 pub type Mask = u64
 
-pub const max_shafts = 64
+// How many shafts a mask can hold. Pairs of pedals aren't searched for above that.
+pub const capacity = 64
 
 // Whether the mask has just the shafts that are true in the list.
 pub spec fn stands_for(mask: Mask, shafts: [Bool]) -> Bool {
-  shafts.size <= max_shafts and every shaft in 0..max_shafts {
+  shafts.size <= capacity and every shaft in 0..capacity {
     has_bit(mask, shaft) == (shaft < shafts.size and shafts[shaft])
   }
 }
 
 pub fn of(shafts: [Bool]) -> Mask {
-  require shafts.size <= max_shafts
+  require shafts.size <= capacity
   claim stands_for(result, shafts)
   claim (result != 0) == shafts.has(true)
 
@@ -28,7 +29,7 @@ pub fn of(shafts: [Bool]) -> Mask {
 }
 
 pub fn to_list(mask: Mask, shaft_count: Size) -> List<Bool> {
-  require shaft_count <= max_shafts
+  require shaft_count <= capacity
   claim result.size == shaft_count
   claim every shaft in 0..shaft_count { result[shaft] == has_bit(mask, shaft) }
 
@@ -118,8 +119,8 @@ fn widest_within(ties: [Mask], lift: Mask) -> List<Mask> {
 }
 
 test "a set of shafts comes back from its mask, up to the last shaft" {
-  shafts = List.filled_by(max_shafts, shaft => shaft % 3 == 0)
-  expect to_list(of(shafts), max_shafts) == shafts
+  shafts = List.filled_by(capacity, shaft => shaft % 3 == 0)
+  expect to_list(of(shafts), capacity) == shafts
 }
 
 test "one pedal is preferred to two, and three are never used" {

@@ -9,7 +9,7 @@ part proofs/moves
 import graph
 
 // The most shafts that `--threading` allows.
-pub const max_shafts = 64
+pub const max_loom_shafts = 64
 
 // How many threads are on different shafts in the two threadings.
 pub spec fn changes(before: [Size], after: [Size]) -> Int {
@@ -55,7 +55,7 @@ pub spec fn go_together(kinds: [Size], before: [Size], after: [Size]) -> Bool {
 
 // Returns the shaft of each thread after the moves.
 pub fn fewest(kinds: [Size], kind_count: Size, before: [Size], shaft_count: Size) -> List<Size> {
-  require kinds.size == before.size, 0 < kind_count <= shaft_count <= max_shafts
+  require kinds.size == before.size, 0 < kind_count <= shaft_count <= max_loom_shafts
   proved require are_all_met(kinds, kind_count) and every shaft in before { shaft < shaft_count }
   claim is_sorted_out(kinds, result, shaft_count)
   claim every other: List<Size> {

@@ -148,7 +148,7 @@ fn carried_over(
   threading: [Size],
 ) -> Setup {
   proved require fresh.moves_from is none and plan.is_tidy(fresh.design)
-  proved require moves.is_sorted_out(fresh.plan.threading, threading, moves.max_shafts)
+  proved require moves.is_sorted_out(fresh.plan.threading, threading, moves.max_loom_shafts)
   proved require before.size == threading.size
   proved require if why_face_down is :fewer_moves(count) {
     plan.face is :down and moves.changes(before, threading) < count

@@ -41,7 +41,7 @@ pub fn choose_pedals(
   proof counted_floor_is_true(simple.ties, shaft_count, counted)
 
   // One foot is easier to weave with than two, so pedals are only saved when they have to be.
-  if simple.ties.size <= loom_pedals or shaft_count > masks.max_shafts {
+  if simple.ties.size <= loom_pedals or shaft_count > masks.capacity {
     return Found { pedaling: simple, floor: counted }
   }
 
@@ -70,7 +70,7 @@ pub fn choose_pedals(
 
 // Returns the pedals for each lift, from those of these ties that are needed.
 fn pedaling_with(ties: [Mask], lifts: [List<Bool>], shaft_count: Size) -> Pedaling {
-  proved require shaft_count <= masks.max_shafts
+  proved require shaft_count <= masks.capacity
   proved require every lift in lifts { lift.size == shaft_count }
   proved require suffice_for(ties, lifts)
   claim result.serves(lifts, shaft_count)
@@ -121,7 +121,7 @@ fn fewest_ties(lifts: [Mask], known_floor: Size, steps: Int, to_beat: Size?) -> 
 // Whether these ties can make each of the lifts in which something is pulled.
 spec fn suffice_for(ties: [Mask], lifts: [List<Bool>]) -> Bool {
   every lift in lifts {
-    lift.size <= masks.max_shafts and (masks.of(lift) == 0 or masks.can_make(ties, masks.of(lift)))
+    lift.size <= masks.capacity and (masks.of(lift) == 0 or masks.can_make(ties, masks.of(lift)))
   }
 }
 
@@ -197,7 +197,7 @@ fn Numbering.meet_all(edit self, press: Press) -> Press {
 // A waiting pedal can only get a higher number than those that were met, so the pair that's lowest
 // when it's chosen is still the lowest at the end.
 fn in_order_of_use(ties: [Mask], lifts: [List<Bool>], shaft_count: Size) -> Pedaling {
-  proved require shaft_count <= masks.max_shafts
+  proved require shaft_count <= masks.capacity
   proved require every lift in lifts { lift.size == shaft_count }
   proved require suffice_for(ties, lifts)
   claim result.serves(lifts, shaft_count)
@@ -220,7 +220,7 @@ fn in_order_of_use(ties: [Mask], lifts: [List<Bool>], shaft_count: Size) -> Peda
 }
 
 fn press_for(ties: [Mask], lift: [Bool]) -> Press {
-  proved require lift.size <= masks.max_shafts
+  proved require lift.size <= masks.capacity
   proved require masks.of(lift) == 0 or masks.can_make(ties, masks.of(lift))
   claim never panics
 

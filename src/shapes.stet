@@ -49,14 +49,14 @@ fn build(
   lines: i128,
   line_size: Size,
   limit: Size,
-  rises: fn(Size, Size) -> Bool,
+  is_over: fn(Size, Size) -> Bool,
 ) -> Grid {
   require lines > 0, line_size > 0
 
   if lines > limit / line_size { fail Refusal.too_large }
   match direction {
-    :across => Grid.new(line_size, Size(lines), (row, thread) => rises(thread, row))
-    :down => Grid.new(Size(lines), line_size, (row, thread) => rises(row, thread))
+    :across => Grid.new(line_size, Size(lines), (row, thread) => is_over(thread, row))
+    :down => Grid.new(Size(lines), line_size, (row, thread) => is_over(row, thread))
   }
 }
 

@@ -10,7 +10,7 @@ test "the pedals of any design are met in order, wherever the search stops" (see
   var rng = random.new(seed)
   design = Grid.new(Size(1 + rng.below(30)), Size(1 + rng.below(8)), (_, _) => rng.below(2) == 0)
   picture: List<Text> =
-    design.rows.map(row => row.map(rises => if rises { "#" } else { "." }).join(""))
+    design.rows.map(row => row.map(is_over => if is_over { "#" } else { "." }).join(""))
   for steps in [0, 1_000, 30_000, 300_000] {
     printed = weaver.read_sheets(write(setup.compile(design, 1, steps, shed)))
     expect printed.pedals_lower == (shed == :sinking)
@@ -57,7 +57,7 @@ test "a weaver who moves just the listed threads gets the design" (seed: u32) {
     expect printed.pedals_lower == (shed == :sinking)
     expect printed.make_moves(warp) == printed.warp()
     expect printed.follow()
-      == design.rows.map(row => row.map(rises => if rises { "#" } else { "." }).join(""))
+      == design.rows.map(row => row.map(is_over => if is_over { "#" } else { "." }).join(""))
     printed.check_shafts()
     printed.check_pedal_order()
   }

@@ -29,7 +29,7 @@ fn loose_runs(lines: [List<Bool>]) -> List<(Int, Int)> {
 }
 
 spec fn stays_on_one_face(line: [Bool]) -> Bool {
-  every rises in line { rises == line[0] }
+  every is_over in line { is_over == line[0] }
 }
 
 spec fn is_in_a_run(number: Int, runs: [(Int, Int)]) -> Bool {

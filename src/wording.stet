@@ -119,7 +119,7 @@ spec fn order_words(order: [Press]) -> List<List<u8>> {
 }
 
 spec fn marks(crossings: [Bool]) -> List<u8> {
-  crossings.map(rises => if rises { u8('#') } else { u8('.') })
+  crossings.map(is_over => if is_over { u8('#') } else { u8('.') })
 }
 
 // The number of each row, and then its crossings.

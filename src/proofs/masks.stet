@@ -58,7 +58,7 @@ pub proof fn first_choices_serve(
   lifts: [List<Bool>],
   shaft_count: Size,
 ) {
-  require shaft_count <= max_shafts, presses.size == lifts.size, lists.size <= ties.size
+  require shaft_count <= capacity, presses.size == lifts.size, lists.size <= ties.size
   require every lift in lifts { lift.size == shaft_count }
   require every pedal in 0..lists.size { lists[pedal] == to_list(ties[pedal], shaft_count) }
   require pedals.are_met_in_order(presses, lists.size)

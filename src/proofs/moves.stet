@@ -177,7 +177,7 @@ proof fn best_owners_move_fewest(
   other: [Size],
 ) {
   require kind_count > 0, are_all_met(kinds, kind_count), are_best(owners, tally, kind_count)
-  require before.size == kinds.size, after.size == kinds.size, tally.size <= max_shafts
+  require before.size == kinds.size, after.size == kinds.size, tally.size <= max_loom_shafts
   require is_tally(tally, kinds, kind_count, before, kinds.size)
   require every shaft in before { shaft < tally.size }
   require every thread, shaft in before { owners[shaft] != kinds[thread] or after[thread] == shaft }

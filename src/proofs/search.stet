@@ -68,7 +68,7 @@ proof fn searched_floor_is_true(
   known_floor: Int,
   floor: Int,
 ) {
-  require shaft_count <= masks.max_shafts,
+  require shaft_count <= masks.capacity,
     as_masks.size == lifts.size,
     masks.stand_for(as_masks, lifts)
   require every lift in lifts { lift.size == shaft_count and lift.has(true) }
