@@ -8,6 +8,11 @@ pub fn drawn(picture: Str) -> Grid {
   Grid.new(rows.size, rows[0].size, (row, thread) => rows[row][thread] == '#')
 }
 
+// Writes each row of crossings as a design has it, as in "#.".
+pub fn picture_of(rows: [List<Bool>]) -> List<Text> {
+  rows.map(row => row.map(is_over => if is_over { "#" } else { "." }).join(""))
+}
+
 // Whether each lift is made by one of these pedals, or by two.
 pub fn makes_all(ties: [u64], lifts: [u64]) -> Bool {
   lifts.all(lift => ties.any(a => ties.any(b => a | b == lift)))

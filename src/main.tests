@@ -1,6 +1,7 @@
 // These tests run the real main on a simulated machine.
 import random
 import server/scenarios { CommandResult, read_file, run_command, start_command, write_file }
+import ./helpers { picture_of }
 import ./model
 import ./weaver
 
@@ -391,8 +392,7 @@ test "a weaver who follows the sheets gets the design" (
   rows: Rows,
   is_sinking: Bool,
 ) with scenarios {
-  picture: List<Text> =
-    rows.map(row => threads.map(bit => if (row >> bit) & 1 == 1 { "#" } else { "." }).join(""))
+  picture = picture_of(rows.map(row => threads.map(bit => (row >> bit) & 1 == 1)))
   with_tool(() => {
     ran = on_small_loom(
       "-{shed_option(is_sinking)}",
@@ -420,11 +420,9 @@ type Steps = List<model.Step> where it.size <= 4
 data Motif { threads: Side, rows: Side, bits: u16 }
 
 fn Motif.picture(self) -> model.Picture {
-  List.filled_by(@rows, row => {
-    List
-      .filled_by(@threads, thread => if (@bits >> (row * 3 + thread)) & 1 == 1 { "#" } else { "." })
-      .join("")
-  })
+  picture_of(List.filled_by(@rows, row => {
+    List.filled_by(@threads, thread => (@bits >> (row * 3 + thread)) & 1 == 1)
+  }))
 }
 
 test "any recipe is woven as a plain model of the language has it" (
@@ -1001,7 +999,7 @@ test "warnings follow the moves, and threads that never rise keep their shaft" w
 fn random_picture(edit rng: random.Rng, thread_count: Size) -> List<Text> {
   bits = List.filled_by(thread_count, _ => rng.below(5))
   rows = List.filled_by(Size(1 + rng.below(8)), _ => rng.below(32))
-  rows.map(row => bits.map(bit => if (row >> bit) & 1 == 1 { "#" } else { "." }).join(""))
+  picture_of(rows.map(row => bits.map(bit => (row >> bit) & 1 == 1)))
 }
 
 // Each answer is the threading for the next design, and the weaver only ever makes the moves.

@@ -1,6 +1,6 @@
 import random
 import ./grid { Grid }
-import ./helpers { drawn }
+import ./helpers { drawn, picture_of }
 import ./weaver
 
 // On a loom with one pedal, pairs are used wherever they help. With few steps the search is cut
@@ -9,8 +9,7 @@ test "the pedals of any design are met in order, wherever the search stops" (see
   shed = each(Shed.all)
   var rng = random.new(seed)
   design = Grid.new(Size(1 + rng.below(30)), Size(1 + rng.below(8)), (_, _) => rng.below(2) == 0)
-  picture: List<Text> =
-    design.rows.map(row => row.map(is_over => if is_over { "#" } else { "." }).join(""))
+  picture = picture_of(design.rows)
   for steps in [0, 1_000, 30_000, 300_000] {
     printed = weaver.read_sheets(write(setup.compile(design, 1, steps, shed)))
     expect printed.pedals_lower == (shed == :sinking)
@@ -56,8 +55,7 @@ test "a weaver who moves just the listed threads gets the design" (seed: u32) {
     printed = weaver.read_sheets(write(found))
     expect printed.pedals_lower == (shed == :sinking)
     expect printed.make_moves(warp) == printed.warp()
-    expect printed.follow()
-      == design.rows.map(row => row.map(is_over => if is_over { "#" } else { "." }).join(""))
+    expect printed.follow() == picture_of(design.rows)
     printed.check_shafts()
     printed.check_pedal_order()
   }
