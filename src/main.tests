@@ -7,12 +7,59 @@ import ./weaver
 
 const twill = "motif twill\n##..\n.##.\n..##\n#..#\nweave twill\n"
 
-fn with_tool(scene: fn()) {
+// Runs a scene on a machine that has the tool, and the design above in the file "twill".
+pub fn with_tool(scene: fn()) {
   scenarios.run(main, autostart: false, files: [("twill", twill)], scene)
 }
 
-fn on_small_loom(arguments: Str, input: Str = "") -> CommandResult {
+pub fn on_small_loom(arguments: Str, input: Str = "") -> CommandResult {
   run_command("{arguments} --shafts 4 --pedals 6", input: input)
+}
+
+// Runs a design of one motif, whose rows are separated by spaces, as in "#. .#".
+pub fn run_motif(rows: Str, options: Str, steps: Str = "") -> CommandResult {
+  run_command("- {options}", input: "motif a\n{rows.replace(" ", "\n")}\nweave a{steps}")
+}
+
+// Runs a motif on a loom that's threaded as this text says.
+pub fn run_on_warp(rows: Str, on_loom: Str, options: Str, steps: Str = "") -> CommandResult {
+  write_file("warp", on_loom)
+  run_motif(rows, "{options} --threading warp", steps)
+}
+
+pub fn shed_option(is_sinking: Bool) -> Str {
+  if is_sinking { " --sinking" } else { "" }
+}
+
+// Up to eight rows, on up to five kinds of thread.
+pub fn random_picture(edit rng: random.Rng, thread_count: Size) -> List<Text> {
+  bits = List.filled_by(thread_count, _ => rng.below(5))
+  rows = List.filled_by(Size(1 + rng.below(8)), _ => rng.below(32))
+  picture_of(rows.map(row => bits.map(bit => (row >> bit) & 1 == 1)))
+}
+
+// The lines above the sheets.
+pub fn verdict(ran: CommandResult) -> List<Str> { ran.stdout.cut_text("\n\n").0.lines() }
+
+pub fn refused(message: Str) -> CommandResult {
+  CommandResult { exit_code: 2, stderr: "loom: {message}\n" }
+}
+
+// Checks the ties and the pedal order, as printed, and that a weaver gets the picture from them.
+pub fn expect_pedals(
+  ran: CommandResult,
+  ties: [Str],
+  order: [Str],
+  picture: Str,
+  verb: Str = "raises",
+) {
+  printed_ties = ran.stdout.lines().filter(line => line.starts_with("  pedal "))
+  expect printed_ties.map(line => line.cut_text("{verb} ").1 else "") == ties
+  expect ran.stdout.lines().filter(line => line.starts_with("  rows ")).map(line => line.trim())
+    == order
+
+  printed = weaver.read_sheets(ran.stdout)
+  expect printed.follow().join(" ") == picture and printed.picture.join(" ") == picture
 }
 
 test "the sheets for a twill" with scenarios {
@@ -103,27 +150,6 @@ test "two pedals are pressed at once only if the loom has too few for one each" 
       "pedals: uses 4, and the loom has 3 (1 too few)\nNo setup has fewer pedals,"
     )
   })
-}
-
-// Checks the ties and the pedal order, as printed, and that a weaver gets the picture from them.
-fn expect_pedals(
-  ran: CommandResult,
-  ties: [Str],
-  order: [Str],
-  picture: Str,
-  verb: Str = "raises",
-) {
-  printed_ties = ran.stdout.lines().filter(line => line.starts_with("  pedal "))
-  expect printed_ties.map(line => line.cut_text("{verb} ").1 else "") == ties
-  expect ran.stdout.lines().filter(line => line.starts_with("  rows ")).map(line => line.trim())
-    == order
-
-  printed = weaver.read_sheets(ran.stdout)
-  expect printed.follow().join(" ") == picture and printed.picture.join(" ") == picture
-}
-
-fn run_motif(rows: Str, options: Str, steps: Str = "") -> CommandResult {
-  run_command("- {options}", input: "motif a\n{rows.replace(" ", "\n")}\nweave a{steps}")
 }
 
 test "a pedal that's first pressed in a pair gets the next number" with scenarios {
@@ -252,9 +278,6 @@ test "a design that only fits face down is woven face down" with scenarios {
   })
 }
 
-// The lines above the sheets.
-fn verdict(ran: CommandResult) -> List<Str> { ran.stdout.cut_text("\n\n").0.lines() }
-
 test "face up is kept if the loom has its pedals, though face down takes fewer" with scenarios {
   with_tool(() => {
     rows = "##.# #... .#.. ..#."
@@ -376,10 +399,6 @@ test "effort is a number from 1 up, and doesn't change a settled answer" with sc
     expect run_command("twill --shafts 4 --pedals 3 --effort 10")
       == run_command("twill --shafts 4 --pedals 3")
   })
-}
-
-fn shed_option(is_sinking: Bool) -> Str {
-  if is_sinking { " --sinking" } else { "" }
 }
 
 // Each thread copies one of six bits of its row, so that threads and rows are often alike.
@@ -649,10 +668,6 @@ test "plain cloth is woven on the diamonds' warp with no moves, as README.md say
   })
 }
 
-fn refused(message: Str) -> CommandResult {
-  CommandResult { exit_code: 2, stderr: "loom: {message}\n" }
-}
-
 test "a design that can't be read is refused" with scenarios {
   with_tool(() => {
     write_file("typo", "motif a\n#.\nweave b")
@@ -681,12 +696,6 @@ test "a reader that goes away ends the tool with 141" with scenarios {
     process.close_output()
     expect process.wait_for_exit(1m) == 141
   })
-}
-
-// Runs a motif on a loom that's threaded as this text says.
-fn run_on_warp(rows: Str, on_loom: Str, options: Str, steps: Str = "") -> CommandResult {
-  write_file("warp", on_loom)
-  run_motif(rows, "{options} --threading warp", steps)
 }
 
 test "shafts keep the loom's numbers, and an empty one is left off the sheets" with scenarios {
@@ -993,13 +1002,6 @@ test "warnings follow the moves, and threads that never rise keep their shaft" w
       "Warning: thread 3 stays on one face, and isn't woven in.",
     ]
   })
-}
-
-// Up to eight rows, on up to five kinds of thread.
-fn random_picture(edit rng: random.Rng, thread_count: Size) -> List<Text> {
-  bits = List.filled_by(thread_count, _ => rng.below(5))
-  rows = List.filled_by(Size(1 + rng.below(8)), _ => rng.below(32))
-  picture_of(rows.map(row => bits.map(bit => (row >> bit) & 1 == 1)))
 }
 
 // Each answer is the threading for the next design, and the weaver only ever makes the moves.
