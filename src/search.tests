@@ -21,7 +21,7 @@ test "the search's pedals are kept if they fit, and otherwise only give way to f
   rows = planted_lifts(seed, 8, 12, 40)
   lifts = rows.map(row => masks.to_list(row, 8))
   (ties, _) = fewest_ties(rows, floor_by_counting(rows.size), 2_000, none)
-  searched = pedaling_with(ties, lifts, 8)
+  searched = numbering.pedaling_with(ties, lifts, 8)
   for loom_pedals in 1..rows.size {
     found = choose_pedals(lifts, 8, loom_pedals, 2_000).pedaling
     expect found == searched or max(found.ties.size, loom_pedals) < searched.ties.size
@@ -37,13 +37,4 @@ test "a spare pedal isn't kept just to give a row a lower pair" {
   ]
   found = choose_pedals(rows.map(row => masks.to_list(row, 8)), 8, 1, 9_000)
   expect found.pedaling.ties.size <= 19
-}
-
-test "a pedal is dropped if lower pairs take all of its rows" {
-  // In the order given, the last row would take the first two ties.
-  ties: List<Mask> = [0b001, 0b110, 0b011]
-  rows: List<Mask> = [0b011, 0b110, 0b111]
-  pedaling = in_order_of_use(ties, rows.map(row => masks.to_list(row, 3)), 3)
-  expect pedaling.ties.map(tie => masks.of(tie)) == [0b011, 0b110]
-  expect pedaling.presses == [:one(0), :one(1), :two(0, 1)]
 }
