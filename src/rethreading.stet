@@ -124,8 +124,9 @@ fn face_down_plan(design: Grid, face_up: Plan, loom_pedals: Int, steps: Int) -> 
 
   // The search can end once it has ruled out the loom's pedals. No setup has more than one a row.
   too_many = Size(min(loom_pedals, design.rows.size) + 1)
+  goal = Goal { loom_pedals, steps, to_beat: too_many }
   Plan { threading, shaft_count, shed, .. } = face_up
-  plan = plan_face(design, threading, shaft_count, shed, :down, loom_pedals, steps, too_many).plan
+  plan = plan_face(design, threading, shaft_count, shed, :down, goal).plan
   if plan.ties.size <= loom_pedals { plan } else { none }
 }
 

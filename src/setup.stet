@@ -5,7 +5,7 @@ import ./grid { Grid }
 import ./groups
 import ./moves
 import ./pedals { Press }
-import ./search
+import ./search { Goal }
 
 // Which way the cloth's face is turned on the loom.
 pub type Face = up | down
@@ -184,9 +184,7 @@ fn plan_face(
   shaft_count: Size,
   shed: Shed,
   face: Face,
-  loom_pedals: Int,
-  steps: Int,
-  to_beat: Size?,
+  goal: Goal,
 ) -> FacePlan {
   proved require is_grouped(threading, shaft_count, design)
   claim result.plan.shed == shed and result.plan.face == face
@@ -198,20 +196,20 @@ fn plan_face(
     }
   }
 
-  claim if has_few_rows(design.rows, pulled_mark(shed, face), loom_pedals) {
-    result.plan.ties.size <= loom_pedals
+  claim if has_few_rows(design.rows, pulled_mark(shed, face), goal.loom_pedals) {
+    result.plan.ties.size <= goal.loom_pedals
       and every press in result.plan.order { press is not :two(_, _) }
   }
 
   mark = pulled_mark(shed, face)
   row_lifts = lifts_of_rows(design, threading, shaft_count, mark)
   lifts = groups.group(row_lifts.rows)
-  proof if has_few_rows(design.rows, mark, loom_pedals) {
-    shafts_add_no_rows(design, mark, threading, row_lifts, loom_pedals)
-    few_rows_have_few_lifts(row_lifts.rows, lifts.kinds, loom_pedals)
+  proof if has_few_rows(design.rows, mark, goal.loom_pedals) {
+    shafts_add_no_rows(design, mark, threading, row_lifts, goal.loom_pedals)
+    few_rows_have_few_lifts(row_lifts.rows, lifts.kinds, goal.loom_pedals)
   }
 
-  found = search.choose_pedals(lifts.kinds, shaft_count, loom_pedals, steps, to_beat)
+  found = search.choose_pedals(lifts.kinds, shaft_count, goal)
   order = lifts.kind_of.map(lift => found.pedaling.presses[lift])
   proof rows_meet_in_order(found.pedaling.presses, lifts.kind_of, order, found.pedaling.ties.size)
   prove every other: Plan {
@@ -284,22 +282,14 @@ pub fn compile(design: Grid, loom_pedals: Int, steps: Int, shed: Shed = :rising)
     plan_keeps_threads_apart(design, threading, shaft_count, other)
   }
 
-  up = plan_face(design, threading, shaft_count, shed, :up, loom_pedals, steps, to_beat: none)
+  up = plan_face(design, threading, shaft_count, shed, :up, Goal { loom_pedals, steps })
   face_up_pedals = up.plan.ties.size
 
   // No number of pedals is ruled out until both faces have been tried.
   var plan = take up.plan, why_face_down: FaceDownReason? = none, pedal_floor: Size = 0
   if face_up_pedals > loom_pedals {
-    down = plan_face(
-      design,
-      threading,
-      shaft_count,
-      shed,
-      :down,
-      loom_pedals,
-      steps,
-      to_beat: face_up_pedals,
-    )
+    goal = Goal { loom_pedals, steps, to_beat: face_up_pedals }
+    down = plan_face(design, threading, shaft_count, shed, :down, goal)
     pedal_floor = min(up.floor, down.floor)
     if down.plan.ties.size < face_up_pedals {
       plan = down.plan

@@ -72,16 +72,8 @@ fn search_in_full(
   allowed: Int,
 ) -> FacePlan {
   shafts = groups.group(design.transposed().rows)
-  plan_face(
-    design,
-    shafts.kind_of,
-    shafts.kinds.size,
-    shed,
-    face,
-    loom_pedals,
-    allowed,
-    to_beat: none,
-  )
+  goal = Goal { loom_pedals, steps: allowed, to_beat: none }
+  plan_face(design, shafts.kind_of, shafts.kinds.size, shed, face, goal)
 }
 
 test "the face is chosen as if both had been searched in full" (seed: u32, is_reversed: Bool) {

@@ -68,10 +68,11 @@ proof fn searched_floor_is_true(
   known_floor: Int,
   floor: Int,
 ) {
-  require shaft_count <= masks.capacity,
-    as_masks.size == lifts.size,
-    masks.stand_for(as_masks, lifts)
-  require every lift in lifts { lift.size == shaft_count and lift.has(true) }
+  require shaft_count <= masks.capacity, every lift in lifts { lift.size == shaft_count }
+  require every mask in as_masks {
+    mask != 0 and any lift in lifts { masks.stands_for(mask, lift) }
+  }
+
   require pedals.take_at_least(lifts, shaft_count, known_floor)
   require every ties: List<Mask> {
     if known_floor <= ties.size < floor { not masks.can_make_all(ties, as_masks) }
@@ -83,11 +84,15 @@ proof fn searched_floor_is_true(
     if pedals.can_make_all(lists, lifts, shaft_count) { lists.size >= floor }
   } by {
     ties = lists.map(list => masks.of(list))
-    prove every at in 0..lifts.size { masks.can_make(ties, as_masks[at]) } by {
+    prove every mask in as_masks {
+      every lift in lifts {
+        if masks.stands_for(mask, lift) { masks.can_make(ties, mask) }
+      }
+    } by {
       prove every press: Press {
-        if press.makes(lists, lifts[at]) { masks.can_make(ties, as_masks[at]) }
+        if press.makes(lists, lift) { masks.can_make(ties, mask) }
       } by {
-        masks.makes_what_masks_pull(press, ties, lists, as_masks[at], lifts[at])
+        masks.makes_what_masks_pull(press, ties, lists, mask, lift)
       }
     }
   }
