@@ -1,4 +1,7 @@
 // Reads the file that says what's on the loom now. README.md has its forms.
+//
+// An earlier answer is known by the exact words that fit.stet and sheets.stet print. They're
+// written out again here, since weavers keep answers that older versions of the program gave them.
 import unicode
 import ./text_file { Line, Mistake }
 
@@ -6,9 +9,20 @@ import ./text_file { Line, Mistake }
 // since a slip could ask for billions.
 data Run { line: Line, shafts: List<Size>, copies: Int }
 
+// The threads as the file lists them, in either of its forms.
+data Listing { runs: List<Run>, is_from_left: Bool }
+
+// The threading sheet of an earlier answer. If nothing follows the heading, that stands in for the
+// instructions.
+data Sheet { heading: Line, instructions: Line, threads: [Line] }
+
 // Whether these are as many threads as the design has, all on shafts that the loom has.
 pub spec fn is_for(threads: [Size], loom_shafts: Int, thread_count: Int) -> Bool {
   threads.size == thread_count and every shaft in threads { shaft < loom_shafts }
+}
+
+spec fn Run.is_on_loom(self, loom_shafts: Int) -> Bool {
+  @copies >= 1 and every shaft in @shafts { shaft < loom_shafts }
 }
 
 // Returns the shaft of each thread, counted from 0, starting from the seated weaver's right hand.
@@ -16,18 +30,34 @@ pub fn parse(bytes: [u8], loom_shafts: Int, thread_count: Size) -> List<Size> fa
   claim if succeeds { is_for(result, loom_shafts, thread_count) }
 
   lines = text_file.lines_of(text_file.decode(bytes))
-  refuse_if_in_doubt(lines)
-  heading = lines.first_where(is_threading_heading)
-    else return threads_of(lines.map(line => parse_run(line, loom_shafts)), thread_count)
-  below = lines.filter(line => line.number > heading.number)
-  parse_sheet(heading, below, loom_shafts, thread_count)
+  sheet = find_sheet(lines)
+  refuse_if_in_doubt(lines, sheet, loom_shafts)
+  listing = if sheet is some(found) {
+    parse_sheet(found, loom_shafts)
+  } else {
+    Listing { runs: lines.map(line => parse_run(line, loom_shafts)), is_from_left: false }
+  }
+
+  threads = threads_of(listing.runs, thread_count)
+  if listing.is_from_left { threads.reversed() } else { threads }
+}
+
+// Returns the file's first threading sheet, which runs until the next heading.
+fn find_sheet(lines: [Line]) -> Sheet? {
+  at = try lines.find_where(is_threading_heading)
+  heading = lines[at]
+  instructions = lines.get(at + 1) else return Sheet { heading, instructions: heading, threads: [] }
+  below = lines[at + 2..]
+  Sheet { heading, instructions, threads: below[..below.find_where(is_heading) else below.size] }
 }
 
 fn is_threading_heading(line: Line) -> Bool { line.text == "THREADING" }
 
+// Each sheet's heading is in capitals, as in PEDAL TIES.
+fn is_heading(line: Line) -> Bool { line.text.bytes.all(c => c is 'A'..='Z' | ' ') }
+
 // Fails at the first line which shows that an answer's sheet may not be what's on the loom.
-fn refuse_if_in_doubt(lines: [Line]) {
-  heading = lines.first_where(is_threading_heading)
+fn refuse_if_in_doubt(lines: [Line], sheet: Sheet?, loom_shafts: Int) {
   for line in lines {
     if line.text == "DOES NOT FIT THE LOOM" {
       fail line.mistake(
@@ -35,8 +65,8 @@ fn refuse_if_in_doubt(lines: [Line]) {
       )
     }
 
-    first = heading else continue
-    if is_threading_heading(line) and line.number > first.number {
+    first = sheet else continue
+    if is_threading_heading(line) and line.number > first.heading.number {
       fail line.mistake("this is a second THREADING sheet. Keep just one")
     }
 
@@ -46,45 +76,43 @@ fn refuse_if_in_doubt(lines: [Line]) {
       )
     }
   }
+
+  if sheet is some(found) and found.threads.last() is some(last) and may_be_cut_short(last) {
+    // Unlike the other doubts, this one is reported after any mistake in the sheet above it.
+    _ = parse_sheet(
+      Sheet { ..found, threads: found.threads[..found.threads.size - 1] },
+      loom_shafts,
+    )
+    fail last.mistake("the file ends with no line break, so this sheet may have been cut short")
+  }
 }
 
 // A number counts even if it can't be a shaft, since a threading with a slip still isn't a note.
 fn is_just_numbers(line: Line) -> Bool {
   words = unicode.words(line.text)
-  numbers = if has_copies(words) {
-    words[..words.size - 2] + [words[words.size - 1]]
-  } else {
-    words
-  }
-
-  numbers.all(word => word.bytes.all(c => c.is_digit()))
+  (numbers, count) = split_copies(words)
+  numbers.all(is_digits) and is_digits(count)
 }
 
-// Whether a line of these words ends as `1 2 x 12` does.
-fn has_copies(words: [Str]) -> Bool { words.size >= 3 and words[words.size - 2] == "x" }
+fn is_digits(word: Str) -> Bool { word.bytes.all(c => c.is_digit()) }
 
-// Reads the threading sheet of an earlier answer, which runs until the next heading.
-fn parse_sheet(heading: Line, below: [Line], loom_shafts: Int, thread_count: Size) -> List<Size> {
-  claim if succeeds { is_for(result, loom_shafts, thread_count) }
+// A last shaft that has lost a digit would still be read as a shaft.
+fn may_be_cut_short(line: Line) -> Bool { line.text.starts_with("threads") and not line.has_break }
 
-  instructions = below.first() else heading
+fn parse_sheet(sheet: Sheet, loom_shafts: Int) -> Listing {
+  claim if succeeds {
+    every run in result.runs { run.is_on_loom(loom_shafts) }
+  }
+
+  instructions = sheet.instructions
   is_from_left = instructions.text.ends_with("start from your left hand.")
   if not (is_from_left or instructions.text.ends_with("start from your right hand.")) {
     fail instructions.mistake("THREADING has to be followed by the hand to start from")
   }
 
   var runs = List<Run>(), listed = 0
-  for line in below[1..] {
-    invariant every run in runs {
-      run.copies >= 1 and every shaft in run.shafts { shaft < loom_shafts }
-    }
-
-    if line.text.bytes.all(c => c is 'A'..='Z' | ' ') { break }
-
-    // A last shaft that has lost a digit would still be read as a shaft.
-    if line.text.starts_with("threads") and not line.has_break {
-      fail line.mistake("the file ends with no line break, so this sheet may have been cut short")
-    }
+  for line in sheet.threads {
+    invariant every run in runs { run.is_on_loom(loom_shafts) }
 
     words = unicode.words(line.text)
     last = listed + words.size - 2
@@ -96,25 +124,29 @@ fn parse_sheet(heading: Line, below: [Line], loom_shafts: Int, thread_count: Siz
     listed = last
   }
 
-  threads = threads_of(runs, thread_count)
-  if is_from_left { threads.reversed() } else { threads }
+  Listing { runs, is_from_left }
 }
 
+// Reads one line of a threading in numbers.
 fn parse_run(line: Line, loom_shafts: Int) -> Run {
-  claim if succeeds {
-    result.copies >= 1 and every shaft in result.shafts { shaft < loom_shafts }
-  }
+  claim if succeeds { result.is_on_loom(loom_shafts) }
 
   words = unicode.words(line.text)
-  if not has_copies(words) {
-    return Run { line, shafts: parse_shafts(line, words, loom_shafts), copies: 1 }
-  }
-
-  shafts = parse_shafts(line, words[..words.size - 2], loom_shafts)
-  count = words[words.size - 1]
+  (numbers, count) = split_copies(words)
+  shafts = parse_shafts(line, numbers, loom_shafts)
   copies = counting_number(count)
     else fail line.mistake("`{count}` isn't a number of copies, such as 1 or 12")
   Run { line, shafts, copies }
+}
+
+// Splits a line such as `1 2 x 12` into its shafts and its count of copies, which is 1 without an
+// `x`. Neither is known to be a number yet.
+fn split_copies(words: [Str]) -> ([Str], Str) {
+  if words.size >= 3 and words[words.size - 2] == "x" {
+    (words[..words.size - 2], words[words.size - 1])
+  } else {
+    (words, "1")
+  }
 }
 
 fn parse_shafts(line: Line, words: [Str], loom_shafts: Int) -> List<Size> {
