@@ -47,7 +47,9 @@ spec fn is_true_of(line: [u8], setup: Setup) -> Bool {
   }
 }
 
-// The lines of the verdict that goes above the sheets.
+// The lines of the verdict that goes above the sheets. warp.stet refuses a saved answer by the
+// exact words DOES NOT FIT THE LOOM, so an answer that said it another way would be taken as
+// threaded.
 pub fn Loom.summary(self, setup: Setup) -> List<Text> {
   proved require setup.moves_from is none or @fits(setup)
   spec has_enough = setup.plan.shaft_count <= @shafts and setup.plan.ties.size <= @pedals

@@ -1,4 +1,7 @@
 // Writes the sheets that a weaver takes to the loom. Everything on them is counted from 1.
+//
+// Weavers save these sheets and give them back with --threading, and warp.stet reads them by their
+// exact words. A change to those has to be made there too, and old answers still have to be read.
 part wording, proofs/sheets
 
 import ./pedals { Press }
@@ -74,10 +77,14 @@ fn moves(face: Face, before: [Size], after: [Size]) -> Text {
   sheet
 }
 
+// warp.stet looks for the line THREADING, and for "start from your left hand." or "start from your
+// right hand." at the end of the next one.
 fn threading_heading(face: Face) -> Text {
   "THREADING\nThe shaft for each thread. Seated at the loom, start from your {hand(face)} hand.\n"
 }
 
+// warp.stet expects each line to be as in "threads 1-3:  1  2  3", until a heading in capitals. It
+// refuses an answer in which any sheet has a line of nothing but numbers.
 fn threading(plan: Plan) -> Text {
   claim result.bytes.word_list()
     == threading_heading(plan.face).bytes.word_list() + threading_words(plan.threading)
