@@ -1,27 +1,27 @@
 #!/bin/sh
 # Runs the built program on the largest designs that it takes without --max-crossings.
 set -eu
-. "$(dirname "$0")/noise.sh"
+. "$(dirname "$0")/helpers/expect.sh"
+. "$(dirname "$0")/helpers/noise.sh"
 
 # Repeats a motif of four rows to 2,000 threads by 12,500 rows, which has to fit a loom with the
 # given pedals and any other option. Its picture is compared with one that awk draws.
 repeated() {
-  { echo 'motif a'; printf '%s\n' $1; echo 'weave a, repeat 500 across, repeat 3125 down'; } > design
-  "$PROGRAM" design --shafts 4 --pedals "$2" ${3:-} > out
-  tail -n 12500 out | awk '{ print $2 }' > picture
+  printf '%s\n' $1 | write_design ', repeat 500 across, repeat 3125 down'
   awk -v rows="$1" 'BEGIN {
     split(rows, motif)
     for (row = 1; row <= 4; row++) for (i = 0; i < 500; i++) line[row] = line[row] motif[row]
     for (row = 0; row < 12500; row++) print line[row % 4 + 1]
-  }' | cmp - picture
+  }' > rows
+  expect_cloth 0 20 --shafts 4 --pedals "$2" ${3:-}
 }
 
 repeated '##.. .##. ..## #..#' 4
 repeated '##.# #... .#.. ..#.' 3
-grep -q '^  face:   down' out
+expect_line out '^  face:   down'
 repeated '..#. .### #.## ##.#' 3 --sinking
-grep -q '^  face:   down' out
-grep -q '^  pedal 1 lowers shaft 3$' out
+expect_line out '^  face:   down'
+expect_line out '^  pedal 1 lowers shaft 3$'
 
 noise 12 40
 

@@ -1,7 +1,7 @@
 #!/bin/sh
 # Runs the built program on satins, whose pedals the searches don't find in the time that they have.
 set -eu
-. "$(dirname "$0")/fits.sh"
+. "$(dirname "$0")/helpers/expect.sh"
 
 # Writes so many rows, each with one # that's seven threads along from the last.
 satin() {
@@ -14,14 +14,14 @@ satin() {
 }
 
 satin 16
-for pedals in 7 10 14; do fits --shafts 16 --pedals "$pedals"; done
-fits --shafts 16 --pedals 7 --sinking
+for pedals in 7 10 14; do expect_fit --shafts 16 --pedals "$pedals"; done
+expect_fit --shafts 16 --pedals 7 --sinking
 
 satin 20
-fits --shafts 20 --pedals 7
+expect_fit --shafts 20 --pedals 7
 satin 24
-fits --shafts 24 --pedals 8 --sinking
+expect_fit --shafts 24 --pedals 8 --sinking
 satin 32
-fits --shafts 32 --pedals 9
+expect_fit --shafts 32 --pedals 9
 satin 64
-fits --shafts 64 --pedals 12
+expect_fit --shafts 64 --pedals 12

@@ -1,6 +1,7 @@
 #!/bin/sh
 # Runs the built program on 5,000 threads that are already on 64 shafts.
 set -eu
+. "$(dirname "$0")/helpers/expect.sh"
 
 # Writes a design of so many rows, in which the threads go through 64 kinds in turn.
 design() {
@@ -12,18 +13,17 @@ design() {
     }
     for (row = 0; row < rows; row++) print line[row % 6]
   }' > rows
-  { echo 'motif a'; cat rows; echo 'weave a'; } > design
+  write_design < rows
 }
 
 # Weaves the design on this threading, within so many seconds of processor time, and with any other
 # option.
 weave() {
-  (ulimit -t "$2"; exec "$PROGRAM" design --shafts 64 --pedals 6 --threading "$1" ${3:-}) > out
-  tail -n "$(wc -l < rows)" out | awk '{ print $2 }' | cmp - rows
+  expect_cloth 0 "$2" --shafts 64 --pedals 6 --threading "$1" ${3:-}
 }
 
 expect_moves() {
-  grep -q "^  moves:  $1 threads$" out || { echo "expected $1 moves, but got: $(head out)"; exit 1; }
+  expect_line out "^  moves:  $1 threads$"
 }
 
 design 6
@@ -51,4 +51,4 @@ weave slips 20
 expect_moves 100
 weave slips 20 --sinking
 expect_moves 100
-grep -q '^  pedal 6 lowers shafts ' out
+expect_line out '^  pedal 6 lowers shafts '

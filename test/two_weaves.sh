@@ -1,7 +1,7 @@
 #!/bin/sh
 # Runs the built program on designs with one weave on the odd threads and another on the even ones.
 set -eu
-. "$(dirname "$0")/fits.sh"
+. "$(dirname "$0")/helpers/expect.sh"
 
 # Pairs each of the first rows, on the odd threads, with each of the second, on the even ones.
 two_weaves() {
@@ -19,7 +19,7 @@ two_weaves() {
   }' > rows
 }
 
-# Prints the first so many ways that eight threads can rise, leaving out the one where none does.
+# Prints the first so many ways that eight threads can cross a row, leaving out the one with no #.
 ways() {
   awk -v count="$1" 'BEGIN {
     for (way = 1; way <= count; way++) {
@@ -30,11 +30,11 @@ ways() {
 }
 
 two_weaves '..## #.#. #.## ..#. .#..' '.#.. #.#. #..# .##. #.## ##.# ###.'
-fits --shafts 8 --pedals 12
-fits --shafts 8 --pedals 12 --sinking
+expect_fit --shafts 8 --pedals 12
+expect_fit --shafts 8 --pedals 12 --sinking
 
 # These have too many rows to be searched. The last has every row that 16 shafts can weave.
 two_weaves "$(ways 150)" "$(ways 130)"
-fits --shafts 16 --pedals 280 --sinking
+expect_fit --shafts 16 --pedals 280 --sinking
 two_weaves "........ $(ways 255)" "........ $(ways 255)"
-fits --shafts 16 --pedals 510
+expect_fit --shafts 16 --pedals 510
