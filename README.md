@@ -1,42 +1,157 @@
 # Motifs to Loom Setup
 
-Tells a weaver whether a design fits their foot loom. It turns motifs, repeats, mirrors and borders
-into a threading, pedal ties and a pedal order, and prints them with a picture of the cloth that
-they weave.
+This program tells a weaver whether a design fits their foot loom, and how to set the loom up for
+it. You describe the design with motifs, repeats, mirrors and borders. The program prints a
+threading, pedal ties and a pedal order, with a picture of the cloth that they weave.
 
-## Running it
+## A first design
+
+This design is in examples/points.txt. Each column of the motif is a lengthwise thread, with `#`
+where it passes over a row and `.` where it passes under. The last line mirrors the motif sideways,
+and then weaves it twice.
+
+    // A twill that turns back on itself, to make points.
+    motif slope
+      ##..
+      .##.
+      ..##
+      #..#
+
+    weave slope, mirror across sharing edge, repeat 2 down
+
+Build the program once. Then give it the design, and say how many shafts and pedals your loom has:
 
     stet build -o loom
+    ./loom examples/points.txt --shafts 4 --pedals 4
+
+It prints this answer:
+
+    FITS THE LOOM
+      cloth:  7 threads by 8 rows
+      shafts: uses 4, and the loom has 4
+      pedals: uses 4, and the loom has 4
+
+    THREADING
+    The shaft for each thread. Seated at the loom, start from your right hand.
+      threads 1-7:  1  2  3  4  3  2  1
+
+    HEDDLES
+      shaft 1 carries 2 threads
+      shaft 2 carries 2 threads
+      shaft 3 carries 2 threads
+      shaft 4 carries 1 thread
+
+    PEDAL TIES
+      pedal 1 raises shafts 1 2
+      pedal 2 raises shafts 2 3
+      pedal 3 raises shafts 3 4
+      pedal 4 raises shafts 1 4
+
+    PEDAL ORDER
+    The pedals for each row.
+      rows 1-8:  1  2  3  4  1  2  3  4
+
+    CLOTH
+    Rebuilt from the sheets above. # is a thread over the row, and . is one under.
+    Thread 1 is at the left. Row 1 is woven first, so you'll see it grow upside down.
+      1  ##...##
+      2  .##.##.
+      3  ..###..
+      4  #..#..#
+      5  ##...##
+      6  .##.##.
+      7  ..###..
+      8  #..#..#
+
+The lines at the top are the verdict, and the rest are the sheets that you take to the loom.
+
+- THREADING gives the shaft for each thread. Start from the hand that it names, or the cloth will
+  be a mirror image.
+- HEDDLES says how many heddles each shaft needs.
+- PEDAL TIES lists the shafts to tie to each pedal.
+- PEDAL ORDER gives the pedal to press for each row. If it says `1+2`, press both at once.
+- CLOTH shows what those sheets weave, so that you can compare it with your design.
+
+## Writing a design
+
+A design can have several motifs, and can build larger shapes from them:
+
+    // Diamonds, with a band of plain weave at each end.
+    motif slope
+      ##..
+      .##.
+      ..##
+      #..#
+
+    motif plain
+      #.
+      .#
+
+    diamond = slope, mirror across sharing edge, mirror down sharing edge
+    weave diamond, repeat 3 across sharing edge, border plain ends
+
+A line such as `diamond = ...` names a shape for the lines below, and the one `weave` line says what
+to weave. Both take a name and then any steps, which apply from left to right. Wherever a step says
+`across`, it can say `down`. A comment begins with `//`.
+
+| Step | What it does | `##.` becomes |
+|-|-|-|
+| `repeat 2 across` | lays copies in a line | `##.##.` |
+| `mirror across` | adds the reflection | `##..##` |
+| `mirror across sharing edge` | the same, turning on a single thread | `##.##` |
+| `repeat 2 across sharing edge` | overlaps the copies by one thread. The two edges have to be alike | (`#.#` becomes `#.#.#`) |
+| `flip across` | gives just the reflection | `.##` |
+| `beside NAME` | puts NAME at the right. Both need as many rows | |
+| `above NAME` | puts NAME below. Both need as many threads | |
+| `border NAME sides` | repeats NAME down the left side, and reflects that on the right | |
+| `border NAME ends` | repeats NAME along the top, and reflects that at the bottom | |
+| `border NAME around` | the sides, and then the ends, which take the corners | |
+
+A border's last repeat is cut off where the cloth ends. A step that would make more than 25 million
+crossings is taken for a mistyped count, unless you raise `--max-crossings`.
+
+## Whether a design fits
+
+Of these two larger designs, the first fits its loom and the second doesn't:
+
     ./loom examples/diamonds.txt --shafts 4 --pedals 4    # fits, with two pedals at once
     ./loom examples/birds.txt --shafts 8 --pedals 8       # doesn't fit: it uses 13 and 9
 
+If a design doesn't fit, the verdict says what's short, and the sheets are for a larger loom. If
+pedals are short, it also says whether fewer are impossible on both faces of the cloth, or just
+weren't found.
+
 The exit code is 0 if the design fits, 1 if it doesn't, 2 for a mistake in the design, the
-threading or the command, and 3 if the sheets couldn't be written. If it doesn't fit, the sheets are
-for a larger loom. A run ends with 141 if its reader stops early, as `head` does, and with 102 if
-memory runs out.
+threading or the command, and 3 if the sheets couldn't be written. A run ends with 141 if its
+reader stops early, as `head` does, and with 102 if memory runs out.
+
+### Two pedals at once
 
 Each row takes one pedal if the loom has enough for that. Otherwise the program looks for the fewest
 pedals, with up to two pressed at once. That takes up to about two seconds for each face, and
 usually settles the matter up to about 12 pedals. `--effort 10` searches ten times as long.
 
-The search can miss a setup that would fit. But at any effort, these fit a loom that has the shafts:
-- A satin of up to 64 shafts, if the loom has as many pairs of pedals as the design has shafts. That
-  means any design in which every row has just one shaft up, or every row just one down. Seven
-  pedals make 21 pairs.
-- Two weaves with a foot for each, on up to 16 shafts. That means that the shafts can be split into
-  two sets so that, on one face or the other, there's a pedal for each different way that each set
-  is pulled.
-
-On a bare loom, face up comes first. If that uses more pedals than the loom has, a setup is worked
-out face down too, by the same rules and with the same threading, even if shafts are short. There a
-thread rises where the design has `.`. You get that setup if it uses fewer pedals than face up,
-whether or not it fits. The verdict then has a `face:` line, you thread from your left hand, and you
-turn the cloth over to see the picture. If the setup that's given has too many pedals, the report
-says whether fewer are impossible on both faces, or just weren't found.
-
 Pedals are numbered as you meet them from row 1, whether or not the design fits, and every pedal on
 the ties sheet is pressed in some row. A pair has its smaller number first. A row takes one pedal if
 one will do, and otherwise the pair with the lowest first number, and then the lowest second.
+
+The search can miss a setup that would fit. But at any effort, two kinds of design fit a loom that
+has the shafts:
+- A satin of up to 64 shafts fits if the loom has as many pairs of pedals as the design has shafts.
+  That means any design in which every row has just one shaft up, or every row just one down. Seven
+  pedals make 21 pairs.
+- Two weaves on up to 16 shafts fit if each can have a foot. That means that the shafts can be split
+  into two sets so that, on one face or the other, there's a pedal for each different way that each
+  set is pulled.
+
+### Weaving face down
+
+Some designs take fewer pedals with the face of the cloth underneath, so that a thread rises where
+the design has `.`. On a bare loom, which is one that isn't threaded yet, face up comes first. If
+that uses more pedals than the loom has, a setup is worked out face down too, by the same rules and
+with the same threading, even if shafts are short. You get that setup if it uses fewer pedals than
+face up, whether or not it fits. The verdict then has a `face:` line, you thread from your left
+hand, and you turn the cloth over to see the picture.
 
 ## Pedals that pull shafts down
 
@@ -106,43 +221,6 @@ be at most 64 with this option. A design that doesn't fit gets the same answer a
   face up on a tie. The pedals for a face are chosen just as on a bare loom.
 - A threading is written the same way with `--sinking`, and an answer for either kind of loom can
   be given to the other.
-
-## Writing a design
-
-    // Diamonds, with a band of plain weave at each end.
-    motif slope
-      ##..
-      .##.
-      ..##
-      #..#
-
-    motif plain
-      #.
-      .#
-
-    diamond = slope, mirror across sharing edge, mirror down sharing edge
-    weave diamond, repeat 3 across sharing edge, border plain ends
-
-Each column of a motif is a lengthwise thread. `#` means that it passes over that row, and `.` under.
-`NAME = ...` names a shape for the lines below, and the one `weave` line says what to weave. Both
-take a name and then any steps, which apply from left to right. Wherever a step says `across`, it
-can say `down`.
-
-| Step | What it does | `##.` becomes |
-|-|-|-|
-| `repeat 2 across` | lays copies in a line | `##.##.` |
-| `mirror across` | adds the reflection | `##..##` |
-| `mirror across sharing edge` | the same, turning on a single thread | `##.##` |
-| `repeat 2 across sharing edge` | overlaps the copies by one thread. The two edges have to be alike | (`#.#` becomes `#.#.#`) |
-| `flip across` | gives just the reflection | `.##` |
-| `beside NAME` | puts NAME at the right. Both need as many rows | |
-| `above NAME` | puts NAME below. Both need as many threads | |
-| `border NAME sides` | repeats NAME down the left side, and reflects that on the right | |
-| `border NAME ends` | repeats NAME along the top, and reflects that at the bottom | |
-| `border NAME around` | the sides, and then the ends, which take the corners | |
-
-A border's last repeat is cut off where the cloth ends. A step that would make more than 25 million
-crossings is taken for a mistyped count, unless you raise `--max-crossings`.
 
 ## What's proved, and what's only tested
 

@@ -3,9 +3,27 @@ import server/scenarios { read_file, run_command, write_file }
 import ../main { verdict, with_tool }
 import ../weaver
 
+const readme: [u8] = embed "../../README.md"
+const points: [u8] = embed "../../examples/points.txt"
 const diamonds: [u8] = embed "../../examples/diamonds.txt"
 const birds: [u8] = embed "../../examples/birds.txt"
 const plain: [u8] = embed "../../examples/plain.txt"
+
+// Whether README.md has this text as an indented block.
+fn is_shown(text: Str) -> Bool {
+  block = text.lines().map(line => if line.is_empty() { "" } else { "    {line}" }).join("\n")
+  readme.contains("\n\n{block}\n\n")
+}
+
+test "the first design, its command and its answer are as README.md shows them" with scenarios {
+  with_tool(() => {
+    arguments = "examples/points.txt --shafts 4 --pedals 4"
+    write_file("examples/points.txt", points)
+    ran = run_command(arguments)
+    expect ran.exit_code == 0 and is_shown(ran.stdout)
+    expect is_shown(points.utf8_lossy()) and is_shown("stet build -o loom\n./loom {arguments}")
+  })
+}
 
 test "the examples fit the looms that README.md says they do" with scenarios {
   with_tool(() => {
