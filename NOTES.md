@@ -43,7 +43,6 @@ None.
 
 ### The sheets
 - The same design, threading and options always give the same sheets.
-- A design's top row is woven first, so the cloth grows upside down.
 - A thread or a row that stays on one face gets a warning, and is still set up as designed. So each
   thread goes on exactly one shaft, even if no pedal is tied to that shaft.
 - A row in which no shaft is pulled takes no pedal. Face up that's a row of nothing but `.`, and face

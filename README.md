@@ -224,56 +224,97 @@ be at most 64 with this option. A design that doesn't fit gets the same answer a
 
 ## What's proved, and what's only tested
 
-The proofs begin once the design and any threading have been read, and end with the words that are
-printed. They cover every run that finishes, and so not one that ends with 141 or 102. They hold
-with and without `--sinking`. Below, a shaft is "pulled" if any pedal that's pressed is tied to it:
-down with that option, and up without it.
+In short, it's proved that the threading, ties and pedal order on the sheets weave every crossing of
+the design, and that the verdict on whether they fit is true. Reading your files, finding few pedals
+and naming the hand to start from are only tested.
 
-They don't cover two things that the cloth depends on:
-- The hand that the sheets tell you to start or count from, which is what prevents a mirror image.
-  That's only tested.
-- Whether the `--threading` file matches your loom. The program can't tell that an answer which fits
-  was never threaded. So give it the last answer that you really threaded.
+What's proved holds for every design, with or without `--sinking`, in every run that finishes. That
+leaves out a run that ends with 141 or 102. What's only tested has been tried on many examples. The
+proofs begin once the design and any threading have been read, and end with the words that are
+printed. Below, a shaft is "pulled" if any pedal that's pressed is tied to it.
 
-Proved of the setup for a bare loom:
-- It reproduces every crossing on the cloth's face, whether that's up or down, and even if the
-  search for pedals was cut short.
-- Two threads share a shaft exactly when they rise together in every row, and no shaft is empty.
-  Shafts are numbered in the order that the threads first use them.
+### Your design
+
+It's proved that:
+- The program writes no file, so your design is never changed.
+- Each `repeat`, `mirror`, `flip`, `beside`, `above` or `border` that isn't refused puts every
+  crossing in its place.
+- A step that's written correctly is refused only if it would pass `--max-crossings`, if the edges
+  that a repeat shares differ, or if two shapes that it joins differ in length where they meet.
+
+Reading the options and the design file is only tested, and so is taking a line's steps in order.
+That includes how far `sharing edge` overlaps, and that `border NAME around` adds the sides and then
+the ends. The tests compare generated designs with a plain model of the language.
+
+### The setup for a bare loom
+
+It's proved that:
+- The setup reproduces every crossing on the cloth's face, whether that's up or down, and even if
+  the search for pedals was cut short.
+- Two threads share a shaft exactly when they rise together in every row. No shaft is empty, and
+  shafts are numbered in the order that the threads first use them.
 - No row takes more than two pedals. A row takes none if nothing is pulled, one if one will do, and
   otherwise the lowest pair.
+- From row 1, you meet the pedals in the order 1, 2, 3, with none skipped or left over. A pair has
+  its smaller number first.
 - If the loom has a pedal for each different row on the face that's given, no row takes two. If it
   has that many for face up, the setup is face up. If it has that many for either face, it's never
   short of pedals. A row where nothing is pulled isn't counted.
-- It's face down only if the verdict's count of pedals for face up is more than the loom has, and
-  more than face down uses.
-- From row 1, its pedals are met in the order 1, 2, 3, with none skipped or left over, and a pair
-  has its smaller number first.
+- The setup is face down only if the verdict's count of pedals for face up is more than the loom
+  has, and more than face down uses.
 
-Proved with `--threading`:
+It's only tested that:
+- The search finds few pedals, and rules out as many as it can. The proofs would allow a pedal for
+  each different row, with "wasn't ruled out". From about 12 pedals up, a design that could fit
+  sometimes gets just that. The tests try all ties on four shafts, and designs that were made from
+  a known number of pedals.
+- Satins fit, and so do two weaves with a foot for each. The tests generate both at every width, on
+  either face and for both kinds of loom.
+- The count for face up is that of the face-up setup, and face down is given whenever its search
+  would find fewer. The tests search each face in full. They also check the verdict against all ties
+  on both faces, for every set of rows on four threads.
+
+### The setup with `--threading`
+
+The program can't tell whether the file matches your loom, since an answer that fits may never have
+been threaded. So give it the last answer that you really threaded.
+
+It's proved that:
 - A threading that's accepted has as many threads as the design, all on shafts that the loom has.
-- A design that doesn't fit a bare loom gets the bare loom's answer. One that does still fits.
-- The moves start from that threading, in reverse if it's face down. Once they're made, the setup
-  reproduces every crossing on the cloth's face.
+- A design that fits a bare loom still fits, and one that doesn't gets the bare loom's answer.
+- The moves start from your threading, in reverse if the setup is face down. Once they're made, the
+  setup reproduces every crossing on the cloth's face.
 - Threads that move and are alike go to one shaft, the lowest where some like them stay, if any do.
 - A shaft without threads is tied to no pedal, and isn't counted.
-- Pedals are met in order, and each row takes none, one or the lowest pair, as above. If the face is
-  the same as on a bare loom, so are the number of pedals and the pedal order.
+- You meet the pedals in order, and each row takes none, one or the lowest pair, as above. If the
+  face is the same as on a bare loom, so are the number of pedals and the pedal order.
 
-Checked on every run with `--threading`:
+A library chooses which threads keep each shaft, and the program checks that choice on every run,
+before it prints anything. That the check always passes is only tested, and a run would stop with a
+panic if it didn't. It's proved that once it passes:
 - No fewer moves would do for the face that's given, with any threading, ties and pedal order on the
-  loom's shafts. A library chooses which threads keep each shaft, and the program checks the choice
-  before it prints anything. It's proved that a choice which passes takes the fewest moves. That the
-  check always passes is only tested, and a run would panic if it didn't.
-- By the same check, the face differs from a bare loom's only by turning from up to down, and only
-  if every face-up setup would move more threads. If the loom has a pedal for each different row
-  face down, no face-down setup moves fewer threads than the answer does.
+  loom's shafts.
+- The face differs from a bare loom's only by turning from up to down, and only if every face-up
+  setup would move more threads.
+- If the loom has a pedal for each different row face down, no face-down setup moves fewer threads
+  than the answer does.
 
-Proved of what's printed:
+It's only tested that:
+- A threading is read correctly, including the hand that an earlier answer names. An answer is
+  refused if it didn't fit, has numbers beside it or was cut short.
+- Face down gets the pedals that its own search would find, and is given whenever those are few
+  enough and it moves fewer threads. The count of moves for face up isn't too low. The tests search
+  each face in full.
+
+### The answer that's printed
+
+It's proved that:
+- The output is the verdict, the warnings and the sheets for the design that was read. The exit code
+  is 3 if writing them fails, and otherwise 0 if the design fits and 1 if it doesn't.
 - The verdict is FITS THE LOOM exactly when the loom has enough shafts and enough pedals for the
-  setup that was found. It gives both counts, and how many are short. For a face-down setup it says
-  so, with the count of pedals or moves for face up. On a threaded loom it says how many threads
-  move.
+  setup that was found. It gives both counts, and how many are short. If the setup is face down, it
+  says so, with the count of pedals or moves for face up. On a threaded loom, it says how many
+  threads move.
 - "No setup has fewer shafts", "No setup has fewer pedals" and "No setup has fewer than N pedals"
   are printed only when they're true. Only these lines rule out other setups. They cover every
   threading, set of ties and pedal order, on any number of shafts and with either face up. They
@@ -282,41 +323,15 @@ Proved of what's printed:
 - Read word by word, the sheets give the setup's moves, threading, heddles, ties and pedal order,
   and the picture gives the design's rows. Each pedal's line says `lowers` with `--sinking`, and
   `raises` without it.
-- Once a design and any threading have been read, the output is the verdict, the warnings and the
-  sheets for it. The exit code is 3 if writing them fails, and otherwise 0 if it fits and 1 if it
-  doesn't.
-- The program writes no file, so a design is never changed.
 
-Proved of the steps:
-- Each `repeat`, `mirror`, `flip`, `beside`, `above` or `border` that isn't refused puts every
-  crossing in its place.
-- A step that's written correctly is refused only if it would pass `--max-crossings`, if the edges
-  that a repeat shares differ, or if two shapes that it joins differ in length where they meet.
-
-Only tested:
-- Reading the options and the design file, and taking the steps that a line names, in order. That
-  includes how far `sharing edge` overlaps, and that `border NAME around` adds the sides and then
-  the ends. Generated designs are compared with a plain model of the language.
-- That the search finds few pedals, and rules out as many as it can. The proofs would allow a pedal
-  for each different row, with "wasn't ruled out", and from about 12 pedals up, a design that could
-  fit sometimes gets just that. The search is compared with trying all ties on four shafts, and is
-  tried on designs made from a known number of pedals.
-- That satins fit, and two weaves with a foot for each. Both are generated at every width, on either
-  face and with and without `--sinking`.
-- That the count for face up is that of the face-up setup, and that face down is given whenever its
-  search would find fewer. The choice is compared with searching each face in full, and the verdict
-  with trying all ties on both faces, for every set of rows on four threads.
-- Reading a threading, including the hand that an earlier answer names, and refusing an answer that
-  didn't fit, has numbers beside it or was cut short.
-- With `--threading`, that face down gets the pedals that its own search would find, that it's given
-  whenever those are few enough and it moves fewer threads, and that the count of moves for face up
-  isn't too low. The choice is compared with searching each face in full.
-- The sheets' spacing, line breaks and instructions. A simulated weaver reads the sheets back,
-  threads from the hand that they name or moves just the threads that are listed, weaves on the kind
-  of loom that the ties name, and turns the cloth over if they say so.
-- The verdict's other lines, and the messages on standard error.
-- That a thread or a row that stays on one face gets a warning, with the right number. Only the
-  part that picks them out is proved.
-- That a run finishes, in good time and without a panic. It's proved that no row is left without
-  pedals, but some indexes and sums are checked as the program runs. test/large.sh,
-  test/mixes.sh, test/threading.sh and test/two_weaves.sh try the largest designs.
+It's only tested that:
+- The sheets name the correct hand to start or count from, which is what prevents a mirror image.
+  Their other instructions, spacing and line breaks are only tested too. A simulated weaver reads
+  them back, threads from the hand that they name or moves just the listed threads, weaves on the
+  kind of loom that the ties name, and turns the cloth over if they say so.
+- The verdict's other lines are correct, and so are the messages on standard error.
+- A thread or a row that stays on one face gets a warning, with the right number. Only the part that
+  picks them out is proved.
+- A run finishes, in good time and without a panic. It's proved that no row is left without pedals,
+  but some indexes and sums are checked as the program runs. The scripts in test/ try the largest
+  designs.
