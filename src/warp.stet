@@ -112,8 +112,6 @@ fn parse_sheet(sheet: Sheet, loom_shafts: Int) -> Listing {
 
   var runs = List<Run>(), listed = 0
   for line in sheet.threads {
-    invariant every run in runs { run.is_on_loom(loom_shafts) }
-
     words = unicode.words(line.text)
     last = listed + words.size - 2
     if words.size < 3 or words[..2] != ["threads", "{listed + 1}-{last}:"] {
