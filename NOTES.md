@@ -4,8 +4,8 @@
 None.
 
 ## Rules that must always hold
-1. If I follow the sheets, every crossing comes out where my motifs, repeats, mirrors and borders put
-   it, and not as a mirror image. I turn the cloth over when they say face down, move just the
+1. If I follow the sheets, every crossing comes out where my motifs, repeats, mirrors and borders
+   put it, and not as a mirror image. I turn the cloth over when they say face down, move just the
    threads that they list, and tie each pedal to just the shafts on its line, with nothing to work
    out by hand. With `--sinking`, that's on a loom where a shaft is down if any pedal that's pressed
    is tied to it, and is otherwise up.
@@ -30,10 +30,10 @@ None.
 ## Other rules that a weaver would notice
 
 ### Designs and files
-- Keywords and sheets are in English, but names such as `pájaro` or `k'an` are allowed. A name begins
-  with a letter, and goes on with letters, digits, `-`, `_` or an apostrophe. Case doesn't matter,
-  and `'`, `’`, `ʼ` and `ꞌ` are the same apostrophe, but accents matter. It's defined once, above its
-  first use.
+- Keywords and sheets are in English, but names such as `pájaro` or `k'an` are allowed. A name
+  begins with a letter, and goes on with letters, digits, `-`, `_` or an apostrophe. Case doesn't
+  matter, and `'`, `’`, `ʼ` and `ꞌ` are the same apostrophe, but accents matter. It's defined once,
+  above its first use.
 - A motif's rows run until the next line that isn't a row. A blank line doesn't end a motif, since
   it's a handy way to group rows. Spaces within a row are ignored.
 - A repeat that adds nothing, such as `repeat 1`, is never refused, even if its edges differ or the
@@ -45,10 +45,10 @@ None.
 - The same design, threading and options always give the same sheets.
 - A thread or a row that stays on one face gets a warning, and is still set up as designed. So each
   thread goes on exactly one shaft, even if no pedal is tied to that shaft.
-- A row in which no shaft is pulled takes no pedal. Face up that's a row of nothing but `.`, and face
-  down of nothing but `#`. With `--sinking` it's the other way round. If no row takes a pedal, the
-  ties sheet says "none, since no thread ever rises", or with `--sinking`, "none, since no thread is
-  ever lowered".
+- A row in which no shaft is pulled takes no pedal. Face up that's a row of nothing but `.`, and
+  face down of nothing but `#`. With `--sinking` it's the other way round. If no row takes a pedal,
+  the ties sheet says "none, since no thread ever rises", or with `--sinking`, "none, since no
+  thread is ever lowered".
 - The picture is never wrapped, however wide the cloth is, and the lines of the moves sheet aren't
   padded into columns.
 
@@ -59,8 +59,8 @@ None.
   fewer.
 - The ties of rule 9 are tried on a face only if it's still short of pedals after any search.
   They're then given if they take fewer pedals, even if that's still too many.
-- Face down gets the whole `--effort`, even if the run then takes over twice as long as face up alone.
-  With `--threading`, it's searched only if face up is short of pedals or moves more threads.
+- Face down gets the whole `--effort`, even if the run then takes over twice as long as face up
+  alone. With `--threading`, it's searched only if face up is short of pedals or moves more threads.
 - If a face's search is cut short before it finds few enough pedals, and rule 9 doesn't give it few
   enough, that face counts as not fitting. If neither fits, the answer is DOES NOT FIT THE LOOM with
   exit code 1, even if it says that a fit wasn't ruled out.

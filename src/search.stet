@@ -21,7 +21,7 @@ pub data Goal {
   to_beat: Size? = none,  // the caller only has a use for fewer pedals than this
 }
 
-// Whether this floor rules out anything that's worth finding, once `count` pedals are known to do.
+// Whether this floor leaves nothing that's worth finding, once `count` pedals are known to do.
 fn Goal.is_settled(self, floor: Size, count: Size) -> Bool {
   floor >= count or (@to_beat is some(other) and floor >= other)
 }
